@@ -1,0 +1,52 @@
+fn summary(text: Str) -> List<Text> {
+  read(text).rows.map(row => {
+    "{row.line} {row.company_text()}: {row.old_name.text} > {row.new_name.text} {row.condition.text()}".trim()
+  })
+}
+
+test "tabs, commas, semicolons and bars all separate cells" {
+  for separator in ["\t", ",", "; ", " | "] {
+    text = "Company#Old name#New name#When\nAsh#Mail#Chat\n\nBoth#PC#Macs#if it's a Mac\n"
+    expect summary(text.replace("#", separator))
+      == ["2 Ash: Mail > Chat", "4 Both: PC > Macs if it's a Mac"]
+  }
+}
+
+test "headings may be in any order, or missing" {
+  expect summary("To,Owner,From,Team\nChat,Kim,Mail,Ash") == ["2 Ash: Mail > Chat"]
+  expect summary("Ash,Mail,Chat") == ["1 Ash: Mail > Chat"]
+  expect summary("Ash,Old Mail,New Mail\r\nElm,A,B")
+    == ["1 Ash: Old Mail > New Mail", "2 Elm: A > B"]
+}
+
+test "a wiki's table is read without its bars and its rule" {
+  expect summary("| Company | Old | New |\n|:--|---|---|\n| Ash | Mail | Chat |")
+    == ["3 Ash: Mail > Chat"]
+  expect summary("| Ash | Mail | Chat |") == ["1 Ash: Mail > Chat"]
+}
+
+test "a spreadsheet's quoted cell may hold commas and line breaks" {
+  text = "Ash\tPC\tMacs\t\"in Leeds,\nor York\"\t\"Slow\" laptop; No sound;\nAsh\tMail\tChat"
+  expect summary(text) == ["1 Ash: PC > Macs if in Leeds, or York", "3 Ash: Mail > Chat"]
+  expect read(text).rows[0].examples.map(example => example.text) == [`"Slow" laptop`, "No sound"]
+}
+
+test "a line that isn't a whole row is reported, and the others are still read" {
+  text = "Merger plan\nCompany,Old,New,When\n,Mail,Chat\nAsh,PC,\nAsh,PC,Macs,Leeds, York\nAsh,A,B"
+  expect summary(text) == ["6 Ash: A > B"]
+  expect read(text).unread.map(unread => "{unread.line} {unread.reason.cut('.').0}") == [
+    "1 It has no old name",
+    "3 It has no company",
+    "4 It has no new name",
+    "5 It has more cells than there are columns",
+  ]
+}
+
+test "a quote that's never closed stops the whole table" {
+  pasted = read("Ash,Mail,Chat\nAsh,\"PC,Macs\nAsh,Mail,Post")
+  expect pasted.rows.is_empty() and pasted.unread.map(unread => unread.line) == [2]
+}
+
+test "any text can be pasted, and gives no row with a blank name" (text: Text) {
+  expect read(text).rows.all(row => row.old_name.text != "" and row.new_name.text != "")
+}
