@@ -24,7 +24,7 @@ pub fn read(text: Str) -> Pasted {
     return Pasted { unread: [Unread { line: e.line, reason }] }
   }
 
-  heading = lines.first_where(is_heading)
+  heading = copy lines.first_where(is_heading)
   columns: List<Column?> = if heading is some(found) {
     found.cells.map(cell => column_for(cell))
   } else {

@@ -1,0 +1,66 @@
+// Finds the rows that contradict each other, and keeps them apart from those that can be drilled.
+import ./names { Name, without_repeats }
+import ./rows { Row }
+
+// A row that's kept out of the drill, and the first row that it disagrees with.
+pub data Dispute { row: Row, rival: Row }
+
+// The only way to get one is `audit`, so whatever is drilled has been through that.
+pub type Audit { pub readonly agreed: List<Row>, pub readonly disputes: List<Dispute> }
+  claim every a in @agreed {
+    every b in @agreed { not contradicts(a, b) }
+  }
+  claim every dispute in @disputes { contradicts(dispute.row, dispute.rival) }
+
+// Two rows contradict each other if they send the same ticket to different places. One with no
+// condition takes every ticket, so it leaves none for another row.
+pub fn contradicts(a: Row, b: Row) -> Bool {
+  a.old_name.same_as(b.old_name)
+    and not a.new_name.same_as(b.new_name)
+    and share_a_company(a, b)
+    and (a.condition is :always or b.condition is :always or a.condition.same_as(b.condition))
+}
+
+fn share_a_company(a: Row, b: Row) -> Bool {
+  company = a.company else return true
+  b.is_for(company)
+}
+
+pub fn audit(rows: [Row]) -> Audit {
+  // Both sides of a contradiction are kept out, since there's no telling which is the mistake.
+  claim result.agreed == rows.filter(row => not is_disputed(row, rows))
+  claim result.disputes.map(dispute => dispute.row) == rows.filter(row => is_disputed(row, rows))
+
+  var agreed = List<Row>(), disputes = List<Dispute>()
+  for row in rows {
+    if rows.first_where(other => contradicts(row, other)) is some(rival) {
+      disputes.push(Dispute { row, rival })
+    } else {
+      agreed.push(row)
+    }
+  }
+
+  Audit { agreed, disputes }
+}
+
+spec fn is_disputed(row: Row, rows: [Row]) -> Bool { rows.any(other => contradicts(row, other)) }
+
+// The companies that have something to drill, in the table's order.
+pub fn Audit.companies(self) -> List<Name> {
+  named = @agreed.filter_map(row => row.company) + @disputes.filter_map(it => it.row.company)
+  without_repeats(named).filter(company => @agreed.any(row => row.is_for(company)))
+}
+
+// Says what's wrong, and how to mend it.
+pub fn Dispute.explanation(self) -> Text {
+  (name, here, there) = (@row.old_name.text, @row.new_name.text, @rival.new_name.text)
+  rival = "line {@rival.line} sends it to {there}"
+  match (@row.condition, @rival.condition) {
+    (:always, :always) =>
+      "{name} goes to {here}, but {rival}. If it was split, give each row a condition."
+    (:always, _) => "{name} always goes to {here}, but {rival} {@rival.condition.text()}. "
+      + "If this row takes what's left, write “otherwise” as its condition."
+    (_, :always) => "{name} goes to {here} {@row.condition.text()}, but {rival} in every case."
+    else => "{name} goes to {here} {@row.condition.text()}, but {rival} in the same case."
+  }
+}

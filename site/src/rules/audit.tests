@@ -1,0 +1,46 @@
+import ./paste
+
+fn audited(lines: [Str]) -> Audit { audit(paste.read(lines.join("\n")).rows) }
+
+fn disputed_lines(lines: [Str]) -> List<Int> { audited(lines).disputes.map(it => it.row.line) }
+
+test "both sides of a contradiction are kept out, however they're spelled" {
+  found = audited(["Ash,Mail,Chat", "Ash,PC,Desk", "ASH, mail ,Post"])
+  expect found.agreed.map(row => row.line) == [2]
+  expect found.disputes.map(it => (it.row.line, it.rival.line)) == [(1, 3), (3, 1)]
+}
+
+test "splits, combinations, swaps and repeats aren't contradictions" {
+  expect disputed_lines(["Ash,PC,Macs,Mac", "Ash,PC,Phones,phone", "Ash,PC,Desk,otherwise"]) == []
+  expect disputed_lines(["Ash,Mail,Chat", "Ash,Diary,Chat"]) == []
+  expect disputed_lines(["Ash,Red,Blue", "Ash,Blue,Red"]) == []
+  expect disputed_lines(["Ash,Mail,Chat", "Ash,Mail,chat", "Ash,Mail,Chat,VIP"]) == []
+}
+
+test "a name may mean something else at the other company, unless a row is for both" {
+  expect disputed_lines(["Ash,Atlas,Wiki", "Elm,Atlas,Sales"]) == []
+  expect disputed_lines(["Both,Atlas,Wiki", "Elm,Atlas,Sales", "Ash,Atlas,Wiki"]) == [1, 2]
+}
+
+test "a split needs a different condition on each row" {
+  expect disputed_lines(["Ash,PC,Macs,Mac", "Ash,PC,Desk"]) == [1, 2]
+  expect disputed_lines(["Ash,PC,Macs,Mac", "Ash,PC,Desk,if mac", "Ash,PC,Tel,phone"]) == [1, 2]
+  expect disputed_lines(["Ash,PC,Macs,else", "Ash,PC,Desk,otherwise"]) == [1, 2]
+}
+
+test "each dispute says what's wrong" {
+  found = audited(["Ash,PC,Macs,Mac", "Ash,PC,Desk", "Elm,A,B,VIP", "Elm,A,C,VIP"])
+  expect found.disputes.map(dispute => dispute.explanation()) == [
+    "PC goes to Macs if Mac, but line 2 sends it to Desk in every case.",
+    "PC always goes to Desk, but line 1 sends it to Macs if Mac. "
+      + "If this row takes what's left, write “otherwise” as its condition.",
+    "A goes to B if VIP, but line 4 sends it to C in the same case.",
+    "A goes to C if VIP, but line 3 sends it to B in the same case.",
+  ]
+}
+
+test "a company is offered only if it has a row to drill" {
+  lines: List<Str> = ["Ash,A,B", "ash,C,D", "Elm,A,B", "Elm,A,C"]
+  expect audited(lines).companies().map(name => name.text) == ["Ash"]
+  expect audited(lines + ["Both,E,F"]).companies().map(name => name.text) == ["Ash", "Elm"]
+}
