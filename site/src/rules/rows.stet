@@ -16,3 +16,16 @@ pub fn Row.is_for(self, company: Name) -> Bool {
 }
 
 pub fn Row.company_text(self) -> Text { @company?.text else "Both" }
+
+// Progress is filed under this, so it outlasts a reordering of the table, and starts over for a row
+// whose destination is changed. No name has a tab in it.
+pub fn Row.id(self) -> Text {
+  condition = if @condition is :only_if(phrase) { "if {phrase.key}" } else { @condition.text() }
+  "{@old_name.key}\t{condition}\t{@new_name.key}"
+}
+
+pub fn Row.repeats(self, other: Row) -> Bool {
+  @old_name.same_as(other.old_name)
+    and @new_name.same_as(other.new_name)
+    and @condition.same_as(other.condition)
+}

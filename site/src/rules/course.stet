@@ -1,0 +1,48 @@
+// The table as one former company sees it. All that's asked of a learner comes from their own
+// company's course, which is how a name that both companies used gets the learner's meaning.
+import ./audit { Audit, contradicts }
+import ./names { Name, without_repeats }
+import ./rows { Row }
+
+pub type Course {
+  pub readonly company: Name,
+  pub readonly routes: List<Row>,   // These are the rows to drill.
+  pub readonly written: List<Row>,  // These are all its rows, with repeats and contradictions.
+  pub readonly others: List<Row>,   // These belong to the other company alone.
+}
+  claim every route in @routes { route.is_for(@company) and @written.has(route) }
+  claim every a in @routes {
+    every b in @routes { not contradicts(a, b) }
+  }
+
+pub fn Course.new(table: Audit, company: Name) -> Course {
+  claim result.company == company
+  claim every route in result.routes { table.agreed.has(route) }
+  claim every row in table.agreed {
+    if row.is_for(company) { result.routes.any(route => route.repeats(row)) }
+  }
+
+  var routes = List<Row>()
+  for row in table.agreed {
+    if row.is_for(company) and not routes.any(route => route.repeats(row)) { routes.push(row) }
+  }
+
+  Course {
+    company,
+    routes,
+    written: (table.agreed + table.disputes.map(it => it.row)).filter(row => row.is_for(company)),
+    others: table.agreed.filter(row => not row.is_for(company)),
+  }
+}
+
+// Every name that can be given as an answer. Old and new ones are mixed in alphabetical order, so
+// that nothing but memory tells them apart.
+pub fn Course.directory(self) -> List<Name> {
+  rows = @routes + @others
+  names = rows.map(row => row.new_name) + rows.map(row => row.old_name)
+  without_repeats(names).sorted_by(name => name.key)
+}
+
+pub fn Course.is_new_name(self, name: Name) -> Bool {
+  @routes.any(row => row.new_name.same_as(name)) or @others.any(row => row.new_name.same_as(name))
+}

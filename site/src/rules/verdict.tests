@@ -1,0 +1,50 @@
+import ./helpers { course_of }
+
+const lines: List<Str> = [
+  "Ash,Atlas,Wiki", "Elm,Atlas,Sales", "Ash,PC,Macs,it's a Mac", "Ash,PC,PC,otherwise",
+  "Ash,Mail,Chat", "Ash,Diary,Chat", "Ash,Guard,Office", "Elm,Virus,Guard",
+]
+
+// Answers a ticket for the row on this line, as someone from this company.
+fn outcome(company: Str, line: Int, typed: Str) -> (Verdict, Text) {
+  course = course_of(company, lines)
+  route = course.routes.first_where(row => row.line == line) else panic("that line is drilled")
+  answer = Answer.queue(Name(typed))
+  (judge(route, answer), explain(course, route, answer))
+}
+
+test "the old name is a habit, and any other wrong name isn't" {
+  expect outcome("Ash", 5, "chat") == (:right, "")
+  expect outcome("Ash", 5, "Mail") == (:habit, "Mail was right at Ash. That name is gone.")
+  expect outcome("Ash", 5, "Wiki") == (:unknown, "Wiki is in use, but for other work.")
+}
+
+test "where two names were combined, only the ticket's own is a habit" {
+  expect outcome("Ash", 5, "Diary")
+    == (:unknown, "Diary is an old name, but this ticket wouldn't have gone there at Ash either.")
+}
+
+test "a name that both companies used is read by the learner's background" {
+  expect outcome("Ash", 1, "Wiki").0 == :right and outcome("Elm", 2, "Sales").0 == :right
+  expect outcome("Ash", 1, "Sales")
+    == (:unknown, "That's where Elm's Atlas went. At Ash it meant something else.")
+  expect outcome("Ash", 5, "Virus")
+    == (:unknown, "Virus is an old name from the other company, so it isn't a habit of yours.")
+}
+
+test "a name that lives on in one branch of a split is right there, and a habit in the other" {
+  expect outcome("Ash", 4, "PC").0 == :right
+  expect outcome("Ash", 3, "PC")
+    == (:habit, "PC was right at Ash. Now it only takes these when no other case applies.")
+  expect outcome("Ash", 4, "Macs") == (:unknown, "PC was split, and Macs takes it if it's a Mac.")
+}
+
+test "a name that changed its meaning is a habit only for those who used it" {
+  expect outcome("Ash", 7, "Guard")
+    == (
+      :habit,
+      "Guard was right at Ash. The name is still in use, but it means something else now.",
+    )
+  expect outcome("Elm", 8, "Guard").0 == :right
+  expect outcome("Elm", 2, "Guard").0 == :unknown
+}
