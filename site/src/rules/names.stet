@@ -54,6 +54,28 @@ pub fn Condition.same_as(self, other: Condition) -> Bool {
   }
 }
 
+pub fn Condition.phrase(self) -> Name? {
+  if self is :only_if(phrase) { phrase } else { none }
+}
+
+// Whether a ticket that meets this condition might meet a narrower one too, as "a laptop" might be
+// "a laptop on loan". A phrase that adds a "not" is no narrower: it's the opposite.
+pub fn Condition.could_include(self, narrower: Name) -> Bool {
+  :only_if(phrase) = self else return self is :otherwise
+  (mine, theirs) = (words_of(phrase), words_of(narrower))
+  mine.all(word => theirs.has(word))
+    and mine.any(is_denial) == theirs.any(is_denial)
+    and not theirs.all(word => mine.has(word))
+}
+
+fn words_of(phrase: Name) -> List<Text> {
+  phrase.key.replace(",", " ").words().list().map(word => Text(word))
+}
+
+fn is_denial(word: Text) -> Bool {
+  word is "no" | "not" | "without" or word.ends_with("n't") or word.ends_with("n’t")
+}
+
 pub fn Condition.text(self) -> Text {
   match self {
     :always => ""
