@@ -1,0 +1,168 @@
+// What's known of one learner's grip on one route. An old habit and a name that isn't known yet
+// each have a ladder of retests, and an answer of one kind never moves the other kind's ladder.
+import json { Json }
+import ./verdict { Verdict }
+
+// A habit comes back once the new name has had time to fade, and when there's no time to think. So
+// each of its retests waits longer than the last, and has a shorter clock.
+pub table HabitStep | gap: Duration | time_limit: Duration | label: Str {
+  minute            | 1m            | 15s                  | "1 min"
+  hour              | 1h            | 12s                  | "1 hour"
+  days              | 48h           | 10s                  | "2 days"
+  week              | 168h          | 8s                   | "1 week"
+}
+
+// A name that's simply not known needs repeating soon, and calmly.
+pub table LessonStep | gap: Duration | label: Str {
+  moment             | 30s           | "30 sec"
+  minutes            | 10m           | "10 min"
+  day                | 24h           | "1 day"
+}
+
+pub table next_habit_step(step: HabitStep) -> HabitStep? {
+  :minute => :hour
+  :hour   => :days
+  :days   => :week
+  :week   => none
+}
+
+pub table next_lesson_step(step: LessonStep) -> LessonStep? {
+  :moment  => :minutes
+  :minutes => :day
+  :day     => none
+}
+
+claim every step: HabitStep {
+  if next_habit_step(step) is some(next) {
+    next.gap > step.gap and next.time_limit < step.time_limit
+  }
+}
+
+claim every habit: HabitStep {
+  every lesson: LessonStep {
+    if Int(habit) == Int(lesson) { habit.gap > lesson.gap }
+  }
+}
+
+// The retest that's waited for, and when the wait began.
+pub data Habit { step: HabitStep, since: Moment }
+pub data Lesson { step: LessonStep, since: Moment }
+
+pub data Memory {
+  habit: Habit? = none,
+  lesson: Lesson? = none,
+  answered_at: Moment? = none,
+  rights: u32 = 0,
+  slips: u32 = 0,   // These are the answers that were old habits.
+  misses: u32 = 0,  // These are the ones that were never right, and "I don't know".
+  timeouts: u32 = 0,
+}
+
+pub Memory is Json
+
+pub fn Habit.due_at(self) -> Moment { @since + @step.gap }
+pub fn Lesson.due_at(self) -> Moment { @since + @step.gap }
+
+// A wait that began in the future was timed by a wrong clock, and mustn't hold a retest off for
+// years. The minute allows for a clock that's a little behind.
+fn is_over(since: Moment, due_at: Moment, now: Moment) -> Bool { now >= due_at or now < since - 1m }
+
+pub fn Memory.is_new(self) -> Bool { @answered_at is none }
+
+pub fn Memory.is_habit_due(self, now: Moment) -> Bool {
+  @habit is some(habit) and is_over(habit.since, habit.due_at(), now)
+}
+
+pub fn Memory.is_lesson_due(self, now: Moment) -> Bool {
+  @lesson is some(lesson) and is_over(lesson.since, lesson.due_at(), now)
+}
+
+pub fn Memory.after(self, verdict: Verdict, was_timed: Bool, now: Moment) -> Memory {
+  // Each answer is counted once, as what it was.
+  claim result.rights == @rights + (if verdict == :right { 1 } else { 0 })
+  claim result.slips == @slips + (if verdict == :habit { 1 } else { 0 })
+  claim result.misses == @misses + (if verdict == :unknown { 1 } else { 0 })
+  claim result.timeouts == @timeouts + (if verdict == :too_slow { 1 } else { 0 })
+
+  // A mistake starts its own ladder over, and leaves the other on its step.
+  claim if verdict == :habit {
+    result.habit == Habit { step: :minute, since: now } and result.lesson?.step == @lesson?.step
+  }
+
+  claim if verdict == :unknown {
+    result.lesson == Lesson { step: :moment, since: now } and result.habit?.step == @habit?.step
+  }
+
+  // Nobody is said to have a habit that they haven't shown.
+  claim if @habit is none and verdict != :habit { result.habit is none }
+
+  // Short of another slip, a habit moves by one step for a right answer that beat the clock after
+  // the whole gap, and otherwise stays. So it can't be crammed away.
+  claim if @habit is some(habit) and verdict != :habit {
+    is_passed = verdict == :right and was_timed and now >= habit.since + habit.step.gap
+    result.habit?.step == (if is_passed { next_habit_step(habit.step) } else { some(habit.step) })
+  }
+
+  // Any answer brings the name to mind, so a habit's gap is counted from the latest.
+  claim if result.habit is some(habit) { habit.since == now }
+
+  Memory {
+    habit: @habit_after(verdict, was_timed, now),
+    lesson: @lesson_after(verdict, now),
+    answered_at: now,
+    rights: @rights + one_if(verdict == :right),
+    slips: @slips + one_if(verdict == :habit),
+    misses: @misses + one_if(verdict == :unknown),
+    timeouts: @timeouts + one_if(verdict == :too_slow),
+  }
+}
+
+fn one_if(condition: Bool) -> u32 {
+  if condition { 1 } else { 0 }
+}
+
+fn Memory.habit_after(self, verdict: Verdict, was_timed: Bool, now: Moment) -> Habit? {
+  if verdict == :habit { return Habit { step: :minute, since: now } }
+  habit = try @habit
+  is_passed = verdict == :right and was_timed and now >= habit.due_at()
+  Habit { step: if is_passed { try next_habit_step(habit.step) } else { habit.step }, since: now }
+}
+
+fn Memory.lesson_after(self, verdict: Verdict, now: Moment) -> Lesson? {
+  if verdict == :unknown { return Lesson { step: :moment, since: now } }
+
+  // A first answer may have been a lucky guess, so it's checked the next day.
+  if @lesson is none and @is_new() and verdict != :habit {
+    return Lesson { step: :day, since: now }
+  }
+
+  lesson = try @lesson
+  if verdict == :right and now >= lesson.due_at() {
+    return Lesson { step: try next_lesson_step(lesson.step), since: now }
+  }
+
+  // Extra practice doesn't put a lesson off.
+  if verdict == :right and not @is_lesson_due(now) { return lesson }
+  Lesson { ..lesson, since: now }
+}
+
+pub table Standing | label: Str {
+  settled          | "Settled"
+  confirming       | "Right so far"
+  unknown          | "Not learned yet"
+  habit            | "Old habit"
+  fresh            | "Not asked yet"
+}
+
+// Whether the name was missed, and hasn't been got right twice since.
+pub fn Memory.is_unknown(self) -> Bool { @lesson is some(lesson) and lesson.step != :day }
+
+// A route may be on both ladders at once. It then stands as a habit, which takes longer to clear.
+pub fn Memory.standing(self) -> Standing {
+  claim (result == :settled) == (not @is_new() and @habit is none and @lesson is none)
+
+  if @habit is not none { return :habit }
+  if @is_unknown() { return :unknown }
+  if @lesson is not none { return :confirming }
+  if @is_new() { :fresh } else { :settled }
+}
