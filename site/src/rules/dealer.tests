@@ -1,0 +1,43 @@
+import ./helpers { course_of }
+import ./names { Name }
+
+const start = Moment.from_seconds(1_800_000_000)
+
+fn course() -> Course {
+  course_of("Ash", ["Ash,A,W", "Ash,B,X", "Ash,C,Y", "Ash,D,Z"])
+}
+
+// Kim has a habit on line 1, missed line 2, got line 3 right, and hasn't met line 4.
+fn kim() -> Learner {
+  var learner = Learner { name: Name("Kim"), company: Name("Ash") }
+  routes = course().routes
+  learner.record(routes[0], :habit, false, start)
+  learner.record(routes[1], :unknown, false, start)
+  learner.record(routes[2], :right, false, start)
+  learner
+}
+
+fn dealt(learner: Learner, wait: Duration, seed: Int) -> (Int, Duration?)? {
+  question = try deal(course(), learner, :steady, [], start + wait, seed)
+  (question.ticket.route.line, question.time_limit)
+}
+
+test "a habit's retest comes first, then a missed name, and then a new one" (seed: Int) {
+  expect dealt(kim(), 0s, seed) == some((4, none))
+  expect dealt(kim(), 30s, seed) == some((2, none))
+  expect dealt(kim(), 1m, seed) == some((1, some(15s)))
+  expect dealt(Learner { ..kim(), has_extra_time: true }, 1m, seed) == some((1, some(30s)))
+}
+
+test "a rush leaves out new names, resting habits and what it has already asked" {
+  lines = ready_routes(course(), kim(), :rush, [], start).map(route => route.line)
+  expect lines == [2, 3]
+  later = ready_routes(course(), kim(), :rush, [course().routes[1]], start + 1m)
+  expect later.map(route => route.line) == [1, 3]
+}
+
+test "the next retest is the earliest of either kind" {
+  expect next_retest(course(), kim()) == start + 30s
+  expect next_retest(course_of("Ash", ["Ash,A,W", "Ash,C,Y"]), kim()) == start + 1m
+  expect next_retest(course_of("Ash", ["Ash,D,Z"]), kim()) is none
+}
