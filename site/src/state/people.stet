@@ -1,0 +1,24 @@
+// The technicians, and which of them is at this tab.
+import storage
+import ../rules/learner { Learner }
+import ../rules/names { Name }
+import ../rules/roster { Roster }
+import ./changeover
+
+live roster = storage.slot("roster", Roster {})
+
+// A help desk's computers are often shared, so each visit begins by asking who's there.
+live chosen_id = storage.slot("learner", "", area: :session)
+
+pub live everyone = @roster.value.of_companies(changeover.companies)
+pub live current: Learner? = @everyone.first_where(learner => learner.id() == @chosen_id.value)
+
+pub fn join(typed_name: Str, company: Name) {
+  typed = Name(typed_name)
+  name = if typed.text == "" { Name("Guest") } else { typed }
+  @chosen_id.set(@roster.change(roster => roster.join(name, company)))
+}
+
+pub fn choose(learner: Learner) { @chosen_id.set(learner.id()) }
+
+pub fn leave() { @chosen_id.set("") }

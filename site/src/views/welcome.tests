@@ -1,0 +1,28 @@
+import test_tabs { css, open_tab }
+
+with test_tabs
+
+test "each of the table's companies is offered, with its own old names" {
+  tab = open_tab("/")
+  expect tab.texts(css(".company strong")) == ["Larkspur", "Tidewater"]
+  expect tab.texts(css(".company small"))
+    == ["10 old names in the table", "11 old names in the table"]
+}
+
+test "someone who comes back is offered their own place, and no second one" {
+  tab = open_tab("/")
+  tab.type("Your name", " Kim ")
+  tab.click("I worked at Tidewater")
+  tab.click("Switch person")
+  tab.type("Your name", "KIM")
+  tab.click("I worked at Tidewater")
+  tab.click("Switch person")
+  tab.click("I worked at Larkspur")
+
+  later = open_tab("/")
+  expect later.count(css(".returning button")) == 2
+  expect later.is_visible("Carry on as Guest from Larkspur")
+  later.click("Carry on as Kim from Tidewater")
+  later.reload()
+  expect later.has_text(css("main"), "Kim, formerly of Tidewater")
+}
