@@ -3,6 +3,7 @@ import storage
 import ../rules/learner { Learner }
 import ../rules/names { Name }
 import ../rules/roster { Roster }
+import ../rules/shift { Outcome }
 import ./changeover
 
 live roster = storage.slot("roster", Roster {})
@@ -22,3 +23,11 @@ pub fn join(typed_name: Str, company: Name) {
 pub fn choose(learner: Learner) { @chosen_id.set(learner.id()) }
 
 pub fn leave() { @chosen_id.set("") }
+
+pub fn record(learner_id: Str, outcome: Outcome, now: Moment) {
+  @roster.change(roster => {
+    if edit roster.learners.get(learner_id) is some(learner) {
+      learner.record(outcome.ticket.route, outcome.verdict, outcome.was_timed, now)
+    }
+  })
+}

@@ -1,0 +1,29 @@
+import json
+import test_tabs { BrowserTab, css, open_tab, wait }
+
+// Opens the page as if a manager had already pasted these lines.
+pub fn open_with(lines: [Str]) -> BrowserTab {
+  tab = open_tab("/")
+  tab.store(:local, "table", json.encode(lines.join("\n")))
+  tab
+}
+
+pub fn join(tab: BrowserTab, name: Str, company: Str) {
+  tab.type("Your name", name)
+  tab.click("I worked at {company}")
+}
+
+// Opens the page with Kim from Ash looking at her first ticket.
+pub fn start_shift(lines: [Str]) -> BrowserTab {
+  tab = open_with(lines)
+  join(tab, "Kim", "Ash")
+  tab.click("Start a shift")
+  tab
+}
+
+pub fn route_to(tab: BrowserTab, name: Str) {
+  wait(1s)
+  tab.click(css("[role=option]", text: name))
+}
+
+pub fn text_of(tab: BrowserTab, selector: Str) -> Text { tab.texts(css(selector)).join(" / ") }

@@ -1,0 +1,51 @@
+.picker {
+  display: grid;
+  gap: 0.7rem;
+}
+
+label {
+  font-size: 1.15rem;
+  font-weight: 600;
+}
+
+.field {
+  display: flex;
+  gap: 0.5rem;
+}
+
+.field > * {
+  height: 2.6rem;
+}
+
+.field input {
+  flex: 1;
+  min-width: 0;
+}
+
+.picker :global([role="listbox"]) {
+  display: grid;
+  grid-template-columns: repeat(auto-fill, minmax(6.9rem, 1fr));
+  gap: 0.35rem;
+  max-height: 24rem;
+  padding: 0;
+  overflow-y: auto;
+}
+
+.picker :global([role="option"]) {
+  justify-content: center;
+  min-height: 2.5rem;
+  padding: 0.3rem 0.4rem;
+  border: 1px solid var(--border);
+  border-radius: 8px;
+  background: var(--card);
+  font-size: 0.92rem;
+  text-align: center;
+  overflow-wrap: anywhere;
+  cursor: pointer;
+}
+
+.picker :global([role="option"]:hover),
+.picker:not(.untouched) :global([aria-selected="true"]) {
+  border-color: var(--primary);
+  background: var(--selected);
+}
