@@ -52,6 +52,12 @@ pub fn pause() {
   if edit @shift is some(current) { current.pause() }
 }
 
+// A shift with no answers has nothing to sum up.
+pub fn end() {
+  if edit @shift is some(current) and not current.outcomes.is_empty() { return current.end() }
+  close()
+}
+
 pub fn close() { @shift = none }
 
 task count_down {

@@ -2,22 +2,40 @@
 import icons { Icon }
 import ../rules/course { Course }
 import ../rules/dealer { Question }
+import ../rules/memory { HabitStep, Memory }
 import ../rules/shift { Outcome, Shift }
 import ../rules/verdict { explain }
 import ../state/drill
+import ../state/people
 import ./labels { Route }
 import ./picker { Picker }
+import ./summary { Summary }
 import ./ticket { TicketCard }
 
 pub view ShiftScreen(shift: Shift, course: Course) {
   <section class="shift">
+    if shift.stage is not :over { <Progress shift={shift}/> }
     match shift.stage {
       :asking(question) => <Asking key={shift.outcomes.size} question={question} course={course}/>
       :answered(outcome) => <Answered outcome={outcome} course={course}/>
       :paused => <Paused/>
-      :over => <button on.click={drill.close()}>"Back to my desk"</button>
+      :over => <Summary shift={shift}/>
     }
   </section>
+}
+
+view Progress(shift: Shift) {
+  number = shift.outcomes.size + (if shift.stage is :answered(_) { 0 } else { 1 })
+
+  <header>
+    <h1>
+      if shift.pace == :rush { "Rush hour" } else { "On shift" } <small>" ticket {number}"</small>
+    </h1>
+    <div class="punches" aria-hidden="true">
+      for i, outcome in shift.outcomes key i { <span class="tone-{outcome.verdict.name}"></span> }
+    </div>
+    <button class="ghost" on.click={drill.end()}>"End shift"</button>
+  </header>
 }
 
 view Asking(question: Question, course: Course) {
@@ -50,6 +68,9 @@ view Answered(outcome: Outcome, course: Course) {
           <p class="explanation">{explain(course, route, outcome.answer)}</p>
         }
         <Route route={route}/>
+        if people.current is some(learner) {
+          <p class="outlook muted">{outlook(learner.memory_of(route))}</p>
+        }
       </div>
       <button class="primary" autofocus aria-describedby="feedback" on.click={drill.go_on()}>
         "Continue" <Icon name={icons.corner_down_left}/>
@@ -65,6 +86,20 @@ fn headline(outcome: Outcome) -> Text {
     :habit => "It's {destination} now."
     :unknown | :too_slow => "It goes to {destination}."
   }
+}
+
+// Says what's next for the route that was just answered.
+fn outlook(memory: Memory) -> Text {
+  if memory.lesson is some(lesson) and memory.is_unknown() {
+    return "It comes back after {lesson.step.label}, with no clock."
+  }
+
+  if memory.habit is some(habit) {
+    return "Retest {Int(habit.step) + 1} of {HabitStep.all.size} comes after {habit.step.label}, against the clock."
+  }
+
+  if memory.lesson is not none { return "One more check, a day on, and it's settled." }
+  if memory.slips > 0 { "That habit is beaten." } else { "This name is settled." }
 }
 
 view Paused() {

@@ -28,12 +28,14 @@ test "the old name is stamped as a habit" {
   route_to(tab, "Mail")
   expect text_of(tab, ".stamp") == "Old habit" and text_of(tab, ".feedback h2") == "It's Chat now."
   expect text_of(tab, ".explanation") == "Mail was right at Ash. That name is gone."
+  expect text_of(tab, ".outlook") == "Retest 1 of 4 comes after 1 min, against the clock."
 }
 
 test "a name that was never right isn't a habit, and comes back with no clock" {
   tab = start_shift(mail)
   route_to(tab, "Post")
   expect text_of(tab, ".stamp") == "Not learned yet"
+  expect text_of(tab, ".outlook") == "It comes back after 30 sec, with no clock."
   wait(30s)
   tab.click("Continue")
   expect tab.count(css(".countdown")) == 0
@@ -83,6 +85,7 @@ test "an answer stops the clock" {
   route_to(tab, "Chat")
   wait(1m)
   expect text_of(tab, ".stamp") == "Routed"
+  expect text_of(tab, ".outlook") == "Retest 2 of 4 comes after 1 hour, against the clock."
 }
 
 test "hiding the page puts a timed ticket back, and the next has a whole clock" {
