@@ -37,6 +37,14 @@ main {
   overflow-wrap: break-word;
 }
 
+main > header {
+  display: flex;
+  flex-wrap: wrap;
+  align-items: center;
+  justify-content: space-between;
+  gap: 1rem;
+}
+
 h1, h2, h3, p { margin: 0 }
 h1 { font-size: 2.1rem }
 h2 { font-size: 1.4rem }

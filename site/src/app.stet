@@ -2,6 +2,7 @@ import icons { Icon }
 import site
 import ./state/drill
 import ./state/people
+import ./views/desk { Desk }
 import ./views/shift { ShiftScreen }
 import ./views/welcome { Welcome }
 
@@ -12,16 +13,18 @@ view Page() {
     <header>
       <a class="brand" href="./"><Icon name={icons.signpost}/>"Unlearning the Old Names"</a>
     </header>
-    <main>
-      if drill.shift is some(shift) and drill.course is some(course) {
-        <ShiftScreen shift={shift} course={course}/>
-      } else if people.current is some(learner) {
-        <button on.click={drill.start(:steady)}>"Start a shift"</button>
-        <h1>"{learner.name.text}, formerly of {learner.company.text}"</h1>
-        <button on.click={people.leave()}>"Switch person"</button>
-      } else {
-        <Welcome/>
-      }
-    </main>
+    <main><Drill/></main>
   </div>
+}
+
+view Drill() {
+  if people.current is some(learner) and drill.course is some(course) {
+    if drill.shift is some(shift) {
+      <ShiftScreen shift={shift} course={course}/>
+    } else {
+      <Desk learner={learner} course={course}/>
+    }
+  } else {
+    <Welcome/>
+  }
 }

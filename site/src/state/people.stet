@@ -31,3 +31,11 @@ pub fn record(learner_id: Str, outcome: Outcome, now: Moment) {
     }
   })
 }
+
+pub fn set_extra_time(learner_id: Str, has_extra_time: Bool) {
+  @roster.change(roster => {
+    if edit roster.learners.get(learner_id) is some(learner) {
+      learner.has_extra_time = has_extra_time
+    }
+  })
+}

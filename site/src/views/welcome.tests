@@ -24,5 +24,5 @@ test "someone who comes back is offered their own place, and no second one" {
   expect later.is_visible("Carry on as Guest from Larkspur")
   later.click("Carry on as Kim from Tidewater")
   later.reload()
-  expect later.has_text(css("main"), "Kim, formerly of Tidewater")
+  expect later.is_visible("Kim's desk") and later.is_visible("Formerly of Tidewater")
 }

@@ -1,0 +1,91 @@
+// A technician's own screen between shifts: what's waiting, and how they stand.
+import icons { Icon }
+import ../rules/course { Course }
+import ../rules/dealer
+import ../rules/learner { Learner }
+import ../rules/progress { Progress, Waiting }
+import ../rules/waits
+import ../state/drill
+import ../state/people
+import ./ladders { Ladders }
+import ./standings { Standings }
+
+pub view Desk(learner: Learner, course: Course) {
+  var now = Clock.now()
+  live progress = Progress(course, learner)
+
+  task keep_time {
+    loop {
+      await sleep(1s)
+      @now = Clock.now()
+    }
+  }
+
+  <header>
+    <hgroup>
+      <h1>"{learner.name.text}'s desk"</h1>
+      <p>"Formerly of {course.company.text}"</p>
+    </hgroup>
+    <button on.click={people.leave()}><Icon name={icons.users}/>"Switch person"</button>
+  </header>
+  <div class="offers">
+    <Inbox
+      waiting={@progress.waiting(@now)}
+      next_in={dealer.next_retest(course, learner).map(due_at => due_at - @now)}
+    />
+    <Rush learner={learner} ready={dealer.ready_routes(course, learner, :rush, [], @now).size}/>
+  </div>
+  <Standings progress={@progress}/>
+  <Ladders progress={@progress} now={@now}/>
+}
+
+view Inbox(waiting: Waiting, next_in: Duration?) {
+  <section class="paper inbox">
+    if waiting.total() > 0 {
+      <h2>"{waiting.total().with_noun("ticket is", "tickets are")} waiting"</h2>
+      <p>{describe(waiting)}</p>
+    } else if next_in is some(left) {
+      <h2>"The next ticket is due in {waits.describe(left)}"</h2>
+      <p>"The wait is part of the test. You can close this page and come back."</p>
+    } else {
+      <h2>"Every name is settled"</h2>
+      <p>"Try a rush now and then, to see whether they hold."</p>
+    }
+    <button class="primary" disabled={waiting.total() == 0} on.click={drill.start(:steady)}>
+      "Start a shift"
+    </button>
+  </section>
+}
+
+fn describe(waiting: Waiting) -> Text {
+  var parts = List<Text>()
+  if waiting.retests > 0 {
+    parts.push(waiting.retests.with_noun("timed retest", "timed retests"))
+  }
+
+  if waiting.reviews > 0 { parts.push("{waiting.reviews} to review") }
+  if waiting.fresh > 0 { parts.push("{waiting.fresh} new") }
+  parts.join(" · ")
+}
+
+view Rush(learner: Learner, ready: Int) {
+  <section class="rush">
+    <h2><Icon name={icons.timer}/>"Rush hour"</h2>
+    <p>
+      "{learner.time_allowed(dealer.rush_limit).seconds()} seconds a ticket, to flush out hidden habits. "
+      "It uses names that you've met, apart from habits that are waiting for a retest."
+    </p>
+    <div class="row">
+      <button disabled={ready == 0} on.click={drill.start(:rush)}>"Start a rush"</button>
+      <label>
+        <input
+          type="checkbox"
+          role="switch"
+          checked={learner.has_extra_time}
+          on.change={people.set_extra_time(learner.id(), checked)}
+        />
+        "Double every clock"
+      </label>
+    </div>
+  </section>
+}
