@@ -24,7 +24,11 @@ pub view Desk(learner: Learner, course: Course) {
   <header>
     <hgroup>
       <h1>"{learner.name.text}'s desk"</h1>
-      <p>"Formerly of {course.company.text}"</p>
+      <p>
+        <span>"Formerly of {course.company.text}"</span>
+        " · "
+        <a href="?show=map">"Study what changed"</a>
+      </p>
     </hgroup>
     <button on.click={people.leave()}><Icon name={icons.users}/>"Switch person"</button>
   </header>

@@ -86,6 +86,14 @@ h1 small {
   font-size: clamp(1.5rem, 3vw, 2rem);
 }
 
+.feedback :global(.diagram) {
+  max-width: 26rem;
+  padding: 0.7rem 1rem;
+  border: 1px solid var(--border);
+  border-radius: 12px;
+  background: var(--card);
+}
+
 .explanation {
   font-size: 1.1rem;
 }

@@ -2,12 +2,13 @@
 import icons { Icon }
 import ../rules/course { Course }
 import ../rules/dealer { Question }
+import ../rules/families { branches_of }
 import ../rules/memory { HabitStep, Memory }
 import ../rules/shift { Outcome, Shift }
 import ../rules/verdict { explain }
 import ../state/drill
 import ../state/people
-import ./labels { Route }
+import ./diagram { Diagram }
 import ./picker { Picker }
 import ./summary { Summary }
 import ./ticket { TicketCard }
@@ -67,7 +68,7 @@ view Answered(outcome: Outcome, course: Course) {
         if outcome.verdict is :habit | :unknown and outcome.answer is :queue(_) {
           <p class="explanation">{explain(course, route, outcome.answer)}</p>
         }
-        <Route route={route}/>
+        <Diagram family={branches_of(course, route.old_name)} marked={route.line}/>
         if people.current is some(learner) {
           <p class="outlook muted">{outlook(learner.memory_of(route))}</p>
         }
