@@ -1,8 +1,10 @@
 import icons { Icon }
 import site
+import widgets/toasts
 import ./state/drill
 import ./state/people
 import ./views/desk { Desk }
+import ./views/editor { TableEditor }
 import ./views/map { NameMap }
 import ./views/shift { ShiftScreen }
 import ./views/welcome { Welcome }
@@ -12,6 +14,7 @@ const config = site.Config { base: "./" }
 table Screen | label: Str     | icon: icons.Drawing {
   drill      | "Drill"        | icons.ticket
   map        | "What changed" | icons.split
+  table      | "Table"        | icons.table_2
 }
 
 view Page(show: Screen = :drill) at "/" {
@@ -38,9 +41,11 @@ view Page(show: Screen = :drill) at "/" {
       match show {
         :drill => <Drill/>
         :map => <NameMap/>
+        :table => <TableEditor/>
       }
     </main>
   </div>
+  <toasts.ToastList/>
 }
 
 view Drill() {

@@ -1,5 +1,6 @@
 // The table that's being drilled. It's kept as the text that was pasted.
 import storage
+import widgets/toasts
 import ../rules/audit { audit }
 import ../rules/paste
 
@@ -11,3 +12,15 @@ pub live text = @saved.value
 pub live is_sample = @text == sample
 pub live audited = audit(paste.read(@text).rows)
 pub live companies = @audited.companies()
+
+// The table that this replaces may be the only copy, so it can be had back.
+pub action replace(table: Text) {
+  overlap if running
+
+  earlier = copy @text
+  @saved.set(table)
+  if await toasts.show_with_button("The drill now uses this table.", "Undo", kind: :success)
+      and @text == table {
+    @saved.set(earlier)
+  }
+}

@@ -55,6 +55,12 @@ view ChooseCompany() {
         <Company company={company} on.choose={people.join(@name, company)}/>
       }
     </div>
+    if changeover.is_sample {
+      <p class="muted">
+        "These two companies are made up. Managing a real merger? "
+        <a href="?show=table">"Paste in your own table."</a>
+      </p>
+    }
   </section>
 }
 

@@ -1,0 +1,150 @@
+// Where a manager pastes the table. The drill keeps its old one until the new one is put to use.
+import icons { Icon }
+import storage
+import uploads
+import extra/code_view { CodeField, Mark }
+import widgets/toasts
+import ../rules/report { Report }
+import ../state/changeover
+import ./findings { Findings, RowsAsRead }
+
+// Edits that aren't in use yet outlast a reload, and a visit to another screen.
+live unsaved = storage.slot<Text?>("draft", none, area: :session)
+
+pub view TableEditor() {
+  <header>
+    <hgroup>
+      <h1>"The old-to-new table"</h1>
+      <p>"Paste it from a spreadsheet, a CSV file or a wiki. It stays in this browser."</p>
+    </hgroup>
+  </header>
+  <Editor key={changeover.text}/>
+}
+
+view Editor() {
+  var draft = @unsaved.value else changeover.text
+  live report = Report(@draft)
+  live is_edited = @draft != changeover.text
+
+  task keep_draft {
+    restart on @draft
+
+    @unsaved.set(if @is_edited { @draft } else { none })
+  }
+
+  action open_file(file: File) {
+    restart if running
+
+    text = await Files.read_text(file) else {
+      toasts.show(
+        "That file isn't UTF-8 text. Try copying its cells and pasting them.",
+        kind: :error,
+      )
+      return
+    }
+
+    // A text field has only one kind of line break, and the report's lines have to match its own.
+    @draft = text.replace("\r\n", "\n").replace("\r", "\n")
+  }
+
+  fn put_to_use() {
+    @unsaved.set(none)
+    changeover.replace(@draft)
+  }
+
+  fn go_to(line: Int) {
+    lines_above = @draft.split('\n').list()[..line - 1]
+    Window.focus("table")
+    Window.place_caret("table", lines_above.map(above => "{above}\n").join(""))
+  }
+
+  <section class="stack">
+    <div class="row">
+      <button
+        class="primary"
+        disabled={not @is_edited or not @report.is_usable()}
+        on.click={put_to_use()}
+      >
+        "Use this table"
+      </button>
+      <span class="status" class.warning={@is_edited} class.success={not @is_edited}>
+        if @is_edited {
+          "Not in use yet"
+        } else if changeover.is_sample {
+          "The sample is in use"
+        } else {
+          "In use"
+        }
+      </span>
+      <div class="row end tools">
+        if @is_edited {
+          <button class="ghost" on.click={@draft = changeover.text}>"Discard edits"</button>
+        }
+        <button
+          class="ghost"
+          disabled={@draft == changeover.sample}
+          on.click={@draft = changeover.sample}
+        >
+          "Load the sample"
+        </button>
+        <button
+          class="ghost"
+          on.click={
+            @draft = ""
+            Window.focus("table")
+          }
+        >
+          "Clear"
+        </button>
+        <uploads.FileButton
+          accept=".csv,.tsv,.txt,.md"
+          multiple={false}
+          on.files={for file in value { open_file(file) }}
+        >
+          <Icon name={icons.file_up}/>"Open a file"
+        </uploads.FileButton>
+      </div>
+    </div>
+    <CodeField
+      id="table"
+      aria-label="Table"
+      value={edit @draft}
+      marks={marks_for(@report, @draft)}
+    />
+  </section>
+  <div class="advice">
+    <Findings report={@report} on.go_to={go_to(value)}/>
+    <Guide/>
+  </div>
+  if not @report.drilled.is_empty() { <RowsAsRead rows={@report.drilled}/> }
+}
+
+fn marks_for(report: Report, text: Str) -> List<Mark> {
+  lines = text.lines()
+  report.problems.filter_map(problem => {
+    line = try lines.get(problem.line - 1)
+    Mark { line: problem.line, start: 0, end: line.size }
+  })
+}
+
+view Guide() {
+  <section class="guide">
+    <h2>"The columns"</h2>
+    <dl>
+      <dt>"Company"</dt>
+      <dd>"Whose name it was, or “Both”."</dd>
+      <dt>"Old name"</dt>
+      <dd>"The system or queue as that company knew it."</dd>
+      <dt>"New name"</dt>
+      <dd>"Where its tickets go now."</dd>
+      <dt>"When"</dt>
+      <dd>
+        "For a name that split, give each branch a row and a condition. One may say “otherwise”."
+      </dd>
+      <dt>"Examples"</dt>
+      <dd>
+        "Subjects for tickets, with semicolons between them. Without any, a ticket mentions the old name."
+      </dd>
+    </dl>
+  </section>
+}

@@ -1,0 +1,96 @@
+import test_tabs { BrowserTab, css, open_tab, role }
+import ./helpers { join, route_to, start_shift, text_of }
+
+with test_tabs
+
+const field = css("textarea")
+
+fn paste_table(tab: BrowserTab, lines: [Str]) {
+  tab.click(css("nav a", text: "Table"))
+  tab.type(field, lines.join("\n"))
+}
+
+test "the sample's contradiction is reported" {
+  tab = open_tab("/")
+  tab.click("Paste in your own table.")
+  expect text_of(tab, ".findings h2") == "22 rows to drill, for Larkspur and Tidewater"
+  expect text_of(tab, ".findings li button") == "Line 22 / Line 23"
+  expect tab.is_disabled("Use this table")
+}
+
+test "contradictory rows are reported, and never reach the drill" {
+  tab = open_tab("/")
+  paste_table(tab, [
+    "Ash\tTel\tVoice",
+    "Ash\tMail\tChat\tVIP\tA; B",
+    "Ash\tFax",
+    "Ash\ttel\tMobile",
+  ])
+  expect text_of(tab, ".kept-out") == "3 lines are kept out of the drill."
+  expect tab.texts(css(".findings li span")) == [
+    "Contradiction. Tel goes to Voice, but line 4 sends it to Mobile. If it was split, give each row a condition.",
+    "Unreadable. It has no new name.",
+    "Contradiction. tel goes to Mobile, but line 1 sends it to Voice. If it was split, give each row a condition.",
+  ]
+  expect text_of(tab, "tbody td") == "2 / Ash / Mail / Chat / if VIP / 2"
+  tab.click("Line 3")
+  expect tab.is_focused(field)
+
+  tab.click("Use this table")
+  tab.click("Drill")
+  join(tab, "Kim", "Ash")
+  tab.click("Start a shift")
+  expect text_of(tab, "[role=option]") == "Chat / Mail"
+  route_to(tab, "Chat")
+  tab.click("Continue")
+  expect text_of(tab, "h1") == "1 of 1 routed"
+}
+
+test "a table with nothing to drill can't be used" {
+  tab = open_tab("/")
+  for text in ["", "hello", "Both,Mail,Chat", "Ash,A,B\nAsh,A,C", "Ash,\"A,B"] {
+    paste_table(tab, [text])
+    expect tab.is_visible("Nothing to drill yet") and tab.is_disabled("Use this table")
+  }
+}
+
+test "edits are kept through a reload, but aren't drilled until they're put to use" {
+  tab = open_tab("/")
+  paste_table(tab, ["Ash,Mail,Chat"])
+  tab.click("Drill")
+  expect tab.is_visible("I worked at Larkspur")
+  tab.visit("/?show=table")
+  expect tab.value(field) == "Ash,Mail,Chat" and tab.is_visible("Not in use yet")
+  tab.click("Discard edits")
+  tab.reload()
+  expect tab.is_visible("The sample is in use")
+}
+
+test "a table that's replaced can be had back" {
+  tab = start_shift(["Ash,Mail,Chat"])
+  paste_table(tab, ["Elm,Post,Wiki"])
+  tab.click("Use this table")
+  expect tab.is_visible("In use")
+  tab.click("Undo")
+  expect tab.value(field) == "Ash,Mail,Chat" and tab.is_visible("In use")
+}
+
+test "progress outlasts an edit, except on a row whose destination changes" {
+  tab = start_shift(["Ash,Mail,Chat", "Ash,PC,Desk"])
+  for _ in 0..2 {
+    route_to(tab, if text_of(tab, ".ticket h2").ends_with("PC") { "PC" } else { "Mail" })
+    tab.click("Continue")
+  }
+
+  paste_table(tab, ["Ash,PC,Bench", "Both,mail,chat"])
+  tab.click("Use this table")
+  tab.click("Drill")
+  expect text_of(tab, ".habits .tape") == "mail" and text_of(tab, ".inbox p") == "1 new"
+}
+
+test "a file can be opened, and a third company is queried" {
+  tab = open_tab("/?show=table")
+  tab.add_file("names.csv", "text/csv", "Ash,A,B\r\nElm,A,B\r\nElmm,C,D\r\n".bytes)
+  tab.type(css("input[type=file]"), "names.csv")
+  expect tab.is_visible("That's 3 companies. Is one of them misspelled?")
+}
