@@ -1,8 +1,10 @@
 import icons { Icon }
 import site
+import widgets/dialog
 import widgets/toasts
 import ./state/drill
 import ./state/people
+import ./state/sharing
 import ./views/desk { Desk }
 import ./views/editor { TableEditor }
 import ./views/map { NameMap }
@@ -45,6 +47,7 @@ view Page(show: Screen = :drill) at "/" {
       }
     </main>
   </div>
+  if sharing.offered is not none { <OfferedTable/> }
   <toasts.ToastList/>
 }
 
@@ -58,4 +61,21 @@ view Drill() {
   } else {
     <Welcome/>
   }
+}
+
+// This can't be a `dialog.confirm`, which takes the arrival of a link in an open tab for Back, and
+// declines.
+view OfferedTable() {
+  <dialog.AlertDialog
+    class="confirm"
+    aria-labelledby="offer"
+    on.close={sharing.answer_offer(false)}
+  >
+    <h2 id="offer">"Use the table from this link?"</h2>
+    <p>"It replaces the one in this browser. Progress is kept for the rows that are the same."</p>
+    <div class="confirm-buttons">
+      <button on.click={sharing.answer_offer(false)}>"Keep mine"</button>
+      <button class="primary" on.click={sharing.answer_offer(true)}>"Use the link's table"</button>
+    </div>
+  </dialog.AlertDialog>
 }

@@ -6,6 +6,7 @@ import extra/code_view { CodeField, Mark }
 import widgets/toasts
 import ../rules/report { Report }
 import ../state/changeover
+import ../state/sharing
 import ./findings { Findings, RowsAsRead }
 
 // Edits that aren't in use yet outlast a reload, and a visit to another screen.
@@ -17,6 +18,9 @@ pub view TableEditor() {
       <h1>"The old-to-new table"</h1>
       <p>"Paste it from a spreadsheet, a CSV file or a wiki. It stays in this browser."</p>
     </hgroup>
+    <button disabled={@unsaved.value is not none} on.click={sharing.copy_link()}>
+      <Icon name={icons.link}/>"Copy a link for the team"
+    </button>
   </header>
   <Editor key={changeover.text}/>
 }
