@@ -9,6 +9,7 @@ import ./views/desk { Desk }
 import ./views/editor { TableEditor }
 import ./views/map { NameMap }
 import ./views/shift { ShiftScreen }
+import ./views/team { Team }
 import ./views/welcome { Welcome }
 
 const config = site.Config { base: "./" }
@@ -17,6 +18,7 @@ table Screen | label: Str     | icon: icons.Drawing {
   drill      | "Drill"        | icons.ticket
   map        | "What changed" | icons.split
   table      | "Table"        | icons.table_2
+  team       | "Team"         | icons.users
 }
 
 view Page(show: Screen = :drill) at "/" {
@@ -44,10 +46,12 @@ view Page(show: Screen = :drill) at "/" {
         :drill => <Drill/>
         :map => <NameMap/>
         :table => <TableEditor/>
+        :team => <Team/>
       }
     </main>
   </div>
   if sharing.offered is not none { <OfferedTable/> }
+  <dialog.ConfirmDialog/>
   <toasts.ToastList/>
 }
 

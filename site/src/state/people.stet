@@ -1,5 +1,6 @@
 // The technicians, and which of them is at this tab.
 import storage
+import widgets/dialog
 import ../rules/learner { Learner }
 import ../rules/names { Name }
 import ../rules/roster { Roster }
@@ -38,4 +39,18 @@ pub fn set_extra_time(learner_id: Str, has_extra_time: Bool) {
       learner.has_extra_time = has_extra_time
     }
   })
+}
+
+pub action ask_to_remove(learner_id: Text, name: Text) {
+  skip if running
+
+  is_sure = await dialog.confirm(
+    "Remove {name}?",
+    detail: "All of their progress in this browser is erased.",
+    accept: "Remove",
+    is_destructive: true,
+  )
+  if is_sure {
+    @roster.change(roster => roster.learners.retain((id, _) => id != learner_id))
+  }
 }

@@ -1,0 +1,52 @@
+import test_tabs { BrowserTab, css }
+import ./helpers { join, open_with, route_to, text_of }
+
+with test_tabs
+
+const lines: List<Str> = ["Both,Mail,Chat,,1", "Ash,PC,Desk,,2", "Elm,PC,Bench,,2"]
+
+// Someone answers both of their tickets, and leaves.
+fn drill(tab: BrowserTab, name: Str, company: Str, first: Str, second: Str) {
+  join(tab, name, company)
+  tab.click("Start a shift")
+  for _ in 0..2 {
+    route_to(tab, if text_of(tab, ".ticket h2") == "1" { first } else { second })
+    tab.click("Continue")
+  }
+
+  tab.click("Back to my desk")
+  tab.click("Switch person")
+}
+
+test "the team's habits and unknown names are counted apart, by person and by company" {
+  set_time_limit(2m)
+  tab = open_with(lines)
+  drill(tab, "Kim", "Ash", "Mail", "PC")
+  drill(tab, "Bo", "Ash", "Chat", "PC")
+  drill(tab, "Lee", "Elm", "Chat", "Desk")
+  tab.click("Team")
+  expect text_of(tab, ".people td b") == "Bo / Kim / Lee"
+  expect text_of(tab, ".people td:nth-child(3)") == "1 / 2 / 0"
+  expect text_of(tab, ".people td:nth-child(4)") == "0 / 0 / 1"
+  expect text_of(tab, ".people td:nth-child(5)") == "0 of 2 / 0 of 2 / 0 of 2"
+  expect tab.texts(css(".troubles td:not(:empty)")) == [
+    "PC → Desk", "Ash", "2", "0",
+    "Mail → Chat", "Ash", "1", "0",
+    "PC → Bench", "Elm", "0", "1",
+  ]
+}
+
+test "someone is removed only after a yes" {
+  tab = open_with(lines)
+  join(tab, "Kim", "Ash")
+  tab.click("Team")
+  expect tab.is_visible("No name is giving trouble just now.")
+  tab.click("Remove Kim of Ash")
+  tab.click("Cancel")
+  expect text_of(tab, ".people td b") == "Kim"
+  tab.click("Remove Kim of Ash")
+  tab.click("Remove")
+  expect tab.is_visible("Nobody has drilled this table here yet")
+  tab.click("Drill")
+  expect tab.is_visible("I worked at Ash")
+}
