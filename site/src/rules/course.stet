@@ -43,6 +43,10 @@ pub fn Course.directory(self) -> List<Name> {
   without_repeats(names).sorted_by(name => name.key)
 }
 
-pub fn Course.is_new_name(self, name: Name) -> Bool {
-  @routes.any(row => row.new_name.same_as(name)) or @others.any(row => row.new_name.same_as(name))
+// The routes of either company that lead to a name.
+pub fn Course.routes_into(self, name: Name) -> List<Row> {
+  @routes.filter(row => row.new_name.same_as(name))
+    + @others.filter(row => row.new_name.same_as(name))
 }
+
+pub fn Course.is_new_name(self, name: Name) -> Bool { not @routes_into(name).is_empty() }

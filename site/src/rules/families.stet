@@ -93,7 +93,7 @@ pub fn Family.warnings(self, course: Course) -> List<Text> {
   var warnings = List<Text>()
   for name in @old_names() {
     if has_new_meaning(course, name) {
-      sources = (course.routes + course.others).filter(row => row.new_name.same_as(name))
+      sources = course.routes_into(name)
       warnings.push("{name.text} now takes what was {owned_names(sources)}.")
     }
 

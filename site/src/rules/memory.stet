@@ -69,6 +69,12 @@ fn is_over(since: Moment, due_at: Moment, now: Moment) -> Bool { now >= due_at o
 
 pub fn Memory.is_new(self) -> Bool { @answered_at is none }
 
+pub fn Memory.is_later_than(self, other: Memory) -> Bool {
+  mine = @answered_at else return false
+  theirs = other.answered_at else return true
+  mine > theirs
+}
+
 pub fn Memory.is_habit_due(self, now: Moment) -> Bool {
   @habit is some(habit) and is_over(habit.since, habit.due_at(), now)
 }

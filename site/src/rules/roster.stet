@@ -16,6 +16,10 @@ pub fn Roster.join(edit self, name: Name, company: Name) -> Text {
   learner.id()
 }
 
+pub fn Roster.take_in(edit self, learner: Learner) {
+  @learners.get_or_insert(learner.id(), learner).merge(learner)
+}
+
 // Those whose company isn't in the table are left out, but their progress is kept.
 pub fn Roster.of_companies(self, companies: [Name]) -> List<Learner> {
   @learners.values().filter(learner => companies.any(company => company.same_as(learner.company)))

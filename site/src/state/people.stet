@@ -41,6 +41,8 @@ pub fn set_extra_time(learner_id: Str, has_extra_time: Bool) {
   })
 }
 
+pub fn take_in(learner: Learner) { @roster.change(roster => roster.take_in(learner)) }
+
 pub action ask_to_remove(learner_id: Text, name: Text) {
   skip if running
 

@@ -7,6 +7,7 @@ import ../rules/progress { Progress, Waiting }
 import ../rules/waits
 import ../state/drill
 import ../state/people
+import ../state/progress_files
 import ./ladders { Ladders }
 import ./standings { Standings }
 
@@ -30,7 +31,12 @@ pub view Desk(learner: Learner, course: Course) {
         <a href="?show=map">"Study what changed"</a>
       </p>
     </hgroup>
-    <button on.click={people.leave()}><Icon name={icons.users}/>"Switch person"</button>
+    <div class="row">
+      <button class="ghost" on.click={progress_files.download(learner)}>
+        <Icon name={icons.download}/>"Download my progress"
+      </button>
+      <button on.click={people.leave()}><Icon name={icons.users}/>"Switch person"</button>
+    </div>
   </header>
   <div class="offers">
     <Inbox

@@ -1,11 +1,13 @@
 // The manager's view of everyone's progress.
 import avatar { Avatar }
 import icons { Icon }
+import uploads
 import extra/data_table
 import ../rules/names { Name }
 import ../rules/team { Person, Trouble }
 import ../state/changeover
 import ../state/people
+import ../state/progress_files
 import ./labels { NewName, OldName }
 
 pub view Team() {
@@ -14,13 +16,17 @@ pub view Team() {
       <h1>"The team"</h1>
       <p>"A habit needs more drilling. A name that isn't learned needs explaining."</p>
     </hgroup>
+    <uploads.FileButton accept=".json" on.files={for file in value { progress_files.add(file) }}>
+      <Icon name={icons.file_up}/>"Add progress files"
+    </uploads.FileButton>
   </header>
   if people.everyone.is_empty() {
     <div class="empty">
       <h2>"Nobody has drilled this table here yet"</h2>
       <p>
         "Each technician appears once they've picked a company in "
-        <a href="?show=drill">"the drill"</a> "."
+        <a href="?show=drill">"the drill"</a> ". "
+        "Those at other computers can download their progress, for you to add here."
       </p>
     </div>
   } else {

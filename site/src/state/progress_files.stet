@@ -1,0 +1,29 @@
+// With no server, progress gets to a manager, or to another computer, in a file.
+import browser
+import json
+import widgets/toasts
+import ../rules/learner { Learner }
+import ./changeover
+import ./people
+
+pub fn download(learner: Learner) {
+  Files.download(
+    File([json.encode(learner)], "{learner.name.text} from {learner.company.text}.json")
+  )
+}
+
+pub action add(file: File) {
+  queue if running
+
+  text = await Files.read_text(file)
+  learner = json.try_decode<Learner>(text else "")
+    else return toasts.show("{Files.name(file)} isn't a progress file.", kind: :error)
+
+  (name, company) = (learner.name.text, learner.company.text)
+  if not changeover.companies.any(known => known.same_as(learner.company)) {
+    return toasts.show("{name} is from {company}, which isn't in this table.", kind: :error)
+  }
+
+  people.take_in(learner)
+  toasts.show("{name}'s progress is added.", kind: :success)
+}

@@ -1,0 +1,45 @@
+import test_tabs { BrowserTab, css, open_tab, wait }
+import ../views/helpers { open_with, route_to, start_shift, text_of }
+
+with test_tabs
+
+fn download_progress(tab: BrowserTab) -> List<u8> {
+  tab.click("End shift")
+  tab.click("Back to my desk")
+  tab.click("Download my progress")
+  tab.downloads().last()?.body else panic("a file was downloaded")
+}
+
+fn add_progress(tab: BrowserTab, name: Str, bytes: [u8]) {
+  tab.add_file(name, "application/json", bytes)
+  tab.type(css("input[type=file]"), name)
+}
+
+test "a file brings progress to a manager, and an older one doesn't undo it" {
+  set_time_limit(2m)
+  kim = start_shift(["Ash,Mail,Chat"])
+  route_to(kim, "Chat")
+  earlier = download_progress(kim)
+  kim.click("Start a rush")
+  route_to(kim, "Mail")
+  later = download_progress(kim)
+
+  manager = open_tab("/?show=team", browser: "manager")
+  add_progress(manager, "early.json", earlier)
+  expect manager.is_visible("Kim is from Ash, which isn't in this table.")
+  manager.store(:local, "table", `"Ash,Mail,Chat"`)
+  for (name, bytes, habits) in [
+    ("a.json", earlier, "0"),
+    ("b.json", later, "1"),
+    ("c.json", earlier, "1"),
+  ] {
+    add_progress(manager, name, bytes)
+    expect text_of(manager, ".people td b, .people td:nth-child(3)") == "Kim / {habits}"
+  }
+}
+
+test "a file of another kind is turned down" {
+  tab = open_tab("/?show=team")
+  add_progress(tab, "notes.json", `{"name": "Kim"}`.bytes)
+  expect tab.is_visible("notes.json isn't a progress file.") and tab.count(css(".people")) == 0
+}
