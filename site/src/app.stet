@@ -1,4 +1,5 @@
 import icons { Icon }
+import router
 import site
 import widgets/dialog
 import widgets/toasts
@@ -21,7 +22,15 @@ table Screen | label: Str     | icon: icons.Drawing {
   team       | "Team"         | icons.users
 }
 
-view Page(show: Screen = :drill) at "/" {
+// The screen is named in the query and not the path, so that any static host can serve the page.
+live screen_shown = Screen.from_name(router.query("show") else "") else :drill
+
+view Home() at "/" { <Frame show={@screen_shown}/> }
+
+// A host may also serve it as index.html.
+view Elsewhere() at else { <Frame show={@screen_shown}/> }
+
+view Frame(show: Screen) {
   // A clock mustn't run on a screen that isn't showing.
   task pause_drill {
     run while show != :drill
@@ -56,6 +65,13 @@ view Page(show: Screen = :drill) at "/" {
 }
 
 view Drill() {
+  // On a phone, the button that was pressed may be a long way down the page.
+  task start_at_top {
+    restart on people.current?.id(), drill.shift?.stage
+
+    Window.scroll("html", 0, 0)
+  }
+
   if people.current is some(learner) and drill.course is some(course) {
     if drill.shift is some(shift) {
       <ShiftScreen shift={shift} course={course}/>

@@ -36,6 +36,7 @@ pub fn go_on() {
   if edit @shift is some(current) and current.stage is not :asking(_) {
     current.go_on(own_course, learner, Clock.now(), Random.below(1 << 30))
     @dealt_at = Clock.monotonic()
+    @seconds_left = @time_limit?.seconds() else 0
   }
 }
 

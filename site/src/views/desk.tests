@@ -95,7 +95,7 @@ test "a name can be a habit and not learned at once" {
   wait(1s)
   tab.click("I don't know")
   tab.reload()
-  expect text_of(tab, ".tally") == "1 slip / 1 miss"
+  expect text_of(tab, ".tally") == "1 slip / 1 miss, and counted as a habit"
   expect text_of(tab, ".due") == "in 1 minute / in 30 seconds"
 }
 

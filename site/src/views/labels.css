@@ -32,4 +32,5 @@
   align-items: center;
   gap: 0.2rem 0.4rem;
   color: var(--muted-foreground);
+  overflow-wrap: anywhere;
 }

@@ -41,9 +41,10 @@ view Unknowns(progress: Progress, now: Moment) {
     }
     for entry in progress.unknowns() key entry.route.line {
       lesson = entry.memory.lesson else continue
+      misses = Int(entry.memory.misses).with_noun("miss", "misses")
       <Rung
         route={entry.route}
-        tally={Int(entry.memory.misses).with_noun("miss", "misses")}
+        tally={if entry.memory.habit is none { misses } else { "{misses}, and counted as a habit" }}
         passed={Int(lesson.step)}
         steps={LessonStep.all.size}
         left={if entry.memory.is_lesson_due(now) { none } else { lesson.due_at() - now }}

@@ -1,5 +1,6 @@
 .picker {
   display: grid;
+  grid-template-columns: minmax(0, 1fr);
   gap: 0.7rem;
 }
 
@@ -26,6 +27,7 @@ label {
   display: grid;
   grid-template-columns: repeat(auto-fill, minmax(6.9rem, 1fr));
   gap: 0.35rem;
+  grid-auto-rows: max-content;
   max-height: 24rem;
   padding: 0;
   overflow-y: auto;
@@ -40,6 +42,7 @@ label {
   background: var(--card);
   font-size: 0.92rem;
   text-align: center;
+  white-space: normal;
   overflow-wrap: anywhere;
   cursor: pointer;
 }
@@ -48,4 +51,9 @@ label {
 .picker:not(.untouched) :global([aria-selected="true"]) {
   border-color: var(--primary);
   background: var(--selected);
+}
+
+@media (max-width: 46rem) {
+  .picker :global([role="listbox"]) { gap: 0.25rem }
+  .picker :global([role="option"]) { min-height: 2.2rem }
 }

@@ -66,12 +66,7 @@ h1 small {
 .fuse div {
   height: 100%;
   background: currentColor;
-  transform-origin: left;
-  animation: burn linear forwards;
-}
-
-@keyframes burn {
-  to { scale: 0 1 }
+  transition: width 0.3s;
 }
 
 .feedback {

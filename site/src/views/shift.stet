@@ -53,7 +53,7 @@ view Countdown(limit: Duration) {
   <div class="countdown" role="timer" aria-label="Time left">
     <Icon name={icons.timer}/>
     <b>"{drill.seconds_left}s"</b>
-    <div class="fuse"><div style.animation-duration="{limit.ms()}ms"></div></div>
+    <div class="fuse"><div style.width="{drill.seconds_left * 100 / limit.seconds()}%"></div></div>
   </div>
 }
 

@@ -3,6 +3,7 @@
   justify-self: center;
   gap: 1.25rem;
   width: min(44rem, 100%);
+  overflow-wrap: anywhere;
   padding: clamp(1rem, 3vw, 2rem);
 }
 
@@ -58,7 +59,10 @@ li {
   font-size: 0.92rem;
 }
 
-button {
-  justify-self: start;
-  height: 2.6rem;
+header {
+  display: flex;
+  flex-wrap: wrap;
+  align-items: center;
+  justify-content: space-between;
+  gap: 0.75rem;
 }

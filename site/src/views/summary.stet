@@ -7,10 +7,11 @@ import ./ticket { verdict_label }
 
 pub view Summary(shift: Shift) {
   <div class="paper summary">
-    <hgroup>
+    <header>
       <h1>"{shift.count(:right)} of {shift.outcomes.size} routed"</h1>
-      <p>{advice(shift)}</p>
-    </hgroup>
+      <button class="primary" autofocus on.click={drill.close()}>"Back to my desk"</button>
+    </header>
+    <p class="muted">{advice(shift)}</p>
     <dl>
       for verdict in Verdict.all {
         <div class="tone-{verdict.name}">
@@ -24,7 +25,6 @@ pub view Summary(shift: Shift) {
         if outcome.verdict != :right { <Mistake outcome={outcome}/> }
       }
     </ul>
-    <button class="primary" autofocus on.click={drill.close()}>"Back to my desk"</button>
   </div>
 }
 

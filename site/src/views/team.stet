@@ -75,10 +75,10 @@ view RemoveButton(person: Person) {
 view Troubles(rows: List<Trouble>) {
   live most = rows.map(row => max(row.habits, row.unknowns)).max() else 1
   live columns = [
-    data_table.column("old_name", "Name"),
-    data_table.column("company", "For people from"),
-    data_table.column("habits", "Have the old habit"),
-    data_table.column("unknowns", "Haven't learned it"),
+    data_table.column("old_name", "Name", width: 520),
+    data_table.column("company", "For people from", width: 150),
+    data_table.column("habits", "Have the old habit", width: 170),
+    data_table.column("unknowns", "Haven't learned it", width: 170),
   ]
   live table = data_table.table(rows, row => "{row.line} {row.company}", @columns, is_paged: false)
 

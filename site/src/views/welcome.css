@@ -89,6 +89,10 @@
   margin-right: 0.5rem;
 }
 
+.returning small {
+  color: var(--muted-foreground);
+}
+
 .returning button {
   height: auto;
   padding-block: 0.4rem;
