@@ -16,6 +16,10 @@ data Line { number: Int, cells: List<Text> }
 
 const both_words: List<Text> = ["both", "all", "everyone", "*"]
 
+const filler_words: List<Text> = [
+  "name", "names", "system", "queue", "or", "only", "applies", "split", "ticket", "tickets",
+]
+
 pub fn read(text: Str) -> Pasted {
   // After a broken quote there's no telling where rows end. Half a table could hide a
   // contradiction, so none of it is used.
@@ -78,14 +82,15 @@ fn is_heading(line: Line) -> Bool {
   columns.has(:old_name) and columns.has(:new_name)
 }
 
+// Only a heading's telling word counts, so "Old system or queue name (if any)" is "old".
 fn column_for(heading: Str) -> Column? {
-  words = heading.lower_ascii().replace("_", " ")
-  match words {
+  plain = heading.cut('(').0.lower_ascii().replace("_", " ").replace("/", " ").replace("-", " ")
+  match plain.words().list().filter(word => not filler_words.has(word)).join(" ") {
     "company" | "former company" | "old company" | "team" | "org" | "background" => :company
-    "old" | "old name" | "old queue" | "old system" | "former name" | "from" | "was" => :old_name
-    "new" | "new name" | "new queue" | "new system" | "to" | "now" => :new_name
-    "when" | "if" | "only if" | "condition" | "conditions" => :condition
-    "example" | "examples" | "example ticket" | "example tickets" => :examples
+    "old" | "former" | "legacy" | "previous" | "from" | "was" => :old_name
+    "new" | "merged" | "to" | "now" => :new_name
+    "when" | "if" | "condition" | "conditions" | "rule" => :condition
+    "example" | "examples" | "sample" | "samples" => :examples
     else => none
   }
 }

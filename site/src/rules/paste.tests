@@ -19,6 +19,11 @@ test "headings may be in any order, or missing" {
     == ["1 Ash: Old Mail > New Mail", "2 Elm: A > B"]
 }
 
+test "headings may be wordy" {
+  headings = "Former company,Legacy system/queue,New queue name,Split condition (if any)"
+  expect summary("{headings}\nAsh,PC,Macs,a Mac") == ["2 Ash: PC > Macs if a Mac"]
+}
+
 test "a wiki's table is read without its bars and its rule" {
   expect summary("| Company | Old | New |\n|:--|---|---|\n| Ash | Mail | Chat |")
     == ["3 Ash: Mail > Chat"]
