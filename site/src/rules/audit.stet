@@ -43,6 +43,27 @@ pub fn audit(rows: [Row]) -> Audit {
   Audit { agreed, disputes }
 }
 
+// What must never be thrown out: a split with distinct conditions, names that were combined, and a
+// name that each company used for something of its own.
+pub proof fn fair_rows_agree(a: Row, b: Row) {
+  claim contradicts(a, b) == contradicts(b, a)
+  claim if a.old_name.key != b.old_name.key or a.new_name.key == b.new_name.key {
+    not contradicts(a, b)
+  }
+
+  claim if a.company is some(first) and b.company is some(second) and first.key != second.key {
+    not contradicts(a, b)
+  }
+
+  claim if a.condition is :only_if(first)
+      and b.condition is :only_if(second)
+      and first.key != second.key {
+    not contradicts(a, b)
+  }
+
+  claim if a.condition is :only_if(_) and b.condition is :otherwise { not contradicts(a, b) }
+}
+
 spec fn is_disputed(row: Row, rows: [Row]) -> Bool { rows.any(other => contradicts(row, other)) }
 
 // The companies that have something to drill, in the table's order.

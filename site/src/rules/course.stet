@@ -18,8 +18,15 @@ pub type Course {
 pub fn Course.new(table: Audit, company: Name) -> Course {
   claim result.company == company
   claim every route in result.routes { table.agreed.has(route) }
+
+  // Nobody is drilled on the other company's meaning of a name.
+  claim every route in result.routes { route.company is none or route.company?.key == company.key }
+
+  // Nothing of their own is left out.
   claim every row in table.agreed {
-    if row.is_for(company) { result.routes.any(route => route.repeats(row)) }
+    if row.company is none or row.company?.key == company.key {
+      result.routes.any(route => route.repeats(row))
+    }
   }
 
   var routes = List<Row>()

@@ -37,6 +37,12 @@ pub fn deal(
     (question.time_limit is not none) == (is_retest or pace == :rush)
   }
 
+  // A habit that's due is never passed over for other work.
+  claim if pace == :steady
+      and course.routes.any(route => learner.memory_of(route).is_habit_due(now)) {
+    result is some(question) and learner.memory_of(question.ticket.route).is_habit_due(now)
+  }
+
   var ready = ready_routes(course, learner, pace, asked, now), rng = random.new(seed)
   rng.shuffle(edit ready)
   route = try ready.min_by(route => place_in_line(learner.memory_of(route), now))

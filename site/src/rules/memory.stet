@@ -109,6 +109,9 @@ pub fn Memory.after(self, verdict: Verdict, was_timed: Bool, now: Moment) -> Mem
     result.habit?.step == (if is_passed { next_habit_step(habit.step) } else { some(habit.step) })
   }
 
+  // Only a miss makes a name count as not learned.
+  claim if verdict != :unknown and not @is_unknown() { not result.is_unknown() }
+
   // Any answer brings the name to mind, so a habit's gap is counted from the latest.
   claim if result.habit is some(habit) { habit.since == now }
 

@@ -38,6 +38,8 @@ pub fn make(course: Course, route: Row, seed: Int) -> Ticket {
   proved require course.routes.has(route)
   claim result.route == route and fits(course, result, route)
 
+  claim if route.condition is :only_if(phrase) { result.detail == phrase }
+
   // Nobody is marked wrong for an answer that the ticket allows: going only by what it shows, every
   // route that fits leads to the same place.
   claim every row in course.routes {
