@@ -46,3 +46,27 @@ test "random clicks, typing and reloads break nothing" {
   wait(1s)
   tab.run_random_steps(60)
 }
+
+test "a table of a thousand rows can be pasted, studied and drilled" {
+  set_time_limit(2m)
+  rows = List.filled_by(1000, i => {
+    "{if i % 2 == 0 { "Ash" } else { "Elm" }},Old {i / 4},New {i * 7 % 300},case {i},Problem {i}"
+  })
+
+  tab = open_tab("/?show=table")
+  tab.click("Clear")
+  tab.paste(css("textarea"), rows.join("\n"))
+  expect text_of(tab, ".findings h2") == "1,000 rows to drill, for Ash and Elm"
+  tab.click("Use this table")
+  tab.click("What changed")
+  expect tab.count(css(".wires path")) == 500
+  tab.click("Drill")
+  join(tab, "Kim", "Ash")
+  tab.click("Start a shift")
+  expect tab.is_visible("Type to find the other 450.")
+  row = text_of(tab, ".ticket h2").cut(' ').1?.to_int() else panic("the subject has its row")
+  wait(1s)
+  tab.type("Where does it go now?", "new {row * 7 % 300}")
+  tab.press("enter")
+  expect text_of(tab, ".stamp") == "Routed"
+}
