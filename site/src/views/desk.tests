@@ -99,6 +99,27 @@ test "a name can be a habit and not learned at once" {
   expect text_of(tab, ".due") == "in 1 minute / in 30 seconds"
 }
 
+test "a calm review doesn't pass for a habit's retest, even if that has come due meanwhile" {
+  tab = start_shift(lines[..1])
+  route_to(tab, "Mail")
+  wait(1m)
+  tab.click("Continue")
+  wait(1s)
+  tab.click("I don't know")
+  wait(30s)
+  tab.click("Continue")
+  wait(1m)
+  work_through(tab, ["Chat"])
+  expect tab.count(css(".habits .passed")) == 0 and tab.count(css(".unknowns .passed")) == 1
+
+  // Once both are due, one timed ticket serves for the two.
+  later = come_back(tab, 10m)
+  expect text_of(later, ".inbox h2, .inbox p") == "1 ticket is waiting / 1 timed retest"
+  later.click("Start a shift")
+  work_through(later, ["Chat"])
+  expect later.count(css(".habits .passed")) == 1 and later.count(css(".unknowns .rung")) == 0
+}
+
 test "two people who drill at once in two tabs each keep their own answers" {
   kim = start_shift(lines[..1])
   lee = open_tab("/")

@@ -15,10 +15,14 @@ test "the sample's contradiction is reported" {
   tab.click("Paste in your own table.")
   expect text_of(tab, ".findings h2") == "22 rows to drill, for Larkspur and Tidewater"
   expect text_of(tab, ".findings li button") == "Line 22 / Line 23"
+  expect tab.texts(css("[class*=mark]"))
+      .map(line => Text(line.cut('|').1?.cut('|').0.trim() else ""))
+    == ["Phones", "Phones"]
   expect tab.is_disabled("Use this table")
 }
 
 test "contradictory rows are reported, and never reach the drill" {
+  set_time_limit(2m)
   tab = open_tab("/")
   paste_table(tab, [
     "Ash\tTel\tVoice",

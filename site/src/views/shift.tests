@@ -80,6 +80,12 @@ test "a habit's retest counts down, and runs out" {
   expect text_of(tab, ".stamp") == "Out of time"
 }
 
+test "the fuse is as long as the time that's left" {
+  tab = start_retest()
+  wait(12s)
+  expect tab.attribute(css(".fuse div"), "style") == "width: 20%;"
+}
+
 test "an answer stops the clock" {
   tab = start_retest()
   route_to(tab, "Chat")

@@ -20,6 +20,21 @@ test "a summary counts each kind of answer, and lists the mistakes" {
   expect text_of(tab, ".given") == "You said Wiki / You said Post / You said Mail"
 }
 
+test "the advice follows the kind of mistake" {
+  for (name, words) in [
+    ("Mail", "That's habit"),
+    ("Wiki", "The names that you missed"),
+    ("Chat", "no answer was wrong"),
+  ] {
+    tab = start_shift(["Ash,Mail,Chat", "Elm,Post,Wiki"])
+    route_to(tab, name)
+    tab.click("Continue")
+    expect tab.has_text(css(".summary > p"), words)
+    tab.store(:local, "roster", "\{}")
+    tab.close()
+  }
+}
+
 test "a shift stops at ten tickets" {
   tab = start_shift(List.filled_by(12, i => "Ash,Old {i},Desk").map(line => line[..]))
   for _ in 0..10 {

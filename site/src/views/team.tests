@@ -1,4 +1,4 @@
-import test_tabs { BrowserTab, css }
+import test_tabs { BrowserTab, css, wait }
 import ./helpers { join, open_with, route_to, text_of }
 
 with test_tabs
@@ -34,6 +34,23 @@ test "the team's habits and unknown names are counted apart, by person and by co
     "Mail → Chat", "Ash", "1", "0",
     "PC → Bench", "Elm", "0", "1",
   ]
+
+  widths = [1, 2].map(
+    row => tab.bounding_box(
+      css(".troubles tr:nth-child({row} of :has(.meter)) .tone-habit .meter span")
+    ).width
+  )
+  expect widths == [96.0, 48.0]
+}
+
+test "a name that holds for a day counts as settled" {
+  set_time_limit(2m)
+  tab = open_with(lines)
+  drill(tab, "Kim", "Ash", "Chat", "Desk")
+  wait(24h)
+  drill(tab, "Kim", "Ash", "Chat", "PC")
+  tab.click("Team")
+  expect text_of(tab, ".people td:nth-child(5)") == "1 of 2"
 }
 
 test "someone is removed only after a yes" {
