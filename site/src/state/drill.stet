@@ -7,7 +7,7 @@ import ../rules/verdict { Answer }
 import ./changeover
 import ./people
 
-// An answer that's quicker than this is the second half of a double click on "Next ticket".
+// An answer that's quicker than this is the second half of a double click on "Continue".
 const least_reading_time = 300ms
 
 pub var shift: Shift? = none
@@ -38,6 +38,8 @@ pub fn go_on() {
     @dealt_at = Clock.monotonic()
     @seconds_left = @time_limit?.seconds() else 0
   }
+
+  if @shift?.stage is some(:over) { end() }
 }
 
 pub fn answer(given: Answer) {

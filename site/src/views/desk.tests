@@ -120,6 +120,21 @@ test "a calm review doesn't pass for a habit's retest, even if that has come due
   expect later.count(css(".habits .passed")) == 1 and later.count(css(".unknowns .rung")) == 0
 }
 
+test "a paused shift whose ticket was answered in another tab goes back to the desk" {
+  tab = start_shift(lines[..1])
+  work_through(tab, ["Mail"])
+  wait(61s)
+  tab.click("Start a shift")
+  tab.hide()
+  other = open_tab("/")
+  other.click("Carry on as Kim from Ash")
+  other.click("Start a shift")
+  work_through(other, ["Chat"])
+  tab.show()
+  tab.click("Carry on")
+  expect text_of(tab, ".inbox h2") == "The next ticket is due in 1 hour"
+}
+
 test "two people who drill at once in two tabs each keep their own answers" {
   kim = start_shift(lines[..1])
   lee = open_tab("/")
