@@ -70,12 +70,22 @@ fn is_over(since: Moment, due_at: Moment, now: Moment) -> Bool { now >= due_at o
 pub fn Memory.is_new(self) -> Bool { @answered_at is none }
 
 pub fn Memory.is_later_than(self, other: Memory) -> Bool {
+  claim if result and other.answered_at is some(theirs) {
+    @answered_at is some(mine) and mine > theirs
+  }
+
   mine = @answered_at else return false
   theirs = other.answered_at else return true
   mine > theirs
 }
 
 pub fn Memory.is_habit_due(self, now: Moment) -> Bool {
+  claim if @habit is some(habit) {
+    if now >= habit.since { result == (now >= habit.since + habit.step.gap) }
+  } else {
+    not result
+  }
+
   @habit is some(habit) and is_over(habit.since, habit.due_at(), now)
 }
 
