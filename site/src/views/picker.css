@@ -36,11 +36,12 @@ label {
 .picker :global([role="option"]) {
   justify-content: center;
   min-height: 2.5rem;
-  padding: 0.3rem 0.4rem;
+  padding: 0.15rem;
   border: 1px solid var(--border);
   border-radius: 8px;
   background: var(--card);
   font-size: 0.92rem;
+  line-height: 1.1;
   text-align: center;
   white-space: normal;
   overflow-wrap: anywhere;
@@ -55,5 +56,5 @@ label {
 
 @media (max-width: 46rem) {
   .picker :global([role="listbox"]) { gap: 0.25rem }
-  .picker :global([role="option"]) { min-height: 2.2rem }
+  .picker :global([role="option"]) { min-height: 2.05rem; font-size: 0.88rem }
 }
