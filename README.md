@@ -57,7 +57,10 @@ These are proved for every table, once it has been read into rows.
 - **Contradictory rows are kept out.** Every row that contradicts another is listed as disputed, and
   no other is. A disputed row is never dealt. Splits with distinct conditions, combined names and a
   name that each company used its own way never count as contradictions.
-- **An old progress file can't undo a later answer** when it's merged into someone's progress.
+- **Progress files keep to the same rules.** Every row in a file is taken in, and nobody else's
+  progress changes. A mistake at either computer stands until retests that came after it are passed,
+  and an answer elsewhere moves a habit only if it was a slip or a passed retest there. The order of
+  the files makes no difference, and an old one undoes nothing, unless the clock was put back.
 
 Everything else is only tested: reading the pasted text, deciding that two spellings are one name,
 the wording of tickets and reports, the running clock, saving, links, the map, the totals, and all
@@ -76,6 +79,11 @@ with a table of 1,000 rows.
 - Running out of time is neither a habit nor a miss. The same retest comes again after its gap.
 - Leaving the page puts a timed ticket back, unscored. The drill trusts people not to peek.
 - Progress stays with a row through edits to the table, unless its names or its condition change.
+- When files are added, each of a row's two ladders comes from the computer that saw its latest
+  mistake, going by the computers' own clocks. If both saw it, the one that has passed more retests
+  wins, and a retest's gap is judged by the answers that its computer knew of. Tallies take the
+  larger of the two, since the files may share answers. Mistakes that were saved before they had
+  dates count as older than the rest, and among themselves the larger tally counts as the later.
 - There are no accounts. Whoever uses a browser can see and change all that's in it.
 
 ## The code

@@ -1,6 +1,7 @@
 // A technician, and how far they've got with each route.
 import json { Json }
 import ./memory { Memory }
+import ./merging { merged }
 import ./names { Name }
 import ./rows { Row }
 import ./verdict { Verdict }
@@ -32,13 +33,23 @@ pub fn Learner.time_allowed(self, usual: Duration) -> Duration {
 
 // Takes in the same person's progress from another browser, route by route.
 pub fn Learner.merge(edit self, other: Learner) {
-  // An old file can't undo a later answer.
-  claim every id, mine in old @memories {
-    @memories.get(id) is some(kept) and (kept == mine or kept.is_later_than(mine))
-  }
+  claim @is_merge_of(old self, other)
 
   for id, theirs in other.memories {
-    if @memories.get(id) is some(mine) and not theirs.is_later_than(mine) { continue }
-    @memories[id] = theirs
+    @memories[id] = if @memories.get(id) is some(mine) { merged(mine, theirs) } else { theirs }
   }
+}
+
+// Every route that either side has is taken in, and no other. The rest stays as it was here.
+pub spec fn Learner.is_merge_of(self, here: Learner, file: Learner) -> Bool {
+  @name == here.name
+    and @company == here.company
+    and @has_extra_time == here.has_extra_time
+    and every id: Text {
+      match (here.memories.get(id), file.memories.get(id)) {
+        (some(mine), some(theirs)) => @memories.get(id) == merged(mine, theirs)
+        (mine, none) => @memories.get(id) == mine
+        (none, theirs) => @memories.get(id) == theirs
+      }
+    }
 }

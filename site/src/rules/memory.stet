@@ -56,9 +56,25 @@ pub data Memory {
   slips: u32 = 0,   // These are the answers that were old habits.
   misses: u32 = 0,  // These are the ones that were never right, and "I don't know".
   timeouts: u32 = 0,
+
+  // These tell which of two computers has seen the latest mistake of each kind. Progress that was
+  // saved before they were kept has only the counts.
+  slipped_at: Moment? = none,
+  missed_at: Moment? = none,
 }
 
 pub Memory is Json
+
+// This holds of a new memory, and answers and merges keep it so. It isn't the type's `where`, since
+// one memory that was edited by hand would then make everyone's saved progress unreadable.
+pub spec fn Memory.is_sound(self) -> Bool {
+  (if @habit is some(habit) { @slips > 0 and @answered_at == habit.since })
+    and (if @answered_at is none { @lesson is none and @slips == 0 and @misses == 0 })
+    and (@slipped_at is none or @slips > 0)
+    and (@missed_at is none or @misses > 0)
+}
+
+claim Memory {}.is_sound()
 
 pub fn Habit.due_at(self) -> Moment { @since + @step.gap }
 pub fn Lesson.due_at(self) -> Moment { @since + @step.gap }
@@ -68,16 +84,6 @@ pub fn Lesson.due_at(self) -> Moment { @since + @step.gap }
 fn is_over(since: Moment, due_at: Moment, now: Moment) -> Bool { now >= due_at or now < since - 1m }
 
 pub fn Memory.is_new(self) -> Bool { @answered_at is none }
-
-pub fn Memory.is_later_than(self, other: Memory) -> Bool {
-  claim if result and other.answered_at is some(theirs) {
-    @answered_at is some(mine) and mine > theirs
-  }
-
-  mine = @answered_at else return false
-  theirs = other.answered_at else return true
-  mine > theirs
-}
 
 pub fn Memory.is_habit_due(self, now: Moment) -> Bool {
   claim if @habit is some(habit) {
@@ -124,6 +130,8 @@ pub fn Memory.after(self, verdict: Verdict, was_timed: Bool, now: Moment) -> Mem
 
   // Any answer brings the name to mind, so a habit's gap is counted from the latest.
   claim if result.habit is some(habit) { habit.since == now }
+  claim result.answered_at == now
+  claim if @is_sound() { result.is_sound() }
 
   Memory {
     habit: @habit_after(verdict, was_timed, now),
@@ -133,7 +141,14 @@ pub fn Memory.after(self, verdict: Verdict, was_timed: Bool, now: Moment) -> Mem
     slips: @slips + one_if(verdict == :habit),
     misses: @misses + one_if(verdict == :unknown),
     timeouts: @timeouts + one_if(verdict == :too_slow),
+    slipped_at: if verdict == :habit { stamp_after(@slipped_at, now) } else { @slipped_at },
+    missed_at: if verdict == :unknown { stamp_after(@missed_at, now) } else { @missed_at },
   }
+}
+
+// A new mistake has to count as the latest, even if the clock has been put back.
+fn stamp_after(previous: Moment?, now: Moment) -> Moment {
+  if previous is some(stamp) and stamp >= now { stamp + 1ms } else { now }
 }
 
 fn one_if(condition: Bool) -> u32 {

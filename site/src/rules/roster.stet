@@ -17,7 +17,22 @@ pub fn Roster.join(edit self, name: Name, company: Name) -> Text {
 }
 
 pub fn Roster.take_in(edit self, learner: Learner) {
-  @learners.get_or_insert(learner.id(), learner).merge(learner)
+  claim @learners.get(learner.id()) is some(kept)
+    and if (old @learners).get(learner.id()) is some(here) {
+      kept.is_merge_of(here, learner)
+    } else {
+      kept == learner
+    }
+
+  claim every id: Text {
+    id == learner.id() or @learners.get(id) == (old @learners).get(id)
+  }
+
+  if edit @learners.get(learner.id()) is some(here) {
+    here.merge(learner)
+  } else {
+    @learners[learner.id()] = learner
+  }
 }
 
 // Those whose company isn't in the table are left out, but their progress is kept.

@@ -1,5 +1,5 @@
 import test_tabs { BrowserTab, css, open_tab, wait }
-import ../views/helpers { open_with, route_to, start_shift, text_of }
+import ../views/helpers { join, open_with, route_to, start_shift, text_of }
 
 with test_tabs
 
@@ -35,6 +35,37 @@ test "a file brings progress to a manager, and an older one doesn't undo it" {
   ] {
     add_progress(manager, name, bytes)
     expect text_of(manager, ".people td b, .people td:nth-child(3)") == "Kim / {habits}"
+  }
+}
+
+fn open_elsewhere(browser: Str) -> BrowserTab {
+  tab = open_tab("/", browser: browser)
+  tab.store(:local, "table", `"Ash,Mail,Chat"`)
+  tab
+}
+
+test "a calm answer at another computer doesn't clear a habit, whichever file is added first" {
+  set_time_limit(2m)
+  first = start_shift(["Ash,Mail,Chat"])
+  route_to(first, "Mail")
+  slip = download_progress(first)
+  wait(4s)
+  second = open_elsewhere("second")
+  join(second, "Kim", "Ash")
+  second.click("Start a shift")
+  route_to(second, "Chat")
+  calm = download_progress(second)
+
+  for (browser, files, counts) in [
+    ("ann", [slip, calm], ["1", "1"]),
+    ("bo", [calm, slip], ["0", "1"]),
+  ] {
+    manager = open_elsewhere(browser)
+    manager.click("Team")
+    for i, bytes in files {
+      add_progress(manager, "{i}.json", bytes)
+      expect text_of(manager, ".people td:nth-child(3)") == counts[i]
+    }
   }
 }
 
