@@ -72,6 +72,8 @@ with a table of 1,000 rows.
 - Two rows contradict each other if they send one company's old name to different places, and their
   conditions are the same or one is blank. A blank means "always", so the rest of a split has to say
   "otherwise". Both rows are kept out, and the name's other branches are still drilled.
+- Names and conditions are the same if they differ only in case, spacing, the kind of quote or dash,
+  or invisible characters. Accents and other punctuation count.
 - Conditions are compared by their wording, and aren't understood. If one has all of another's words
   and more, as "a laptop on loan" has, it wins, and the broader one's ticket rules it out. Two
   conditions that mean the same in different words aren't noticed.

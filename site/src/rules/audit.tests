@@ -28,6 +28,12 @@ test "a split needs a different condition on each row" {
   expect disputed_lines(["Ash,PC,Macs,else", "Ash,PC,Desk,otherwise"]) == [1, 2]
 }
 
+test "rows that read alike contradict each other, whatever their apostrophes and dashes" {
+  expect disputed_lines(["Ash,PC,Macs,it's a Mac", "Ash,PC,Desk,it’s a Mac"]) == [1, 2]
+  expect disputed_lines(["Ash,Wi-Fi,Net", "Ash,Wi‑Fi,Radio"]) == [1, 2]
+  expect disputed_lines(["Ash,PC,Kim's Lab", "Ash,PC,Kim’s Lab"]) == []
+}
+
 test "each dispute says what's wrong" {
   found = audited(["Ash,PC,Macs,Mac", "Ash,PC,Desk", "Elm,A,B,VIP", "Elm,A,C,VIP"])
   expect found.disputes.map(dispute => dispute.explanation()) == [

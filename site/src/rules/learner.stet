@@ -2,7 +2,7 @@
 import json { Json }
 import ./memory { Memory }
 import ./merging { merged }
-import ./names { Name }
+import ./names { Name, as_it_reads }
 import ./rows { Row }
 import ./verdict { Verdict }
 
@@ -29,6 +29,18 @@ pub fn Learner.record(edit self, route: Row, verdict: Verdict, was_timed: Bool, 
 
 pub fn Learner.time_allowed(self, usual: Duration) -> Duration {
   if @has_extra_time { usual * 2 } else { usual }
+}
+
+// An earlier version told curly quotes from straight ones, so what it saved may be filed under keys
+// that no row or company has now.
+pub fn Learner.refiled(self) -> Learner {
+  var memories = Map<Text, Memory>()
+  for old_id, memory in @memories {
+    id = old_id.split('\t').list().map(part => as_it_reads(part)).join("\t")
+    memories[id] = if memories.get(id) is some(twin) { merged(twin, memory) } else { memory }
+  }
+
+  Learner { ..self, name: Name(@name.text), company: Name(@company.text), memories }
 }
 
 // Takes in the same person's progress from another browser, route by route.

@@ -9,7 +9,24 @@ pub Name is Json
 
 pub fn Name.new(typed: Str) -> Name {
   text = unicode.words(typed).join(" ")
-  Name { text, key: unicode.name_key(text) }
+  Name { text, key: as_it_reads(unicode.name_key(text)) }
+}
+
+// Word processors and phones swap in their own quotes and dashes, and web pages leave invisible
+// characters in what's copied. None of that makes another name to someone who reads it.
+pub fn as_it_reads(key: Str) -> Text {
+  if key.is_ascii() and not key.has('`') { return key }
+  var plain = ""
+  for char in key.chars {
+    match char {
+      '‘' | '’' | '‚' | '‛' | 'ʼ' | '′' | '`' | '´' => plain.add("'")
+      '“' | '”' | '„' | '\u{201f}' | '\u{2033}' => plain.add("\"")
+      '‐' | '‑' | '‒' | '–' | '—' | '―' | '−' => plain.add("-")
+      else => if not unicode.is_default_ignorable(char) { plain.push_char(char) }
+    }
+  }
+
+  unicode.words(plain).join(" ")
 }
 
 pub fn Name.same_as(self, other: Name) -> Bool { @key == other.key }
@@ -29,7 +46,7 @@ pub fn without_repeats(names: [Name]) -> List<Name> {
 // When a row applies. `:otherwise` takes whatever the name's other rows leave.
 pub type Condition = always | otherwise | only_if(Name)
 
-const always_words: List<Text> = ["", "-", "–", "—", "n/a", "always", "all", "any"]
+const always_words: List<Text> = ["", "-", "n/a", "always", "all", "any"]
 
 const otherwise_words: List<Text> = [
   "otherwise", "else", "other", "default", "anything else", "everything else", "all others",
@@ -37,13 +54,20 @@ const otherwise_words: List<Text> = [
 
 const lead_ins: List<Text> = ["only if ", "only when ", "if ", "when "]
 
+// Only the key decides, so that two cells which read alike give the same condition.
 pub fn Condition.read(cell: Str) -> Condition {
-  phrase = Name(cell.trim().strip_suffix(".") else cell)
-  if always_words.has(phrase.key) { return :always }
-  if otherwise_words.has(phrase.key) { return :otherwise }
-  lead_in = lead_ins.first_where(words => phrase.text.lower_ascii().starts_with(words))
-    else return :only_if(phrase)
-  :only_if(Name(phrase.text[lead_in.size..]))
+  typed = Name(cell)
+  key = without_period(typed.key)
+  if always_words.has(key) { return :always }
+  if otherwise_words.has(key) { return :otherwise }
+  :only_if(Name { text: without_lead_in(without_period(typed.text)), key: without_lead_in(key) })
+}
+
+fn without_period(phrase: Str) -> Text { (phrase.strip_suffix(".") else phrase).trim() }
+
+fn without_lead_in(phrase: Str) -> Text {
+  lead_in = lead_ins.first_where(words => phrase.lower_ascii().starts_with(words)) else ""
+  phrase[lead_in.size..]
 }
 
 pub fn Condition.same_as(self, other: Condition) -> Bool {
@@ -72,9 +96,7 @@ fn words_of(phrase: Name) -> List<Text> {
   phrase.key.replace(",", " ").words().list().map(word => Text(word))
 }
 
-fn is_denial(word: Text) -> Bool {
-  word is "no" | "not" | "without" or word.ends_with("n't") or word.ends_with("n’t")
-}
+fn is_denial(word: Text) -> Bool { word is "no" | "not" | "without" or word.ends_with("n't") }
 
 pub fn Condition.text(self) -> Text {
   match self {
@@ -90,10 +112,20 @@ test "a name ignores case and spacing, and keeps its spelling" {
   expect not Name("Service Desk").same_as(Name("ServiceDesk"))
 }
 
+test "a name ignores the kind of quote or dash, and what can't be seen" {
+  for mark in "‘’‚‛ʼ′`´".chars { expect Name("Kim{mark}s").same_as(Name("Kim's")) }
+  for mark in "“”„\u{201f}\u{2033}".chars { expect Name("13{mark} Mac").same_as(Name("13\" Mac")) }
+  for mark in "‐‑‒–—―−".chars { expect Name("Wi{mark}Fi").same_as(Name("Wi-Fi")) }
+  expect Name("\u{feff}Help\u{ad}desk \u{200b} 2").same_as(Name("Helpdesk 2"))
+  expect Name("Kim’s").text == "Kim’s"
+  for other in ["Kims", "Kim-s", "Kím's"] { expect not Name(other).same_as(Name("Kim's")) }
+}
+
 test "a condition is the same however it's led into" {
   expect Condition.read("If it's a Mac.").same_as(Condition.read("it's a mac"))
+  expect Condition.read("\u{200b}If VIP.\u{200b}").same_as(Condition.read("VIP"))
   expect Condition.read("only when VIP").text() == "if VIP"
   expect Condition.read("iffy cable").text() == "if iffy cable"
-  expect Condition.read(" N/A ") == :always
+  for blank in [" N/A ", "–", "—", "\u{200b}"] { expect Condition.read(blank) == :always }
   expect Condition.read("Anything else.") == :otherwise
 }

@@ -120,14 +120,14 @@ fn cell_in(line: Line, columns: [Column?], column: Column) -> Text {
 }
 
 fn required_name(line: Line, columns: [Column?], column: Column, label: Str) -> Name {
-  cell = cell_in(line, columns, column)
-  if cell == "" {
+  name = Name(cell_in(line, columns, column))
+  if name.key == "" {
     fail Unread { line: line.number, reason: "It has no {label}." }
   }
 
-  Name(cell)
+  name
 }
 
 fn read_examples(cell: Str) -> List<Name> {
-  cell.split(';').list().map(part => Name(part)).filter(example => example.text != "")
+  cell.split(';').list().map(part => Name(part)).filter(example => example.key != "")
 }

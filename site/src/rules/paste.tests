@@ -55,3 +55,7 @@ test "a quote that's never closed stops the whole table" {
 test "any text can be pasted, and gives no row with a blank name" (text: Text) {
   expect read(text).rows.all(row => row.old_name.text != "" and row.new_name.text != "")
 }
+
+test "a name that can't be seen is no name" {
+  expect read("Ash,Mail,\u{200b}").unread.map(unread => unread.reason) == ["It has no new name."]
+}

@@ -6,6 +6,15 @@ import ./names { Name }
 pub data Roster { learners: Map<Text, Learner> = Map() }
 pub Roster is Json
 
+pub fn Roster.read(saved: Str) -> Roster? {
+  var roster = Roster {}
+  for _, learner in (try json.try_decode<Roster>(saved)).learners {
+    roster.take_in(learner.refiled())
+  }
+
+  roster
+}
+
 // Returns the learner's id. Someone who's already here carries on where they left off.
 pub fn Roster.join(edit self, name: Name, company: Name) -> Text {
   claim @learners.has(result)

@@ -7,7 +7,7 @@ import ../rules/roster { Roster }
 import ../rules/shift { Outcome }
 import ./changeover
 
-live roster = storage.slot("roster", Roster {})
+live roster = storage.slot("roster", Roster {}, from_text: Roster.read)
 
 // A help desk's computers are often shared, so each visit begins by asking who's there.
 live chosen_id = storage.slot("learner", "", area: :session)

@@ -3,6 +3,7 @@ import browser
 import json
 import widgets/toasts
 import ../rules/learner { Learner }
+import ../rules/names { Name }
 import ./changeover
 import ./people
 
@@ -20,10 +21,10 @@ pub action add(file: File) {
     else return toasts.show("{Files.name(file)} isn't a progress file.", kind: :error)
 
   (name, company) = (learner.name.text, learner.company.text)
-  if not changeover.companies.any(known => known.same_as(learner.company)) {
+  if not changeover.companies.any(known => known.same_as(Name(company))) {
     return toasts.show("{name} is from {company}, which isn't in this table.", kind: :error)
   }
 
-  people.take_in(learner)
+  people.take_in(learner.refiled())
   toasts.show("{name}'s progress is added.", kind: :success)
 }

@@ -74,3 +74,22 @@ test "a file of another kind is turned down" {
   add_progress(tab, "notes.json", `{"name": "Kim"}`.bytes)
   expect tab.is_visible("notes.json isn't a progress file.") and tab.count(css(".people")) == 0
 }
+
+// The first version wrote this, when a key kept its curly apostrophes and a slip had no date.
+const early_file: Str = embed "early_progress.json"
+const early_table: List<Str> = ["Ash’s,PC,Macs,it’s a Mac", "Ash’s,Mail,Chat"]
+
+test "a file from the first version still finds its rows" {
+  set_time_limit(2m)
+  tab = open_with(early_table)
+  tab.click("Team")
+  add_progress(tab, "early.json", early_file.bytes)
+  expect text_of(tab, ".people td:nth-child(3), .people td:nth-child(4)") == "1 / 1"
+}
+
+test "progress that the first version saved in the browser still finds its rows" {
+  tab = open_with(early_table)
+  tab.store(:local, "roster", `{"learners":{"o’neil\tash’s":` + early_file + "}}")
+  join(tab, "O'Neil", "Ash’s")
+  expect text_of(tab, ".habits .tape, .unknowns .tape") == "PC / Mail"
+}

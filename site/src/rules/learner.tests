@@ -1,0 +1,26 @@
+import ./helpers { course_of }
+
+const start = Moment.from_seconds(1_800_000_000)
+
+test "refiling leaves today's progress where it is" (old_name: Text, when: Text, new_name: Text) {
+  route = Row {
+    line: 1,
+    company: none,
+    old_name: Name(old_name),
+    new_name: Name(new_name),
+    condition: names.Condition.read(when),
+    examples: [],
+  }
+
+  var learner = Learner { name: Name(old_name), company: Name(new_name) }
+  learner.record(route, :habit, false, start)
+  expect learner.refiled() == learner
+}
+
+test "two spellings of a row that were filed apart keep both of their mistakes" {
+  var learner = Learner { name: Name("Kim"), company: Name("Ash") }
+  learner.memories["wi-fi\t\tnet"] = Memory {}.after(:habit, false, start)
+  learner.memories["wi–fi\t\tnet"] = Memory {}.after(:unknown, false, start + 1h)
+  memory = learner.refiled().memory_of(course_of("Ash", ["Ash,Wi–Fi,Net"]).routes[0])
+  expect memory.habit is not none and memory.is_unknown()
+}
