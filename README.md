@@ -51,9 +51,11 @@ These are proved for every table, once it has been read into rows.
   step's clock is only tested.
 - **A name is read by the learner's own background.** They're drilled on all of their company's
   uncontradicted rows and the shared ones, and never on the other company's.
-- **A ticket settles its split.** It carries its row's condition, and a ticket for "otherwise" rules
-  out every other branch. All of the company's drilled rows that match its subject and its detail
-  lead to one place. Ruling out a narrower condition (below) is only tested.
+- **A ticket settles its split.** It carries its row's condition, and never denies it. A ticket with
+  no condition to carry rules out every other branch's, even a contradictory or unreadable one's, and
+  any other rules out the narrower ones. All of the company's drilled rows that match its subject and
+  its detail lead to one place. Making out an unreadable line, and telling which condition is
+  narrower, are only tested.
 - **Contradictory rows are kept out.** Every row that contradicts another is listed as disputed, and
   no other is. A disputed row is never dealt. Splits with distinct conditions, combined names and a
   name that each company used its own way never count as contradictions.
@@ -77,6 +79,8 @@ with a table of 1,000 rows.
 - Conditions are compared by their wording, and aren't understood. If one has all of another's words
   and more, as "a laptop on loan" has, it wins, and the broader one's ticket rules it out. Two
   conditions that mean the same in different words aren't noticed.
+- An unreadable line is taken for a branch of any name that its other cells allow. With no old name,
+  that's any split. If it has too many cells, each way of rejoining one cut cell is ruled out.
 - The other company's old name is a miss and not a habit, since it was never right for this learner.
 - Running out of time is neither a habit nor a miss. The same retest comes again after its gap.
 - Leaving the page puts a timed ticket back, unscored. The drill trusts people not to peek.

@@ -1,12 +1,17 @@
 // Finds the rows that contradict each other, and keeps them apart from those that can be drilled.
 import ./names { Name, without_repeats }
+import ./paste { Pasted, Unread }
 import ./rows { Row }
 
 // A row that's kept out of the drill, and the first row that it disagrees with.
 pub data Dispute { row: Row, rival: Row }
 
 // The only way to get one is `audit`, so whatever is drilled has been through that.
-pub type Audit { pub readonly agreed: List<Row>, pub readonly disputes: List<Dispute> }
+pub type Audit {
+  pub readonly agreed: List<Row>,
+  pub readonly disputes: List<Dispute>,
+  pub readonly unread: List<Unread>,
+}
   claim every a in @agreed {
     every b in @agreed { not contradicts(a, b) }
   }
@@ -26,21 +31,24 @@ fn share_a_company(a: Row, b: Row) -> Bool {
   b.is_for(company)
 }
 
-pub fn audit(rows: [Row]) -> Audit {
+pub fn audit(pasted: Pasted) -> Audit {
+  spec read = pasted.rows
+
   // Both sides of a contradiction are kept out, since there's no telling which is the mistake.
-  claim result.agreed == rows.filter(row => not is_disputed(row, rows))
-  claim result.disputes.map(dispute => dispute.row) == rows.filter(row => is_disputed(row, rows))
+  claim result.agreed == read.filter(row => not is_disputed(row, read))
+  claim result.disputes.map(dispute => dispute.row) == read.filter(row => is_disputed(row, read))
+  claim result.unread == pasted.unread
 
   var agreed = List<Row>(), disputes = List<Dispute>()
-  for row in rows {
-    if rows.first_where(other => contradicts(row, other)) is some(rival) {
+  for row in pasted.rows {
+    if pasted.rows.first_where(other => contradicts(row, other)) is some(rival) {
       disputes.push(Dispute { row, rival })
     } else {
       agreed.push(row)
     }
   }
 
-  Audit { agreed, disputes }
+  Audit { agreed, disputes, unread: pasted.unread }
 }
 
 // What must never be thrown out: a split with distinct conditions, names that were combined, and a

@@ -1,6 +1,6 @@
 import ./paste
 
-fn audited(lines: [Str]) -> Audit { audit(paste.read(lines.join("\n")).rows) }
+fn audited(lines: [Str]) -> Audit { audit(paste.read(lines.join("\n"))) }
 
 fn disputed_lines(lines: [Str]) -> List<Int> { audited(lines).disputes.map(it => it.row.line) }
 

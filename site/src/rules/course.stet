@@ -2,13 +2,14 @@
 // company's course, which is how a name that both companies used gets the learner's meaning.
 import ./audit { Audit, contradicts }
 import ./names { Name, without_repeats }
-import ./rows { Row }
+import ./rows { Row, Scrap }
 
 pub type Course {
   pub readonly company: Name,
-  pub readonly routes: List<Row>,   // These are the rows to drill.
-  pub readonly written: List<Row>,  // These are all its rows, with repeats and contradictions.
-  pub readonly others: List<Row>,   // These belong to the other company alone.
+  pub readonly routes: List<Row>,    // These are the rows to drill.
+  pub readonly written: List<Row>,   // These are all its rows, with repeats and contradictions.
+  pub readonly others: List<Row>,    // These belong to the other company alone.
+  pub readonly scraps: List<Scrap>,  // These are from unreadable lines that may be its own.
 }
   claim every route in @routes { route.is_for(@company) and @written.has(route) }
   claim every a in @routes {
@@ -29,6 +30,17 @@ pub fn Course.new(table: Audit, company: Name) -> Course {
     }
   }
 
+  // Tickets are checked against these, so no branch may be missing from them.
+  claim every row in table.agreed + table.disputes.map(it => it.row) {
+    if row.company is none or row.company?.key == company.key { result.written.has(row) }
+  }
+
+  claim every line in table.unread {
+    every scrap in line.scraps {
+      if scrap.company is none or scrap.company?.key == company.key { result.scraps.has(scrap) }
+    }
+  }
+
   var routes = List<Row>()
   for row in table.agreed {
     if row.is_for(company) and not routes.any(route => route.repeats(row)) { routes.push(row) }
@@ -39,6 +51,9 @@ pub fn Course.new(table: Audit, company: Name) -> Course {
     routes,
     written: (table.agreed + table.disputes.map(it => it.row)).filter(row => row.is_for(company)),
     others: table.agreed.filter(row => not row.is_for(company)),
+    scraps: table.unread
+      .flat_map(line => line.scraps)
+      .filter(scrap => (scrap.company else company).same_as(company)),
   }
 }
 

@@ -4,5 +4,5 @@ import ./names { Name }
 import ./paste
 
 pub fn course_of(company: Str, lines: [Str]) -> Course {
-  Course(audit(paste.read(lines.join("\n")).rows), Name(company))
+  Course(audit(paste.read(lines.join("\n"))), Name(company))
 }

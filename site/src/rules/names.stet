@@ -33,6 +33,9 @@ pub fn Name.same_as(self, other: Name) -> Bool { @key == other.key }
 
 // Keeps the first spelling of each name.
 pub fn without_repeats(names: [Name]) -> List<Name> {
+  claim every name in names { result.any(kept => kept.key == name.key) }
+  claim every kept in result { names.has(kept) }
+
   var seen = Set<Text>(), kept = List<Name>()
   for name in names {
     if seen.has(name.key) { continue }
@@ -85,7 +88,7 @@ pub fn Condition.phrase(self) -> Name? {
 // Whether a ticket that meets this condition might meet a narrower one too, as "a laptop" might be
 // "a laptop on loan". A phrase that adds a "not" is no narrower: it's the opposite.
 pub fn Condition.could_include(self, narrower: Name) -> Bool {
-  :only_if(phrase) = self else return self is :otherwise
+  :only_if(phrase) = self else return true
   (mine, theirs) = (words_of(phrase), words_of(narrower))
   mine.all(word => theirs.has(word))
     and mine.any(is_denial) == theirs.any(is_denial)

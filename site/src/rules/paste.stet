@@ -1,10 +1,10 @@
 // Reads a table as a manager would paste it: from a spreadsheet, a CSV file or a wiki page.
 import csv
 import ./names { Condition, Name }
-import ./rows { Row }
+import ./rows { Row, Scrap }
 
 // A line that couldn't be read as a row, and why not.
-pub data Unread { key line: Int, reason: Text }
+pub data Unread { key line: Int, reason: Text, scraps: List<Scrap> = [] }
 
 pub data Pasted { rows: List<Row> = [], unread: List<Unread> = [] }
 
@@ -99,33 +99,54 @@ fn read_row(line: Line, columns: [Column?]) -> Row {
   if line.cells.find_last_where(cell => cell != "") is some(last) and last >= columns.size {
     reason =
       "It has more cells than there are columns. Put quotes round a cell that was cut in two."
-    fail Unread { line: line.number, reason }
+    scraps = ways_to_rejoin(line.cells[..last + 1], columns.size).map(it => read_scrap(it, columns))
+    fail Unread { line: line.number, reason, scraps }
   }
 
-  company = required_name(line, columns, :company, "company")
+  scrap = read_scrap(line.cells, columns)
+  if name_in(line.cells, columns, :company) is none { fail lacks(line, "company", scrap) }
   Row {
     line: line.number,
-    company: if both_words.has(company.key) { none } else { company },
-    old_name: required_name(line, columns, :old_name, "old name"),
-    new_name: required_name(line, columns, :new_name, "new name"),
-    condition: Condition.read(cell_in(line, columns, :condition)),
-    examples: read_examples(cell_in(line, columns, :examples)),
+    company: scrap.company,
+    old_name: scrap.old_name else fail lacks(line, "old name", scrap),
+    new_name: scrap.new_name else fail lacks(line, "new name", scrap),
+    condition: scrap.condition,
+    examples: scrap.examples,
+  }
+}
+
+fn lacks(line: Line, label: Str, scrap: Scrap) -> Unread {
+  Unread { line: line.number, reason: "It has no {label}.", scraps: [scrap] }
+}
+
+// There's no telling which cell was cut, so each column in turn takes the extra ones.
+fn ways_to_rejoin(cells: [Text], width: Int) -> List<List<Text>> {
+  List.filled_by(width, cut => {
+    end = cut + cells.size - width + 1
+    cells[..cut].list() + [cells[cut..end].join(", ")] + cells[end..].list()
+  })
+}
+
+fn read_scrap(cells: [Text], columns: [Column?]) -> Scrap {
+  company = name_in(cells, columns, :company)
+  Scrap {
+    company: if company is some(name) and both_words.has(name.key) { none } else { company },
+    old_name: name_in(cells, columns, :old_name),
+    new_name: name_in(cells, columns, :new_name),
+    condition: Condition.read(cell_in(cells, columns, :condition)),
+    examples: read_examples(cell_in(cells, columns, :examples)),
   }
 }
 
 // A row may leave off its last cells, and a table may leave out a column.
-fn cell_in(line: Line, columns: [Column?], column: Column) -> Text {
+fn cell_in(cells: [Text], columns: [Column?], column: Column) -> Text {
   position = columns.find(column) else return ""
-  line.cells.get(position) else ""
+  cells.get(position) else ""
 }
 
-fn required_name(line: Line, columns: [Column?], column: Column, label: Str) -> Name {
-  name = Name(cell_in(line, columns, column))
-  if name.key == "" {
-    fail Unread { line: line.number, reason: "It has no {label}." }
-  }
-
-  name
+fn name_in(cells: [Text], columns: [Column?], column: Column) -> Name? {
+  name = Name(cell_in(cells, columns, column))
+  if name.key == "" { none } else { name }
 }
 
 fn read_examples(cell: Str) -> List<Name> {

@@ -22,10 +22,9 @@ pub ReadRow is fields.Fields
 pub data Report { companies: List<Name>, drilled: List<ReadRow>, problems: List<Problem> }
 
 pub fn Report.new(text: Str) -> Report {
-  pasted = paste.read(text)
-  table = audit(pasted.rows)
+  table = audit(paste.read(text))
   unread =
-    pasted.unread.map(it => Problem { line: it.line, is_contradiction: false, message: it.reason })
+    table.unread.map(it => Problem { line: it.line, is_contradiction: false, message: it.reason })
   disputes = table.disputes.map(it => Problem {
     line: it.row.line,
     is_contradiction: true,

@@ -29,3 +29,13 @@ pub fn Row.repeats(self, other: Row) -> Bool {
     and @new_name.same_as(other.new_name)
     and @condition.same_as(other.condition)
 }
+
+// What can be made out of a line that isn't a whole row. It's never drilled, but it may be a branch
+// of a split that is. A name that's none could be any.
+pub data Scrap {
+  company: Name?,
+  old_name: Name?,
+  new_name: Name?,
+  condition: Condition,
+  examples: List<Name>,
+}

@@ -1,8 +1,8 @@
 // Makes up a ticket for a route, with all that's needed to tell where it goes.
 import random
 import ./course { Course }
-import ./names { Condition, Name }
-import ./rows { Row }
+import ./names { Condition, Name, without_repeats }
+import ./rows { Row, Scrap }
 
 // What tells the learner which of their old names a ticket is about. An example is the better
 // test, since a habit has to come up by itself.
@@ -38,7 +38,11 @@ pub fn make(course: Course, route: Row, seed: Int) -> Ticket {
   proved require course.routes.has(route)
   claim result.route == route and fits(course, result, route)
 
-  claim if route.condition is :only_if(phrase) { result.detail == phrase }
+  claim if route.condition is :only_if(phrase) {
+    result.detail == phrase
+  } else {
+    result.detail is none
+  }
 
   // Nobody is marked wrong for an answer that the ticket allows: going only by what it shows, every
   // route that fits leads to the same place.
@@ -46,12 +50,24 @@ pub fn make(course: Course, route: Row, seed: Int) -> Ticket {
     if fits(course, result, row) { row.new_name.key == route.new_name.key }
   }
 
-  // A ticket for what's left of a split says that none of the other branches applies.
+  // A ticket says that it isn't for any other branch that it could be taken for, even one that's
+  // contradictory or unreadable.
   claim every row in course.written {
-    if route.condition is :otherwise and row.condition is :only_if(phrase) {
-      if is_other_branch(row, route) { result.ruled_out.has(phrase) }
+    if row.old_name.key == route.old_name.key and row.new_name.key != route.new_name.key {
+      rules_out(result, row.condition)
     }
   }
+
+  claim every scrap in course.scraps {
+    is_of_split = scrap.old_name?.key == route.old_name.key
+      or (scrap.old_name is none and route.condition is not :always)
+    if is_of_split and scrap.new_name?.key != route.new_name.key {
+      rules_out(result, scrap.condition)
+    }
+  }
+
+  // It never denies its own detail.
+  claim every phrase in result.ruled_out { phrase.key != result.detail?.key }
 
   var rng = random.new(seed)
   examples = route.examples.filter(example => is_telling(course, route, example))
@@ -65,6 +81,15 @@ pub fn make(course: Course, route: Row, seed: Int) -> Ticket {
     detail: route.condition.phrase(),
     ruled_out: conditions_to_rule_out(course, route),
     wording: make_wording(edit rng),
+  }
+}
+
+// A ticket with no detail has to deny each condition, and one with a detail, each narrower one.
+spec fn rules_out(ticket: Ticket, condition: Condition) -> Bool {
+  if condition is :only_if(phrase) {
+    if ticket.detail is none or ticket.route.condition.could_include(phrase) {
+      ticket.ruled_out.any(denied => denied.key == phrase.key)
+    }
   }
 }
 
@@ -89,22 +114,29 @@ fn is_telling(course: Course, route: Row, example: Name) -> Bool {
   course.written.all(row => {
     row.old_name.same_as(route.old_name) or not row.examples.any(it => it.same_as(example))
   })
+    and course.scraps.all(scrap => {
+      scrap.old_name?.key == route.old_name.key or not scrap.examples.any(it => it.same_as(example))
+    })
 }
 
 fn is_other_branch(row: Row, route: Row) -> Bool {
   row.old_name.same_as(route.old_name) and not row.new_name.same_as(route.new_name)
 }
 
-// A contradictory branch counts too. Its tickets aren't drilled, but they aren't this route's.
-fn conditions_to_rule_out(course: Course, route: Row) -> List<Name> {
-  var phrases = List<Name>()
-  for row in course.written {
-    :only_if(phrase) = row.condition else continue
-    is_needed = is_other_branch(row, route) and route.condition.could_include(phrase)
-    if is_needed and not phrases.has(phrase) { phrases.push(phrase) }
-  }
+// A line that has lost its old name may belong to any split.
+fn may_be_other_branch(scrap: Scrap, route: Row) -> Bool {
+  if scrap.new_name is some(name) and name.same_as(route.new_name) { return false }
+  old_name = scrap.old_name else return route.condition is not :always
+  old_name.same_as(route.old_name)
+}
 
-  phrases
+// A contradictory or unreadable branch counts too. Its tickets aren't drilled, but they aren't this
+// route's.
+fn conditions_to_rule_out(course: Course, route: Row) -> List<Name> {
+  written = course.written.filter(row => is_other_branch(row, route)).map(row => row.condition)
+  unread = course.scraps.filter(it => may_be_other_branch(it, route)).map(it => it.condition)
+  phrases = (written + unread).filter_map(condition => condition.phrase())
+  without_repeats(phrases.filter(phrase => route.condition.could_include(phrase)))
 }
 
 fn make_wording(edit rng: random.Rng) -> Wording {

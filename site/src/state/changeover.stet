@@ -10,7 +10,7 @@ live saved = storage.slot("table", Text(sample))
 
 pub live text = @saved.value
 pub live is_sample = @text == sample
-pub live audited = audit(paste.read(@text).rows)
+pub live audited = audit(paste.read(@text))
 pub live companies = @audited.companies()
 
 // The table that this replaces may be the only copy, so it can be had back.

@@ -71,6 +71,11 @@ test "a split can be settled from the ticket alone" {
   expect tab.is_visible("Back to my desk")
 }
 
+test "a ticket rules out a branch whose line is unreadable" {
+  tab = start_shift(["Ash,PC,,a Mac", "Ash,PC,Desk,otherwise"])
+  expect text_of(tab, ".details li") == "Not the case: a Mac"
+}
+
 test "a habit's retest counts down, and runs out" {
   tab = start_retest()
   expect text_of(tab, ".countdown") == "15s"
