@@ -49,6 +49,10 @@ These are proved for every table, once it has been read into rows.
   due is dealt first in an ordinary shift, and always has a clock. It moves on only for a right,
   timed answer that comes a whole gap after the last answer for that row. That a ticket gets its own
   step's clock is only tested.
+- **A missed name is retested too.** It moves on one step for a right answer that comes after the
+  step's whole gap, and extra practice doesn't put that off. A right first answer is checked a day
+  later, and no name is settled by a first answer or a wrong one. A wrong clock can't hold a retest
+  of either kind off for more than its gap and a minute.
 - **A name is read by the learner's own background.** They're drilled on all of their company's
   uncontradicted rows and the shared ones, and never on the other company's.
 - **A ticket settles its split.** It carries its row's condition, and never denies it. A ticket with

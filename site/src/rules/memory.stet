@@ -32,6 +32,15 @@ pub table next_lesson_step(step: LessonStep) -> LessonStep? {
   :day     => none
 }
 
+// These are the figures that README.md gives.
+claim HabitStep.all.map(step => step.gap) == [1m, 1h, 24h * 2, 24h * 7]
+claim HabitStep.all.map(step => step.time_limit) == [15s, 12s, 10s, 8s]
+claim LessonStep.all.map(step => step.gap) == [30s, 10m, 24h]
+
+// No step is skipped, and only the last ends its ladder.
+claim every step: HabitStep { next_habit_step(step) == HabitStep.all.get(Int(step) + 1) }
+claim every step: LessonStep { next_lesson_step(step) == LessonStep.all.get(Int(step) + 1) }
+
 claim every step: HabitStep {
   if next_habit_step(step) is some(next) {
     next.gap > step.gap and next.time_limit < step.time_limit
@@ -96,6 +105,12 @@ pub fn Memory.is_habit_due(self, now: Moment) -> Bool {
 }
 
 pub fn Memory.is_lesson_due(self, now: Moment) -> Bool {
+  claim if @lesson is some(lesson) {
+    if now >= lesson.since { result == (now >= lesson.since + lesson.step.gap) }
+  } else {
+    not result
+  }
+
   @lesson is some(lesson) and is_over(lesson.since, lesson.due_at(), now)
 }
 
@@ -123,6 +138,29 @@ pub fn Memory.after(self, verdict: Verdict, was_timed: Bool, now: Moment) -> Mem
   claim if @habit is some(habit) and verdict != :habit {
     is_passed = verdict == :right and was_timed and now >= habit.since + habit.step.gap
     result.habit?.step == (if is_passed { next_habit_step(habit.step) } else { some(habit.step) })
+  }
+
+  // Short of another miss, a missed name moves by one step for a right answer after the whole gap,
+  // with or without a clock, and otherwise stays.
+  claim if @lesson is some(lesson) and verdict != :unknown {
+    is_passed = verdict == :right and now >= lesson.since + lesson.step.gap
+    result.lesson?.step
+      == (if is_passed { next_lesson_step(lesson.step) } else { some(lesson.step) })
+  }
+
+  // Its wait starts over with each answer, except that extra practice doesn't put it off.
+  claim if @lesson is some(lesson) and result.lesson is some(next) and now >= lesson.since {
+    is_practice = verdict == :right and now < lesson.since + lesson.step.gap
+    next.since == (if is_practice { lesson.since } else { now })
+  }
+
+  // A right first answer is checked a day later, and after that only a miss brings a name back.
+  claim if @answered_at is none and @lesson is none and verdict == :right {
+    result.lesson == Lesson { step: :day, since: now }
+  }
+
+  claim if @answered_at is not none and @lesson is none and verdict != :unknown {
+    result.lesson is none
   }
 
   // Only a miss makes a name count as not learned.
@@ -189,14 +227,50 @@ pub table Standing | label: Str {
 }
 
 // Whether the name was missed, and hasn't been got right twice since.
-pub fn Memory.is_unknown(self) -> Bool { @lesson is some(lesson) and lesson.step != :day }
+pub fn Memory.is_unknown(self) -> Bool {
+  claim result == (@lesson?.step is some(:moment | :minutes))
+
+  @lesson is some(lesson) and lesson.step != :day
+}
 
 // A route may be on both ladders at once. It then stands as a habit, which takes longer to clear.
 pub fn Memory.standing(self) -> Standing {
-  claim (result == :settled) == (not @is_new() and @habit is none and @lesson is none)
+  claim (result == :settled) == (@answered_at is not none and @habit is none and @lesson is none)
+  claim (result == :habit) == (@habit is not none)
+  claim (result == :unknown) == (@habit is none and @lesson?.step is some(:moment | :minutes))
+  claim (result == :confirming) == (@habit is none and @lesson?.step == :day)
 
   if @habit is not none { return :habit }
   if @is_unknown() { return :unknown }
   if @lesson is not none { return :confirming }
   if @is_new() { :fresh } else { :settled }
+}
+
+// Only a right answer settles a name, and never a first one. It takes a week's rest after a habit,
+// and a day's after anything else.
+pub proof fn nothing_is_settled_cheaply(
+  memory: Memory,
+  verdict: Verdict,
+  was_timed: Bool,
+  now: Moment,
+) {
+  require memory.is_sound()
+
+  claim if memory.after(verdict, was_timed, now) returns later and later.standing() == :settled {
+    memory.answered_at is not none
+      and (verdict == :right or memory.standing() == :settled)
+      and (if memory.habit is some(habit) { was_timed and now >= habit.since + 168h })
+      and (if memory.lesson is some(lesson) { now >= lesson.since + 24h })
+  }
+}
+
+// A wrong clock can't hold a retest off for longer than its gap and a minute.
+pub proof fn no_retest_is_lost(memory: Memory, now: Moment) {
+  claim if memory.habit is some(habit) and not memory.is_habit_due(now) {
+    memory.is_habit_due(now + 1m + habit.step.gap)
+  }
+
+  claim if memory.lesson is some(lesson) and not memory.is_lesson_due(now) {
+    memory.is_lesson_due(now + 1m + lesson.step.gap)
+  }
 }
