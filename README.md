@@ -46,9 +46,11 @@ These are proved for every table, once it has been read into rows.
   step, and nobody is given a habit that they haven't shown.
 - **A habit is retested after longer gaps, and under time pressure.** Each gap is longer than the
   last, and than a missed name's at the same step, and each step's clock is shorter. A habit that's
-  due is dealt first in an ordinary shift, and always has a clock. It moves on only for a right,
-  timed answer that comes a whole gap after the last answer for that row. That a ticket gets its own
-  step's clock is only tested.
+  due is dealt first in an ordinary shift, with its own step's clock. In a rush it has the rush's,
+  which is never longer. An answer is recorded as timed exactly when its ticket had a clock. A habit
+  moves on only for a right, timed answer that comes a whole gap after the last answer for that row.
+- **A shift deals what's waiting.** It goes on until it has had ten answers or nothing is ready, or
+  until someone ends it. An open ticket can't be skipped, though a timed one can be put back.
 - **A missed name is retested too.** It moves on one step for a right answer that comes after the
   step's whole gap, and extra practice doesn't put that off. A right first answer is checked a day
   later, and no name is settled by a first answer or a wrong one. A wrong clock can't hold a retest

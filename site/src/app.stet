@@ -3,6 +3,8 @@ import router
 import site
 import widgets/dialog
 import widgets/toasts
+import ./rules/learner { Learner }
+import ./rules/shift as shift_rules { Shift }
 import ./state/drill
 import ./state/people
 import ./state/sharing
@@ -14,6 +16,13 @@ import ./views/team { Team }
 import ./views/welcome { Welcome }
 
 const config = site.Config { base: "./" }
+
+// Whichever handler or task records an answer, it does so just as a shift judged it.
+claim before Learner.record(_, route, verdict, was_timed, _) {
+  any Shift.answer returned some(outcome) {
+    outcome.ticket.route == route and outcome.verdict == verdict and outcome.was_timed == was_timed
+  }
+}
 
 table Screen | label: Str     | icon: icons.Drawing {
   drill      | "Drill"        | icons.ticket

@@ -37,10 +37,33 @@ pub fn deal(
     (question.time_limit is not none) == (is_retest or pace == :rush)
   }
 
+  // A retest gets its own step's clock. A rush has one clock for all, which is never longer.
+  spec times = if learner.has_extra_time { 2 } else { 1 }
+  claim if result is some(question) and pace == :rush { question.time_limit == 8s * times }
+  claim if result is some(question) and question.time_limit is some(limit) {
+    if learner.memory_of(question.ticket.route).habit is some(habit) {
+      own_limit = habit.step.time_limit * times
+      if pace == :steady { limit == own_limit } else { limit <= own_limit }
+    }
+  }
+
+  // The ticket is one of `make`'s, so it settles its split.
+  claim if result is some(question) and course.routes.has(question.ticket.route) {
+    if tickets.make(course, question.ticket.route, seed) returns made { question.ticket == made }
+  }
+
   // A habit that's due is never passed over for other work.
   claim if pace == :steady
       and course.routes.any(route => learner.memory_of(route).is_habit_due(now)) {
     result is some(question) and learner.memory_of(question.ticket.route).is_habit_due(now)
+  }
+
+  // Nor is a review that's due passed over for a new name.
+  claim if pace == :steady and result is some(question) {
+    dealt = learner.memory_of(question.ticket.route)
+    dealt.is_habit_due(now)
+      or dealt.is_lesson_due(now)
+      or course.routes.all(route => not learner.memory_of(route).is_lesson_due(now))
   }
 
   var ready = ready_routes(course, learner, pace, asked, now), rng = random.new(seed)
@@ -64,6 +87,19 @@ pub fn ready_routes(
 }
 
 fn is_ready(learner: Learner, route: Row, pace: Pace, asked: [Row], now: Moment) -> Bool {
+  spec known = learner.memory_of(route)
+  spec is_met = known.answered_at is not none
+
+  // A steady shift has all that's new or due, and nothing else.
+  claim if pace == :steady {
+    result == (not is_met or known.is_habit_due(now) or known.is_lesson_due(now))
+  }
+
+  // A rush has each name that's been met, once, and never cuts a habit's gap short.
+  claim if pace == :rush {
+    result == (is_met and not asked.has(route) and (known.habit is none or known.is_habit_due(now)))
+  }
+
   memory = learner.memory_of(route)
   match pace {
     :steady => memory.is_new() or memory.is_habit_due(now) or memory.is_lesson_due(now)

@@ -41,3 +41,16 @@ test "the next retest is the earliest of either kind" {
   expect next_retest(course_of("Ash", ["Ash,A,W", "Ash,C,Y"]), kim()) == start + 1m
   expect next_retest(course_of("Ash", ["Ash,D,Z"]), kim()) is none
 }
+
+test "a habit that's due has its own step's clock in a shift, and 8 seconds in a rush" {
+  one_route = course_of("Ash", ["Ash,A,W"])
+  var learner = kim(), now = start
+  for (gap, clock) in [(1m, 15s), (1h, 12s), (48h, 10s), (168h, 8s)] {
+    now = now + gap
+    expect deal(one_route, learner, :steady, [], now, 1)?.time_limit == clock
+    expect deal(one_route, learner, :rush, [], now, 1)?.time_limit == 8s
+    learner.record(one_route.routes[0], :right, true, now)
+  }
+
+  expect deal(one_route, learner, :steady, [], now + 9000h, 1) is none
+}

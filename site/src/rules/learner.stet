@@ -22,7 +22,9 @@ pub fn Learner.memory_of(self, route: Row) -> Memory { @memories.get(route.id())
 
 pub fn Learner.record(edit self, route: Row, verdict: Verdict, was_timed: Bool, now: Moment) {
   claim @memory_of(route) == (old self).memory_of(route).after(verdict, was_timed, now)
-  claim every id, memory in old @memories { id == route.id() or @memories.get(id) == memory }
+  claim every id: Text {
+    id == route.id() or @memories.get(id) == (old @memories).get(id)
+  }
 
   @memories[route.id()] = @memory_of(route).after(verdict, was_timed, now)
 }

@@ -2,6 +2,7 @@
 import json { Json }
 import ./learner { Learner }
 import ./names { Name }
+import ./shift { Outcome }
 
 pub data Roster { learners: Map<Text, Learner> = Map() }
 pub Roster is Json
@@ -23,6 +24,28 @@ pub fn Roster.join(edit self, name: Name, company: Name) -> Text {
   learner = Learner { name, company }
   if not @learners.has(learner.id()) { @learners[learner.id()] = learner }
   learner.id()
+}
+
+// Someone may have been removed in another tab while their ticket was open.
+pub fn Roster.record(edit self, learner_id: Str, outcome: Outcome, now: Moment) {
+  // The answer goes to the ticket's own row, with the verdict and the timing that it had.
+  claim if (old @learners).get(learner_id) is some(before) {
+    route = outcome.ticket.route
+    @learners.get(learner_id) is some(learner)
+      and learner.memory_of(route)
+        == before.memory_of(route).after(outcome.verdict, outcome.was_timed, now)
+      and every id: Text {
+        id == route.id() or learner.memories.get(id) == before.memories.get(id)
+      }
+  }
+
+  claim every id: Text {
+    id == learner_id or @learners.get(id) == (old @learners).get(id)
+  }
+
+  if edit @learners.get(learner_id) is some(learner) {
+    learner.record(outcome.ticket.route, outcome.verdict, outcome.was_timed, now)
+  }
 }
 
 pub fn Roster.take_in(edit self, learner: Learner) {

@@ -26,11 +26,7 @@ pub fn choose(learner: Learner) { @chosen_id.set(learner.id()) }
 pub fn leave() { @chosen_id.set("") }
 
 pub fn record(learner_id: Str, outcome: Outcome, now: Moment) {
-  @roster.change(roster => {
-    if edit roster.learners.get(learner_id) is some(learner) {
-      learner.record(outcome.ticket.route, outcome.verdict, outcome.was_timed, now)
-    }
-  })
+  @roster.change(roster => roster.record(learner_id, outcome, now))
 }
 
 pub fn set_extra_time(learner_id: Str, has_extra_time: Bool) {
