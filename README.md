@@ -44,6 +44,9 @@ These are proved for every table, once it has been read into rows.
 - **Habits and ignorance are tracked apart.** Each answer is counted once, as what it was. A slip
   starts the habit's retests over, and a miss starts the other kind over. Neither changes the other's
   step, and nobody is given a habit that they haven't shown.
+- **Each row has its own progress.** Two rows share it only if their names and condition are the
+  same, and then they're drilled as one. An answer changes no other row's progress, and no other
+  person's. This needs names to have no tabs, which is checked whenever a row is made.
 - **A habit is retested after longer gaps, and under time pressure.** Each gap is longer than the
   last, and than a missed name's at the same step, and each step's clock is shorter. A habit that's
   due is dealt first in an ordinary shift, with its own step's clock. In a rush it has the rush's,

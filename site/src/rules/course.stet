@@ -15,6 +15,10 @@ pub type Course {
   claim every a in @routes {
     every b in @routes { not contradicts(a, b) }
   }
+  // No row is drilled twice over, so no two routes share their progress.
+  claim every later in 0..@routes.size {
+    every earlier in 0..later { not @routes[earlier].repeats(@routes[later]) }
+  }
 
 pub fn Course.new(table: Audit, company: Name) -> Course {
   claim result.company == company

@@ -18,12 +18,23 @@ pub Learner is Json { is_saved = true }
 // The two companies may each have had a Sam.
 pub fn Learner.id(self) -> Text { "{@name.key}\t{@company.key}" }
 
+pub proof fn ids_tell_people_apart(a: Learner, b: Learner) {
+  require a.name.has_no_tab() and b.name.has_no_tab()
+
+  claim (a.id() == b.id()) == (a.name.key == b.name.key and a.company.key == b.company.key)
+}
+
 pub fn Learner.memory_of(self, route: Row) -> Memory { @memories.get(route.id()) else Memory {} }
 
 pub fn Learner.record(edit self, route: Row, verdict: Verdict, was_timed: Bool, now: Moment) {
   claim @memory_of(route) == (old self).memory_of(route).after(verdict, was_timed, now)
   claim every id: Text {
     id == route.id() or @memories.get(id) == (old @memories).get(id)
+  }
+
+  // An answer for one row never shows in another's progress.
+  claim every other: Row {
+    other.repeats(route) or @memory_of(other) == (old self).memory_of(other)
   }
 
   @memories[route.id()] = @memory_of(route).after(verdict, was_timed, now)

@@ -29,6 +29,9 @@ pub fn as_it_reads(key: Str) -> Text {
   unicode.words(plain).join(" ")
 }
 
+// Ids join keys with tabs. `Name.new` turns any that were typed into spaces.
+pub fn Name.has_no_tab(self) -> Bool { not @key.has('\t') }
+
 pub fn Name.same_as(self, other: Name) -> Bool { @key == other.key }
 
 // Keeps the first spelling of each name.
@@ -74,6 +77,13 @@ fn without_lead_in(phrase: Str) -> Text {
 }
 
 pub fn Condition.same_as(self, other: Condition) -> Bool {
+  claim result
+    == if self is :only_if(mine) and other is :only_if(theirs) {
+      mine.key == theirs.key
+    } else {
+      self == other
+    }
+
   match (self, other) {
     (:always, :always) | (:otherwise, :otherwise) => true
     (:only_if(mine), :only_if(theirs)) => mine.same_as(theirs)
@@ -113,6 +123,10 @@ test "a name ignores case and spacing, and keeps its spelling" {
   expect Name(" Service\u{a0} Desk ").text == "Service Desk"
   expect Name("ÉQUIPE  Réseau").same_as(Name("équipe réseau"))
   expect not Name("Service Desk").same_as(Name("ServiceDesk"))
+}
+
+test "no name has a tab, wherever one was typed" (before: Text, after: Text) {
+  expect Name("{before}\t{after}").has_no_tab()
 }
 
 test "a name ignores the kind of quote or dash, and what can't be seen" {
