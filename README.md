@@ -59,14 +59,15 @@ These are proved for every table, once it has been read into rows.
   later, and no name is settled by a first answer or a wrong one. A wrong clock can't hold a retest
   of either kind off for more than its gap and a minute.
 - **A name is read by the learner's own background.** They're drilled on all of their company's
-  uncontradicted rows and the shared ones, and never on the other company's.
+  uncontradicted rows and the shared ones, and never on the other company's. The list of names to
+  pick from always has the right answer and the old one.
 - **A ticket settles its split.** It carries its row's condition, and never denies it. A ticket with
   no condition to carry rules out every other branch's, even a contradictory or unreadable one's, and
   any other rules out the narrower ones. All of the company's drilled rows that match its subject and
   its detail lead to one place. Making out an unreadable line, and telling which condition is
   narrower, are only tested.
-- **Contradictory rows are kept out.** Every row that contradicts another is listed as disputed, and
-  no other is. A disputed row is never dealt. Splits with distinct conditions, combined names and a
+- **Contradictory rows are kept out.** Every row that contradicts another, in the sense below, is
+  reported by its line, as is every unreadable one, and nothing else is. A disputed row is never dealt. Splits with distinct conditions, combined names and a
   name that each company used its own way never count as contradictions.
 - **Progress files keep to the same rules.** Every row in a file is taken in, and nobody else's
   progress changes. A mistake at either computer stands until retests that came after it are passed,

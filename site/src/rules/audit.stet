@@ -72,6 +72,19 @@ pub proof fn fair_rows_agree(a: Row, b: Row) {
   claim if a.condition is :only_if(_) and b.condition is :otherwise { not contradicts(a, b) }
 }
 
+// What must never get through: two rows that send one company's name to different places, with
+// nothing to choose between them by.
+pub proof fn clashing_rows_disagree(a: Row, b: Row) {
+  require a.old_name.key == b.old_name.key and a.new_name.key != b.new_name.key
+  require a.company is none or b.company is none or a.company?.key == b.company?.key
+
+  claim if a.condition is :always { contradicts(a, b) }
+  claim if a.condition is :otherwise and b.condition is :otherwise { contradicts(a, b) }
+  claim if a.condition is :only_if(first) and b.condition is :only_if(second) {
+    contradicts(a, b) == (first.key == second.key)
+  }
+}
+
 spec fn is_disputed(row: Row, rows: [Row]) -> Bool { rows.any(other => contradicts(row, other)) }
 
 // The companies that have something to drill, in the table's order.

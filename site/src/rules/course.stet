@@ -64,6 +64,12 @@ pub fn Course.new(table: Audit, company: Name) -> Course {
 // Every name that can be given as an answer. Old and new ones are mixed in alphabetical order, so
 // that nothing but memory tells them apart.
 pub fn Course.directory(self) -> List<Name> {
+  // The right answer can always be given, and so can the old habit.
+  claim every route in @routes {
+    result.any(name => name.key == route.new_name.key)
+      and result.any(name => name.key == route.old_name.key)
+  }
+
   rows = @routes + @others
   names = rows.map(row => row.new_name) + rows.map(row => row.old_name)
   without_repeats(names).sorted_by(name => name.key)

@@ -1,5 +1,8 @@
 import ./helpers { course_of }
+import ./memory { HabitStep }
 import ./names { Name }
+import ./progress { Progress }
+import ./verdict { Verdict }
 
 const start = Moment.from_seconds(1_800_000_000)
 
@@ -53,4 +56,18 @@ test "a habit that's due has its own step's clock in a shift, and 8 seconds in a
   }
 
   expect deal(one_route, learner, :steady, [], now + 9000h, 1) is none
+}
+
+type Line = Int where 0 <= it < 4
+
+test "the desk counts just the tickets that a shift would deal" (
+  answers: List<(Line, Verdict, Bool, HabitStep)>,
+) {
+  var learner = kim(), now = start
+  for (line, verdict, was_timed, wait) in answers {
+    learner.record(course().routes[line], verdict, was_timed, now)
+    now = now + wait.gap
+    expect Progress(course(), learner).waiting(now).total()
+      == ready_routes(course(), learner, :steady, [], now).size
+  }
 }

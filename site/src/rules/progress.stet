@@ -9,6 +9,11 @@ pub data Entry { route: Row, memory: Memory }
 pub type Progress { pub readonly entries: List<Entry> }
 
 pub fn Progress.new(course: Course, learner: Learner) -> Progress {
+  claim result.entries.size == course.routes.size
+  claim every i, entry in result.entries {
+    entry.route == course.routes[i] and entry.memory == learner.memory_of(entry.route)
+  }
+
   Progress {
     entries: course.routes.map(route => Entry { route, memory: learner.memory_of(route) }),
   }
@@ -20,6 +25,8 @@ pub fn Progress.count(self, standing: Standing) -> Int {
 
 // The habits that aren't beaten yet, with the next to be retested first.
 pub fn Progress.habits(self) -> List<Entry> {
+  claim is_permutation(result, @entries.filter(entry => entry.memory.habit is not none))
+
   @entries
     .filter(entry => entry.memory.habit is not none)
     .sorted_by(entry => due_ms(entry.memory.habit?.due_at()))
@@ -27,6 +34,8 @@ pub fn Progress.habits(self) -> List<Entry> {
 
 // The names that aren't learned yet, in the same order. One may be a habit as well.
 pub fn Progress.unknowns(self) -> List<Entry> {
+  claim is_permutation(result, @entries.filter(entry => entry.memory.is_unknown()))
+
   @entries
     .filter(entry => entry.memory.is_unknown())
     .sorted_by(entry => due_ms(entry.memory.lesson?.due_at()))

@@ -1,6 +1,6 @@
 // What a manager is told about a table that they've pasted.
 import fields
-import ./audit { audit }
+import ./audit { Audit, audit }
 import ./names { Name }
 import ./paste
 import ./rows { Row }
@@ -21,9 +21,20 @@ pub ReadRow is fields.Fields
 
 pub data Report { companies: List<Name>, drilled: List<ReadRow>, problems: List<Problem> }
 
-pub fn Report.new(text: Str) -> Report {
-  table = audit(paste.read(text))
-  unread =
+pub fn Report.new(text: Str) -> Report { Report.of(audit(paste.read(text))) }
+
+fn Report.of(table: Audit) -> Report {
+  // Whatever is kept out of the drill is reported, by its line and as what it is.
+  claim result.problems.size == table.disputes.size + table.unread.size
+  claim every dispute in table.disputes {
+    result.problems.any(it => it.line == dispute.row.line and it.is_contradiction)
+  }
+
+  claim every unread in table.unread {
+    result.problems.any(it => it.line == unread.line and not it.is_contradiction)
+  }
+
+  unreadable =
     table.unread.map(it => Problem { line: it.line, is_contradiction: false, message: it.reason })
   disputes = table.disputes.map(it => Problem {
     line: it.row.line,
@@ -34,7 +45,7 @@ pub fn Report.new(text: Str) -> Report {
   Report {
     companies: table.companies(),
     drilled: table.agreed.map(as_read),
-    problems: (unread + disputes).sorted_by(problem => problem.line),
+    problems: (unreadable + disputes).sorted_by(problem => problem.line),
   }
 }
 

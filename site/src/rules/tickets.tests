@@ -1,4 +1,5 @@
 import ./helpers { course_of }
+import ./report { Report }
 
 // What each of Ash's tickets shows: its cue, its detail, and what it rules out.
 fn shown(lines: [Str]) -> List<Text> {
@@ -77,5 +78,94 @@ test "a ticket that uses an old name says whose it was" (seed: Int) {
     ticket = make(course, route, seed)
     expect ticket.subject().ends_with(" Atlas")
     expect ticket.body(course.company) == "That's what we called it at Ash, anyway."
+  }
+}
+
+// The proofs begin once the table has been read. This goes from its text to its report and its
+// tickets, against a model that knows what each cell means and shares no code with them.
+table Whose | plain: Str | fancy: Str {
+  ash       | "Ash"      | "ASH "
+  elm       | "Elm"      | "elm"
+  both      | "Both"     | "everyone"
+  missing   | ""         | " "
+}
+
+table Queue | plain: Str  | fancy: Str {
+  wifi      | "Wi-Fi"     | "wi–fi"
+  lab       | "Kim's Lab" | "Kim’s  lab"
+  missing   | ""          | "\u{200b}"
+}
+
+table When  | plain: Str           | fancy: Str {
+  always    | ""                   | "N/A"
+  otherwise | "otherwise"          | "Anything else."
+  mac       | "it's a Mac"         | "If it’s a mac."
+  loan      | "it's a Mac on loan" | "only when It’s a Mac on loan"
+  vip       | "VIP"                | "when vip"
+}
+
+data Written { whose: Whose, from: Queue, to: Queue, when: When, is_fancy: Bool }
+
+fn Written.text(self) -> Text {
+  if @is_fancy {
+    return "{@whose.fancy}\t{@from.fancy}\t{@to.fancy}\t{@when.fancy}\tA; B"
+  }
+
+  "{@whose.plain}\t{@from.plain}\t{@to.plain}\t{@when.plain}\tA; B"
+}
+
+fn Written.is_whole(self) -> Bool { @whose != :missing and @from != :missing and @to != :missing }
+
+fn Written.clashes_with(self, other: Written) -> Bool {
+  @is_whole()
+    and other.is_whole()
+    and (@whose == other.whose or @whose == :both or other.whose == :both)
+    and @from == other.from
+    and @to != other.to
+    and (@when == other.when or @when == :always or other.when == :always)
+}
+
+fn meaning_of(phrase: Name) -> When {
+  match phrase.text.lower_ascii().replace("’", "'") {
+    "it's a mac" => :mac
+    "it's a mac on loan" => :loan
+    "vip" => :vip
+    else => panic("the table has no such condition")
+  }
+}
+
+test "a pasted table's report and tickets agree with a plain reading of it" (table: List<Written>) {
+  lines = [Text("Company\tOld\tNew\tWhen\tExamples")].list() + table.map(it => it.text())
+  var problems = List<(Int, Bool)>(), drilled = Set<(Queue, Queue, When)>()
+  for i, written in table {
+    is_disputed = table.any(other => written.clashes_with(other))
+    if is_disputed or not written.is_whole() {
+      problems.push((i + 2, is_disputed))
+    } else if written.whose != :elm {
+      drilled.add((written.from, written.to, written.when))
+    }
+  }
+
+  expect Report(lines.join("\n")).problems.map(it => (it.line, it.is_contradiction)) == problems
+  course = course_of("Ash", lines.map(line => line[..]))
+  expect course.routes.size == drilled.size
+  for route in course.routes {
+    (ticket, own) = (make(course, route, 1), table[route.line - 2])
+    expect own.whose != :elm and drilled.has((own.from, own.to, own.when))
+    expect (ticket.detail.map(meaning_of) else own.when) == own.when
+    expect (ticket.detail is none) == (own.when is :always | :otherwise)
+
+    rivals = table.filter(other => {
+      is_of_split = other.from == own.from or (other.from == :missing and own.when != :always)
+      could_apply = match own.when {
+        :always | :otherwise => other.when is :mac | :loan | :vip
+        :mac => other.when == :loan
+        :loan | :vip => false
+      }
+
+      other.whose != :elm and is_of_split and other.to != own.to and could_apply
+    })
+
+    expect Set.of(ticket.ruled_out.map(meaning_of)) == Set.of(rivals.map(rival => rival.when))
   }
 }
