@@ -69,6 +69,30 @@ test "a calm answer at another computer doesn't clear a habit, whichever file is
   }
 }
 
+test "a habit carries on at another computer, and its passed retest can be brought back" {
+  set_time_limit(2m)
+  first = start_shift(["Ash,Mail,Chat"])
+  route_to(first, "Mail")
+  slip = download_progress(first)
+  wait(1m)
+  second = open_elsewhere("second")
+  second.click("Team")
+  add_progress(second, "slip.json", slip)
+  second.click("Drill")
+  second.click("Carry on as Kim from Ash")
+  second.click("Start a shift")
+  expect text_of(second, ".countdown") == "15s"
+  route_to(second, "Chat")
+  retest = download_progress(second)
+
+  for (name, bytes) in [("retest.json", retest), ("slip.json", slip)] {
+    first.click("Team")
+    add_progress(first, name, bytes)
+    first.click("Drill")
+    expect first.count(css(".passed")) == 1 and text_of(first, ".tally") == "1 slip"
+  }
+}
+
 test "a file of another kind is turned down" {
   tab = open_tab("/?show=team")
   add_progress(tab, "notes.json", `{"name": "Kim"}`.bytes)

@@ -135,6 +135,21 @@ test "a paused shift whose ticket was answered in another tab goes back to the d
   expect text_of(tab, ".inbox h2") == "The next ticket is due in 1 hour"
 }
 
+test "one retest that's open in two tabs is passed only once" {
+  tab = start_shift(lines[..1])
+  work_through(tab, ["Mail"])
+  wait(61s)
+  other = open_tab("/")
+  other.click("Carry on as Kim from Ash")
+  for each_tab in [tab, other] { each_tab.click("Start a shift") }
+  for each_tab in [tab, other] {
+    expect each_tab.count(css(".countdown")) == 1
+    work_through(each_tab, ["Chat"])
+  }
+
+  expect tab.count(css(".passed")) == 1 and text_of(tab, ".habits .due") == "in 1 hour"
+}
+
 test "two people who drill at once in two tabs each keep their own answers" {
   kim = start_shift(lines[..1])
   lee = open_tab("/")
