@@ -84,6 +84,35 @@ pub proof fn only_a_retest_moves_a_habit(
   }
 }
 
+// Nor does anything but another miss, or a right answer after its whole gap, move a missed name.
+pub proof fn only_a_review_moves_a_miss(
+  here: Memory,
+  there: Memory,
+  verdict: Verdict,
+  was_timed: Bool,
+  now: Moment,
+) {
+  require here.is_sound() and there.is_sound() and here.misses + Int(there.misses) > 0
+  require verdict != :unknown
+  require if there.lesson is some(lesson) {
+    verdict != :right or now < lesson.since + lesson.step.gap
+  }
+
+  claim if there.after(verdict, was_timed, now) returns later {
+    merged(here, later).lesson?.step == merged(here, there).lesson?.step
+  }
+}
+
+// A retest that was passed at another computer counts, if that had all that this one has.
+pub proof fn a_passed_retest_counts(here: Memory, there: Memory, now: Moment) {
+  require here.is_sound() and there.is_sound() and merged(here, there) == there
+
+  claim if there.after(:right, true, now) returns later {
+    merged(here, later).habit?.step == later.habit?.step
+      and merged(here, later).lesson?.step == later.lesson?.step
+  }
+}
+
 spec fn is_before(made_at: Moment?, limit: Moment) -> Bool {
   if made_at is some(moment) { moment < limit }
 }

@@ -18,7 +18,7 @@ pub fn Roster.read(saved: Str) -> Roster? {
 
 // Returns the learner's id. Someone who's already here carries on where they left off.
 pub fn Roster.join(edit self, name: Name, company: Name) -> Text {
-  claim @learners.has(result)
+  claim @learners.has(result) and result == Learner { name, company }.id()
   claim every id, learner in old @learners { @learners.get(id) == learner }
 
   learner = Learner { name, company }

@@ -3,7 +3,6 @@ import browser
 import json
 import widgets/toasts
 import ../rules/learner { Learner }
-import ../rules/names { Name }
 import ./changeover
 import ./people
 
@@ -17,14 +16,15 @@ pub action add(file: File) {
   queue if running
 
   text = await Files.read_text(file)
-  learner = json.try_decode<Learner>(text else "")
+  saved = json.try_decode<Learner>(text else "")
     else return toasts.show("{Files.name(file)} isn't a progress file.", kind: :error)
 
+  learner = saved.refiled()
   (name, company) = (learner.name.text, learner.company.text)
-  if not changeover.companies.any(known => known.same_as(Name(company))) {
+  if not changeover.companies.any(known => known.same_as(learner.company)) {
     return toasts.show("{name} is from {company}, which isn't in this table.", kind: :error)
   }
 
-  people.take_in(learner.refiled())
+  people.take_in(learner)
   toasts.show("{name}'s progress is added.", kind: :success)
 }
