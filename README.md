@@ -12,6 +12,9 @@ no server. It opens with a made-up merger, so there's something to try at once.
     stet test           # runs the tests, some of them in Chromium
     stet release        # writes the site to site/dist, for any static host
 
+slow/plant_mistakes.py plants the mistakes that slow/mistakes.py lists, one at a time, and checks
+that a test or a claim catches each. It takes several minutes, so the gate doesn't run it.
+
 ## Using it
 
 **A manager** pastes the old-to-new table under *Table*, from a spreadsheet, a CSV file or a wiki,

@@ -1,0 +1,75 @@
+"""Each mistake has a name, its file in site/src, the right code, the wrong code, and what has to
+catch it: a file of tests, or "prove"."""
+
+MISTAKES = [
+    # These seven got past the first tests. They weren't written down, so they're worked out from
+    # the tests that commit 4f468c1 added for them.
+    ("a calm answer is recorded as timed", "rules/shift.stet",
+     "was_timed: question.time_limit is not none", "was_timed: true", "views/desk.tests"),
+    ("a row that's due twice is counted twice", "rules/progress.stet",
+     " and not entry.memory.is_habit_due(now)", "", "views/desk.tests"),
+    ("a problem is marked on the wrong line", "views/editor.stet",
+     "Mark { line: problem.line,", "Mark { line: problem.line - 1,", "views/editor.tests"),
+    ("the fuse ignores the ticket's clock", "views/shift.stet",
+     "* 100 / limit.seconds()", "* 100 / min(limit.seconds(), 8)", "views/shift.tests"),
+    ("the advice swaps habits and misses", "views/summary.stet",
+     "(shift.count(:habit) > 0, shift.count(:unknown) > 0)",
+     "(shift.count(:unknown) > 0, shift.count(:habit) > 0)", "views/summary.tests"),
+    ("the team's meters are out of scale", "views/team.stet",
+     "max(row.habits, row.unknowns)", "max(1, row.unknowns)", "views/team.tests"),
+    ("the team counts the wrong names as settled", "rules/team.stet",
+     "progress.count(:settled)", "progress.count(:fresh)", "views/team.tests"),
+
+    # These try the claims.
+    ("a file's rows are ignored", "rules/learner.stet",
+     "{ merged(mine, theirs) } else { theirs }", "{ mine } else { theirs }", "prove"),
+    ("a file for someone who's here is ignored", "rules/roster.stet",
+     "here.merge(learner)", "here.merge(copy here)", "prove"),
+    ("the latest answer decides a merged habit", "rules/merging.stet",
+     "if habit_place(a) < habit_place(b)", "if answered_at != a.answered_at", "prove"),
+    ("a merge never takes a passed retest", "rules/merging.stet",
+     "memory.slips), passed)", "memory.slips), -passed)", "prove"),
+    ("a shift deals nothing", "rules/shift.stet",
+     "if @outcomes.size == shift_length { return }", "if @outcomes.size >= 0 { return }", "prove"),
+    ("a rush forgets what it has asked", "rules/shift.stet",
+     "asked = @outcomes.map(", "asked = @outcomes[..0].map(", "prove"),
+    ("only a rush's answers are timed", "rules/shift.stet",
+     "was_timed: question.time_limit is not none", "was_timed: @pace == :rush", "prove"),
+    ("the page changes an answer before saving it", "state/people.stet",
+     "roster.record(learner_id, outcome, now)",
+     "roster.record(learner_id, Outcome { ..outcome, was_timed: true }, now)", "prove"),
+    ("every retest has the first step's clock", "rules/dealer.stet",
+     "{ memory.habit?.step.time_limit }", "{ some(15s) }", "prove"),
+    ("a new name is never ready", "rules/dealer.stet",
+     ":steady => memory.is_new() or ", ":steady => ", "prove"),
+    ("a habit's ladder ends early", "rules/memory.stet",
+     ":days   => :week", ":days   => none", "prove"),
+    ("a missed name can be crammed", "rules/memory.stet",
+     "verdict == :right and now >= lesson.due_at()", "verdict == :right", "prove"),
+    ("an id leaves out the condition", "rules/rows.stet",
+     '"if {phrase.key}"', '"if {phrase.key.first_bytes(0)}"', "prove"),
+    ("an unreadable branch isn't ruled out", "rules/tickets.stet",
+     "(written + unread)", "(written + unread[..0].list())", "prove"),
+    ("a course forgets its contradictory branches", "rules/course.stet",
+     "table.agreed + table.disputes.map(it => it.row)).filter",
+     "table.agreed + table.disputes[..0].map(it => it.row)).filter", "prove"),
+    ("a contradiction isn't reported", "rules/report.stet",
+     "(unreadable + disputes)", "(unreadable + disputes[..0].list())", "prove"),
+
+    # These are where the proofs stop.
+    ("a curly apostrophe makes another name", "rules/names.stet",
+     "'‘' | '’' |", "'‘' |", "rules/tickets.tests"),
+    ("an unreadable line leaves no scrap", "rules/paste.stet",
+     "scraps: [scrap]", "scraps: [scrap][..0].list()", "rules/tickets.tests"),
+    ("a denial counts as a narrower condition", "rules/names.stet",
+     "    and mine.any(is_denial) == theirs.any(is_denial)\n",
+     "    and (mine.any(is_denial) or true)\n", "rules/tickets.tests"),
+    ("saved progress isn't refiled", "state/people.stet",
+     ", from_text: Roster.read", "", "state/progress_files.tests"),
+    ("a file's progress isn't refiled", "state/progress_files.stet",
+     "saved.refiled()", "saved", "state/progress_files.tests"),
+    ("a ticket doesn't show what it rules out", "views/ticket.stet",
+     " or not ticket.ruled_out.is_empty()", "", "views/shift.tests"),
+    ("a late answer isn't timed from the deal", "state/drill.stet",
+     "    @dealt_at = Clock.monotonic()\n", "", "views/shift.tests"),
+]
