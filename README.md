@@ -65,22 +65,36 @@ These are proved for every table, once it has been read into rows.
   uncontradicted rows and the shared ones, and never on the other company's. The list of names to
   pick from always has the right answer and the old one.
 - **A ticket settles its split.** It carries its row's condition, and never denies it. A ticket with
-  no condition to carry rules out every other branch's, even a contradictory or unreadable one's, and
-  any other rules out the narrower ones. All of the company's drilled rows that match its subject and
-  its detail lead to one place. Making out an unreadable line, and telling which condition is
-  narrower, are only tested.
+  no condition rules out those of the name's other branches, even contradictory or unreadable ones.
+  A ticket with a condition rules out the narrower ones. All of the company's drilled rows that
+  match its subject and its detail lead to one place. Making out an unreadable line, and telling
+  which condition is narrower, are only tested.
 - **Contradictory rows are kept out.** Every row that contradicts another, in the sense below, is
-  reported by its line, as is every unreadable one, and nothing else is. A disputed row is never dealt. Splits with distinct conditions, combined names and a
-  name that each company used its own way never count as contradictions.
+  reported by its line, as is every unreadable one, and nothing else is. A disputed row is never
+  dealt. Splits with distinct conditions, combined names and a name that each company used its own
+  way never count as contradictions.
 - **Progress files keep to the same rules.** Every row in a file is taken in, and nobody else's
-  progress changes. A mistake at either computer stands until retests that came after it are passed,
-  and an answer elsewhere moves a habit only if it was a slip or a passed retest there. The order of
-  the files makes no difference, and an old one undoes nothing, unless the clock was put back.
+  progress changes. A mistake at either computer stands until retests that came after it are passed.
+  An answer elsewhere moves a habit only if it was a slip or a passed retest there, and a missed
+  name likewise. The order of the files makes no difference. An old file undoes nothing, and a newer
+  one's retests count.
+
+The proofs stop here:
+
+- Those about files are for progress that the page wrote, and not for a file that was edited by
+  hand. Which computer's mistake came after the other's is only as right as their clocks, and the
+  proof about an old file is for a clock that hasn't been put back.
+- Whatever the page records as an answer has the row, verdict and timing that a shift gave it. That
+  rests on Stet's experimental model of pages. That every answer does get recorded, for the person
+  at the desk and with the right time, is only tested.
+- A claim says nothing of a call that panics, as an answer would if its tally had reached 2³² − 1.
 
 Everything else is only tested: reading the pasted text, deciding that two spellings are one name,
-the wording of tickets and reports, the running clock, saving, links, the map, the totals, and all
-that's drawn. Page tests read those back, including with two tabs at once, on a phone's screen and
-with a table of 1,000 rows.
+refiling progress that an earlier version saved, the wording of tickets and reports, the running
+clock, saving, links, the map, the totals, and all that's drawn. Generated tables are followed from
+their text to their reports and tickets, against a plain model. Page tests read the screens back,
+including with two tabs at once, with files between browsers, on a phone's screen and with a table
+of 1,000 rows.
 
 ## Decisions where the brief is silent
 
