@@ -24,6 +24,22 @@ test "headings may be wordy" {
   expect summary("{headings}\nAsh,PC,Macs,a Mac") == ["2 Ash: PC > Macs if a Mac"]
 }
 
+test "a heading's punctuation doesn't count, and “Applies to” isn't the new name" {
+  expect summary("**Company**,**New**,**Old**,When?\nAsh,Macs,PC,a Mac")
+    == ["2 Ash: PC > Macs if a Mac"]
+  expect summary("Company,Old,Applies to,New\nAsh,PC,Staff,Desk") == ["2 Ash: PC > Desk"]
+}
+
+test "a second table is read under its own headings" {
+  expect summary("Company,Old,New\nAsh,Mail,Chat\n\nCompany,New,Old\nElm,Wiki,Post")
+    == ["2 Ash: Mail > Chat", "5 Elm: Post > Wiki"]
+}
+
+test "a row whose names sound like headings is still a row" {
+  expect summary("Ash,Mail,Chat\nAsh,Legacy Queue,New Tickets")
+    == ["1 Ash: Mail > Chat", "2 Ash: Legacy Queue > New Tickets"]
+}
+
 test "a wiki's table is read without its bars and its rule" {
   expect summary("| Company | Old | New |\n|:--|---|---|\n| Ash | Mail | Chat |")
     == ["3 Ash: Mail > Chat"]
