@@ -1,3 +1,5 @@
+import random
+
 fn summary(text: Str) -> List<Text> {
   read(text).rows.map(row => {
     "{row.line} {row.company_text()}: {row.old_name.text} > {row.new_name.text} {row.condition.text()}".trim()
@@ -74,4 +76,82 @@ test "any text can be pasted, and gives no row with a blank name" (text: Text) {
 
 test "a name that can't be seen is no name" {
   expect read("Ash,Mail,\u{200b}").unread.map(unread => unread.reason) == ["It has no new name."]
+}
+
+// However a table is laid out, it has to read back as what its writer meant.
+table Format | between: Str {
+  tabs       | "\t"
+  commas     | ","
+  semicolons | ";"
+  bars       | " | "
+}
+
+table Headings | words: Str {
+  plain        | "Company#Old#New#When#Examples"
+  wordy        | "Former company#Legacy system/queue#New queue name#Applies if#Sample tickets"
+  marked       | "**Company**#**Old name**#**New name**#When?#Examples:"
+}
+
+table Owner | cell: Str {
+  ash       | "Ash"
+  both      | "Both"
+}
+
+table Place | cell: Str {
+  mail      | "Mail"
+  legacy    | "Legacy Queue"
+  fresh     | "New Tickets"
+}
+
+type ExampleCount = Int where 0 <= it <= 2
+
+data Meant { owner: Owner, from: Place, to: Place, has_condition: Bool, examples: ExampleCount }
+data Block { headings: Headings, order: Int, rows: List<Meant> }
+
+fn Meant.cells(self) -> List<Text> {
+  examples = List.filled_by(@examples, n => Text("Fault {n}")).join("; ")
+  [@owner.cell, @from.cell, @to.cell, if @has_condition { "VIP" } else { "" }, examples]
+}
+
+fn Format.line(self, cells: [Text]) -> Text {
+  cells.map(cell => if cell.contains(@between) { "\"{cell}\"" } else { cell }).join(@between)
+}
+
+fn expect_to_read(lines: [Text], meant: [Meant]) {
+  pasted = read(lines.join("\n"))
+  rows = pasted.rows.map(row => {
+    examples = row.examples.map(example => example.text).join("; ")
+    when = row.condition.phrase()?.text else ""
+    [row.company_text(), row.old_name.text, row.new_name.text, when, examples].list()
+  })
+
+  expect rows == meant.map(row => row.cells())
+  expect pasted.unread.is_empty()
+}
+
+test "tables read back as they were meant, each under its own headings" (
+  format: Format,
+  blocks: List<Block>,
+) {
+  var lines = List<Text>()
+  for block in blocks {
+    var order = [0, 1, 2, 3, 4], rng = random.new(block.order)
+    rng.shuffle(edit order)
+    headings = block.headings.words.split('#').list().map(word => Text(word))
+    for cells in [headings].list() + block.rows.map(row => row.cells()) {
+      lines.push(format.line(order.map(column => cells[column])))
+    }
+  }
+
+  expect_to_read(lines, blocks.flat_map(block => block.rows))
+}
+
+// At the very top, "Ash, Legacy Queue, New Tickets" can't be told from headings.
+test "a table with no headings reads back as it was meant" (
+  format: Format,
+  top: Meant,
+  rest: List<Meant>,
+) {
+  rows = [Meant { ..top, from: :mail, to: :mail }].list() + rest
+  expect_to_read(rows.map(row => format.line(row.cells())), rows)
 }
