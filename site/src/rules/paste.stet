@@ -1,5 +1,6 @@
 // Reads a table as a manager would paste it: from a spreadsheet, a CSV file or a wiki page.
 import csv
+import unicode
 import ./names { Condition, Name }
 import ./rows { Row, Scrap }
 
@@ -17,7 +18,7 @@ data Line { number: Int, cells: List<Text> }
 const both_words: List<Text> = ["both", "all", "everyone", "*"]
 
 const filler_words: List<Text> = [
-  "name", "names", "system", "queue", "or", "only", "applies", "split", "ticket", "tickets",
+  "name", "names", "system", "queue", "or", "only", "split", "ticket", "tickets",
 ]
 
 pub fn read(text: Str) -> Pasted {
@@ -28,16 +29,16 @@ pub fn read(text: Str) -> Pasted {
     return Pasted { unread: [Unread { line: e.line, reason }] }
   }
 
-  heading = copy lines.first_where(is_heading)
-  columns: List<Column?> = if heading is some(found) {
-    found.cells.map(cell => column_for(cell))
-  } else {
-    Column.all.map(column => some(column))
-  }
-
+  top = top_heading(lines)
+  var columns = top.map(columns_of) else Column.all.map(column => some(column))
   var pasted = Pasted {}
   for line in lines {
-    if heading is some(found) and line.cells == found.cells { continue }
+    // Each company may have sent a table of its own, with its columns in another order.
+    if is_heading(line) or line.number == top?.number {
+      columns = columns_of(line)
+      continue
+    }
+
     row = read_row(line, columns) catch unread {
       pasted.unread.push(unread)
       continue
@@ -77,19 +78,36 @@ fn separator_of(text: Str) -> csv.Separator {
   csv.guess_separator(text)
 }
 
-fn is_heading(line: Line) -> Bool {
-  columns = line.cells.filter_map(cell => column_for(cell))
-  columns.has(:old_name) and columns.has(:new_name)
+// A row's names may sound like headings, as "Legacy Queue" and "New Tickets" do. So headings that
+// lack the company's are only believed at the top, below any title.
+fn top_heading(lines: [Line]) -> Line? {
+  if lines.first_where(is_heading) is some(heading) { return heading }
+  first = try lines.first_where(line => line.cells.count(cell => cell != "") > 1)
+  if has_headings(first, [:old_name, :new_name]) { first } else { none }
 }
+
+fn is_heading(line: Line) -> Bool { has_headings(line, [:company, :old_name, :new_name]) }
+
+fn has_headings(line: Line, wanted: [Column]) -> Bool {
+  columns = columns_of(line)
+  wanted.all(column => columns.has(column))
+}
+
+fn columns_of(heading: Line) -> List<Column?> { heading.cells.map(cell => column_for(cell)) }
 
 // Only a heading's telling word counts, so "Old system or queue name (if any)" is "old".
 fn column_for(heading: Str) -> Column? {
-  plain = heading.cut('(').0.lower_ascii().replace("_", " ").replace("/", " ").replace("-", " ")
+  var plain = ""
+  for char in Name(heading.cut('(').0).key.chars {
+    plain.push_char(if unicode.is_word_char(char) { char } else { ' ' })
+  }
+
   match plain.words().list().filter(word => not filler_words.has(word)).join(" ") {
     "company" | "former company" | "old company" | "team" | "org" | "background" => :company
     "old" | "former" | "legacy" | "previous" | "from" | "was" => :old_name
     "new" | "merged" | "to" | "now" => :new_name
-    "when" | "if" | "condition" | "conditions" | "rule" => :condition
+    "when" | "if" | "applies when" | "applies if" | "condition" | "conditions" | "rule" =>
+      :condition
     "example" | "examples" | "sample" | "samples" => :examples
     else => none
   }
