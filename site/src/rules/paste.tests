@@ -48,6 +48,18 @@ test "a wiki's table is read without its bars and its rule" {
   expect summary("| Ash | Mail | Chat |") == ["1 Ash: Mail > Chat"]
 }
 
+test "a blank first cell isn't taken for a wiki's outer bar" {
+  text =
+    "Company | Old | New | When | Examples\nAsh | PC | Desk | else |\n    | PC | Macs | a Mac |"
+  expect summary(text) == ["2 Ash: PC > Desk otherwise"]
+  expect read(text).unread.map(unread => unread.reason) == ["It has no company."]
+}
+
+test "a wiki's last bar isn't taken for a spare column" {
+  pasted = read("| Company | Old | New | When |\n| Ash | PC | North | Leeds | York |")
+  expect pasted.rows.is_empty() and pasted.unread.map(unread => unread.line) == [2]
+}
+
 test "a spreadsheet's quoted cell may hold commas and line breaks" {
   text = "Ash\tPC\tMacs\t\"in Leeds,\nor York\"\t\"Slow\" laptop; No sound;\nAsh\tMail\tChat"
   expect summary(text) == ["1 Ash: PC > Macs if in Leeds, or York", "3 Ash: Mail > Chat"]
