@@ -91,11 +91,12 @@ test "a name that can't be seen is no name" {
 }
 
 // However a table is laid out, it has to read back as what its writer meant.
-table Format | between: Str {
-  tabs       | "\t"
-  commas     | ","
-  semicolons | ";"
-  bars       | " | "
+table Format | between: Str | edge: Str {
+  tabs       | "\t"         | ""
+  commas     | ","          | ""
+  semicolons | ";"          | ""
+  bars       | " | "        | ""
+  wiki       | " | "        | "|"
 }
 
 table Headings | words: Str {
@@ -107,6 +108,7 @@ table Headings | words: Str {
 table Owner | cell: Str {
   ash       | "Ash"
   both      | "Both"
+  missing   | ""
 }
 
 table Place | cell: Str {
@@ -126,7 +128,8 @@ fn Meant.cells(self) -> List<Text> {
 }
 
 fn Format.line(self, cells: [Text]) -> Text {
-  cells.map(cell => if cell.contains(@between) { "\"{cell}\"" } else { cell }).join(@between)
+  quoted = cells.map(cell => if cell.contains(@between) { "\"{cell}\"" } else { cell })
+  "{@edge}{quoted.join(@between)}{@edge}"
 }
 
 fn expect_to_read(lines: [Text], meant: [Meant]) {
@@ -137,8 +140,9 @@ fn expect_to_read(lines: [Text], meant: [Meant]) {
     [row.company_text(), row.old_name.text, row.new_name.text, when, examples].list()
   })
 
-  expect rows == meant.map(row => row.cells())
-  expect pasted.unread.is_empty()
+  expect rows == meant.filter(row => row.owner != :missing).map(row => row.cells())
+  expect pasted.unread.map(unread => unread.reason)
+    == List.filled(meant.count(row => row.owner == :missing), Text("It has no company."))
 }
 
 test "tables read back as they were meant, each under its own headings" (
@@ -158,12 +162,20 @@ test "tables read back as they were meant, each under its own headings" (
   expect_to_read(lines, blocks.flat_map(block => block.rows))
 }
 
-// At the very top, "Ash, Legacy Queue, New Tickets" can't be told from headings.
+// The top row has to show the layout. There, "Ash, Legacy Queue, New Tickets" can't be told from
+// headings, nor a blank company from a wiki's outer bar.
 test "a table with no headings reads back as it was meant" (
   format: Format,
   top: Meant,
   rest: List<Meant>,
 ) {
-  rows = [Meant { ..top, from: :mail, to: :mail }].list() + rest
+  rows = [Meant { ..top, owner: :ash, from: :mail, to: :mail }].list() + rest
   expect_to_read(rows.map(row => format.line(row.cells())), rows)
+}
+
+test "a cell too many is reported in every format" (format: Format, row: Meant) {
+  headings = Headings.plain.words.split('#').list().map(word => Text(word))
+  pasted = read("{format.line(headings)}\n{format.line(row.cells() + [Text("York")])}")
+  expect pasted.rows.is_empty()
+  expect pasted.unread.map(unread => unread.reason.starts_with("It has more cells")) == [true]
 }
