@@ -56,18 +56,29 @@ fn split_lines(text: Str) -> List<Line> {
   repaired = csv.repair(text, separator, leniency)
   var reader = csv.reader(repaired, separator), lines = List<Line>()
   while reader.next() {
-    var cells = reader.row.map(cell => Name(cell).text)
+    cells = reader.row.map(cell => Name(cell).text)
 
-    // A wiki's table has a bar at the start of each line, and a rule under its headings.
-    if separator == '|' and cells.size > 2 and cells[0] == "" and cells.last() == "" {
-      _ = cells.remove(0)
-    }
-
+    // A wiki's table has a rule under its headings.
     if cells.all(cell => cell.bytes.all(byte => byte is '-' | ':')) { continue }
     lines.push(Line { number: reader.line, cells })
   }
 
+  if separator == '|' { remove_outer_bars(edit lines) }
   lines
+}
+
+// A wiki's table has a bar at each end of its lines. A row whose first and last cells are blank
+// looks the same, so the headings decide, or else the first row.
+fn remove_outer_bars(edit lines: List<Line>) {
+  var is_wiki = (top_heading(lines) else first_row(lines)) is some(top) and has_outer_bars(top)
+  for edit line in lines {
+    if is_heading(line) { is_wiki = has_outer_bars(line) }
+    if is_wiki and has_outer_bars(line) { line.cells = line.cells[1..line.cells.size - 1].list() }
+  }
+}
+
+fn has_outer_bars(line: Line) -> Bool {
+  line.cells.size > 2 and line.cells[0] == "" and line.cells.last() == ""
 }
 
 // Commas and semicolons turn up inside cells, so tabs and bars come first.
@@ -79,11 +90,16 @@ fn separator_of(text: Str) -> csv.Separator {
 }
 
 // A row's names may sound like headings, as "Legacy Queue" and "New Tickets" do. So headings that
-// lack the company's are only believed at the top, below any title.
+// lack the company's are only believed at the top.
 fn top_heading(lines: [Line]) -> Line? {
   if lines.first_where(is_heading) is some(heading) { return heading }
-  first = try lines.first_where(line => line.cells.count(cell => cell != "") > 1)
+  first = try first_row(lines)
   if has_headings(first, [:old_name, :new_name]) { first } else { none }
+}
+
+// A title may come before it.
+fn first_row(lines: [Line]) -> Line? {
+  lines.first_where(line => line.cells.count(cell => cell != "") > 1)
 }
 
 fn is_heading(line: Line) -> Bool { has_headings(line, [:company, :old_name, :new_name]) }
