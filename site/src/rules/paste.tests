@@ -14,6 +14,15 @@ test "tabs, commas, semicolons and bars all separate cells" {
   }
 }
 
+test "what's in the examples doesn't decide the separator" {
+  for text in [
+    "Ash,Mail,Chat,,A; B; C; D; E; F\nElm,Post,Wiki,,A; B; C",
+    "Ash\tMail\tChat\t\t\"A, a;\nB, b;\nC, c\"\nElm\tPost\tWiki",
+  ] {
+    expect read(text).rows.map(row => row.company_text()) == ["Ash", "Elm"]
+  }
+}
+
 test "headings may be in any order, or missing" {
   expect summary("To,Owner,From,Team\nChat,Kim,Mail,Ash") == ["2 Ash: Mail > Chat"]
   expect summary("Ash,Mail,Chat") == ["1 Ash: Mail > Chat"]
