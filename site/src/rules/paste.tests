@@ -126,18 +126,28 @@ table Place | cell: Str {
   fresh     | "New Tickets"
 }
 
-type ExampleCount = Int where 0 <= it <= 2
+type ExampleCount = Int where 0 <= it <= 8
 
-data Meant { owner: Owner, from: Place, to: Place, has_condition: Bool, examples: ExampleCount }
+data Meant {
+  owner: Owner,
+  from: Place,
+  to: Place,
+  has_condition: Bool,
+  examples: ExampleCount,
+  is_wrapped: Bool,  // Each example has a comma, and a line of its own.
+}
+
 data Block { headings: Headings, order: Int, rows: List<Meant> }
 
 fn Meant.cells(self) -> List<Text> {
-  examples = List.filled_by(@examples, n => Text("Fault {n}")).join("; ")
+  (ending, between) = if @is_wrapped { (", again", ";\n") } else { ("", "; ") }
+  examples = List.filled_by(@examples, n => Text("Fault {n}{ending}")).join(between)
   [@owner.cell, @from.cell, @to.cell, if @has_condition { "VIP" } else { "" }, examples]
 }
 
 fn Format.line(self, cells: [Text]) -> Text {
-  quoted = cells.map(cell => if cell.contains(@between) { "\"{cell}\"" } else { cell })
+  quoted =
+    cells.map(cell => if cell.contains(@between) or cell.has('\n') { "\"{cell}\"" } else { cell })
   "{@edge}{quoted.join(@between)}{@edge}"
 }
 
@@ -149,7 +159,9 @@ fn expect_to_read(lines: [Text], meant: [Meant]) {
     [row.company_text(), row.old_name.text, row.new_name.text, when, examples].list()
   })
 
-  expect rows == meant.filter(row => row.owner != :missing).map(row => row.cells())
+  expect rows == meant
+    .filter(row => row.owner != :missing)
+    .map(row => row.cells().map(cell => cell.replace("\n", " ")))
   expect pasted.unread.map(unread => unread.reason)
     == List.filled(meant.count(row => row.owner == :missing), Text("It has no company."))
 }
