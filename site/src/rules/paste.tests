@@ -18,9 +18,17 @@ test "what's in the examples doesn't decide the separator" {
   for text in [
     "Ash,Mail,Chat,,A; B; C; D; E; F\nElm,Post,Wiki,,A; B; C",
     "Ash\tMail\tChat\t\t\"A, a;\nB, b;\nC, c\"\nElm\tPost\tWiki",
+    "|Ash|Mail|Chat||\"A, a;\nB, b;\nC, c\"|\n|Elm|Post|Wiki|",
+    "Ash,Mail,Chat,,\"A, a;\nB, b;\nC, c\"\nElm,Post,Wiki",
+    "Ash;Mail;Chat;;\"A, a;\nB, b;\nC, c\"\nElm;Post;Wiki",
   ] {
     expect read(text).rows.map(row => row.company_text()) == ["Ash", "Elm"]
   }
+}
+
+test "nor does a stray quote, or quotes round every cell" {
+  expect summary("Plan for 27\" screens\nAsh\tA\tB\nElm\tC\tD") == ["2 Ash: A > B", "3 Elm: C > D"]
+  expect summary(`"Ash";"A, ""B"", C, D, E";"F"`) == [`1 Ash: A, "B", C, D, E > F`]
 }
 
 test "headings may be in any order, or missing" {
