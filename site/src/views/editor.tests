@@ -50,6 +50,26 @@ test "contradictory rows are reported, and never reach the drill" {
   expect text_of(tab, "h1") == "1 of 1 routed"
 }
 
+test "the manager is told of a column that's left out, and of a line that may be misread" {
+  set_time_limit(2m)
+  tab = open_tab("/")
+  paste_table(tab, [
+    "Company,Old system,Old queue,New,When,Examples,Criteria",
+    "Ash,Remedy,Tel,Voice,,,VIP",
+    "Ash,PC,,North,in Leeds, York",
+    "Ash,Mail,,Chat,,\"Help",
+    "Ash,Mail,,Post,,Broken 27\"",
+  ])
+  expect tab.texts(css(".findings li span")) == [
+    "Check this. The column “Old queue” is left out, since “Old system” is read in its place.",
+    "Check this. The column “Criteria” is left out. If it's needed, give it one of the usual headings.",
+    "Check this. A cell may have been cut in two. If so, put quotes round it.",
+    "Check this. A quote runs on into the lines below, so they aren't read as rows of their own.",
+  ]
+  expect text_of(tab, ".findings li button") == "Line 1 / Line 1 / Line 3 / Line 4"
+  expect text_of(tab, ".findings h2") == "3 rows to drill, for Ash"
+}
+
 test "a table with nothing to drill can't be used" {
   tab = open_tab("/")
   for text in ["", "hello", "Both,Mail,Chat", "Ash,A,B\nAsh,A,C", "Ash,\"A,B"] {
