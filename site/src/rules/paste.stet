@@ -7,7 +7,11 @@ import ./rows { Row, Scrap }
 // A line that couldn't be read as a row, and why not.
 pub data Unread { key line: Int, reason: Text, scraps: List<Scrap> = [] }
 
-pub data Pasted { rows: List<Row> = [], unread: List<Unread> = [] }
+// Something that may not have been read as it was meant. It may well be fine, so it keeps no row
+// out.
+pub data Doubt { line: Int, message: Text }
+
+pub data Pasted { rows: List<Row> = [], unread: List<Unread> = [], doubts: List<Doubt> = [] }
 
 // A table with no headings has its columns in this order.
 type Column = company | old_name | new_name | condition | examples

@@ -172,6 +172,7 @@ fn expect_to_read(lines: [Text], meant: [Meant]) {
     .map(row => row.cells().map(cell => cell.replace("\n", " ")))
   expect pasted.unread.map(unread => unread.reason)
     == List.filled(meant.count(row => row.owner == :missing), Text("It has no company."))
+  expect pasted.doubts.is_empty()
 }
 
 test "tables read back as they were meant, each under its own headings" (
@@ -207,4 +208,38 @@ test "a cell too many is reported in every format" (format: Format, row: Meant) 
   pasted = read("{format.line(headings)}\n{format.line(row.cells() + [Text("York")])}")
   expect pasted.rows.is_empty()
   expect pasted.unread.map(unread => unread.reason.starts_with("It has more cells")) == [true]
+}
+
+type Mishap = odd_heading | no_heading | repeated_heading | bare_separator | stray_quotes | dittos
+
+test "a mishap that changes how a table is read never goes unmentioned" {
+  (format, mishap, column) = (each(Format.all), each(Mishap.all), each(0..5))
+  var table: List<List<Text>> = [
+    ["Company", "Old", "New", "When", "Examples"],
+    ["Ash", "PC", "North", "Leeds", ""],
+    ["Ash", "Mail", "Chat", "VIP", "Slow"],
+  ]
+
+  if mishap is :odd_heading { table[0][column] = "Details" }
+  if mishap is :no_heading { table[0][column] = "" }
+  if mishap is :repeated_heading { table[0][column] = copy table[0][(column + 1) % 5] }
+  if mishap is :stray_quotes {
+    table[1][column] = "\"Help"
+    table[2][column] = "27\""
+  }
+
+  if mishap is :dittos {
+    for row in 1..=2 { table[row][column] = "\"" }
+  }
+
+  var lines = table.map(cells => format.line(cells))
+  if mishap is :bare_separator {
+    // Nobody can type a tab in a cell, and a wiki's bar is written with a backslash.
+    if format is :tabs { return }
+    mark = if format is :bars | :wiki { "\\|" } else { format.between }
+    lines[1] = lines[1].replace(table[1][column % 4], "{table[1][column % 4]}{mark} York")
+  }
+
+  pasted = read(lines.join("\n"))
+  expect not pasted.unread.is_empty() or not pasted.doubts.is_empty()
 }
