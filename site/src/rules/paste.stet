@@ -17,7 +17,7 @@ pub data Pasted { rows: List<Row> = [], unread: List<Unread> = [], doubts: List<
 type Column = company | old_name | new_name | condition | examples
 
 // The cells of one line, which may run on over several if a quoted cell has line breaks.
-data Line { number: Int, cells: List<Text> }
+data Line { number: Int, cells: List<Text>, doubt: Text? }
 
 const both_words: List<Text> = ["both", "all", "everyone", "*"]
 
@@ -34,13 +34,18 @@ pub fn read(text: Str) -> Pasted {
   }
 
   top = top_heading(lines)
-  var columns = top.map(columns_of) else Column.all.map(column => some(column))
+  var heading = copy top, columns = top.map(columns_of) else Column.all.map(column => some(column))
   var pasted = Pasted {}
   for line in lines {
     // Each company may have sent a table of its own, with its columns in another order.
     if is_heading(line) or line.number == top?.number {
+      heading = copy line
       columns = columns_of(line)
       continue
+    }
+
+    for doubt in doubts_about(line, heading, columns) {
+      if not pasted.doubts.has(doubt) { pasted.doubts.push(doubt) }
     }
 
     row = read_row(line, columns) catch unread {
@@ -64,11 +69,38 @@ fn split_lines(text: Str) -> List<Line> {
 
     // A wiki's table has a rule under its headings.
     if cells.all(cell => cell.bytes.all(byte => byte is '-' | ':')) { continue }
-    lines.push(Line { number: reader.line, cells })
+    lines.push(Line { number: reader.line, cells, doubt: doubt_about_cuts(reader.row, separator) })
   }
 
   if separator == '|' { remove_outer_bars(edit lines) }
   lines
+}
+
+// It takes the cells as they were written, since their spaces and line breaks are the only clues.
+fn doubt_about_cuts(cells: [Text], separator: csv.Separator) -> Text? {
+  holds_rows = cells.any(cell => {
+    cell.has('\n') and cell.lines().any(line => line.bytes.count(byte => byte == separator) >= 2)
+  })
+
+  if holds_rows {
+    return "A quote runs on into the lines below, so they aren't read as rows of their own."
+  }
+
+  // In "Ash,PC,North,in Leeds, York", only the comma that belongs to a cell has a space after it.
+  // A cell that had to be quoted has lost any space.
+  bare = cells[1..].filter(
+    cell => not cell.is_blank() and not cell.has(separator) and not cell.has('\n')
+  )
+  is_cut = match separator {
+    ',' | ';' => 0 < bare.count(cell => cell.starts_with(" ")) < bare.size
+    else => cells.any(cell => cell.ends_with("\\"))
+  }
+
+  if is_cut {
+    "A cell may have been cut in two. If so, put quotes round it."
+  } else {
+    none
+  }
 }
 
 // A wiki's table has a bar at each end of its lines. A row whose first and last cells are blank
@@ -152,6 +184,40 @@ fn column_for(heading: Str) -> Column? {
     "example" | "examples" | "sample" | "samples" => :examples
     else => none
   }
+}
+
+fn doubts_about(line: Line, heading: Line?, columns: [Column?]) -> List<Doubt> {
+  var doubts = List<Doubt>()
+  if heading is some(above) {
+    for position, cell in line.cells[..min(line.cells.size, columns.size)] {
+      if cell != "" and why_left_out(position, above, columns) is some(message) {
+        doubts.push(Doubt { line: above.number, message })
+      }
+    }
+  }
+
+  if has_headings(line, [:company]) {
+    message = "It's read as a row. If it's headings, they need to include “Old” and “New”."
+    doubts.push(Doubt { line: line.number, message })
+  }
+
+  if line.doubt is some(message) { doubts.push(Doubt { line: line.number, message }) }
+  doubts
+}
+
+fn why_left_out(position: Int, heading: Line, columns: [Column?]) -> Text? {
+  title = heading.cells[position]
+  if title == "" {
+    return "Column {position + 1} has no heading, so it's left out."
+  }
+
+  if columns[position] is none {
+    return "The column “{title}” is left out. If it's needed, give it one of the usual headings."
+  }
+
+  first = columns.find(columns[position]) else panic("it's one of them")
+  if first == position { return none }
+  "The column “{title}” is left out, since “{heading.cells[first]}” is read in its place."
 }
 
 fn read_row(line: Line, columns: [Column?]) -> Row {

@@ -2,7 +2,7 @@
 import fields
 import ./audit { Audit, audit }
 import ./names { Name }
-import ./paste
+import ./paste { Doubt }
 import ./rows { Row }
 
 pub data Problem { key line: Int, is_contradiction: Bool, message: Text }
@@ -19,9 +19,12 @@ pub data ReadRow {
 
 pub ReadRow is fields.Fields
 
-pub data Report { companies: List<Name>, drilled: List<ReadRow>, problems: List<Problem> }
+pub data Report { companies: List<Name>, drilled: List<ReadRow>, problems: List<Problem>, doubts: List<Doubt> = [] }
 
-pub fn Report.new(text: Str) -> Report { Report.of(audit(paste.read(text))) }
+pub fn Report.new(text: Str) -> Report {
+  pasted = paste.read(text)
+  Report { ..Report.of(audit(pasted)), doubts: pasted.doubts.sorted_by(doubt => doubt.line) }
+}
 
 fn Report.of(table: Audit) -> Report {
   // Whatever is kept out of the drill is reported, by its line and as what it is.

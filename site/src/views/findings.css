@@ -34,3 +34,11 @@ li button {
 li b {
   color: var(--destructive);
 }
+
+.doubts li {
+  background: var(--warning-soft);
+}
+
+.doubts b {
+  color: var(--warning);
+}

@@ -1,7 +1,7 @@
 // What the page made of a pasted table.
 import locale
 import extra/data_table
-import ../rules/report { Problem, ReadRow, Report }
+import ../rules/report { ReadRow, Report }
 
 pub view Findings(report: Report, on.go_to: Int) {
   companies = report.companies.map(company => company.text)
@@ -24,24 +24,26 @@ pub view Findings(report: Report, on.go_to: Int) {
       </p>
       <ul>
         for problem in report.problems {
-          <ProblemRow problem={problem} on.go_to={on.go_to(problem.line)}/>
+          <Finding line={problem.line} label={if problem.is_contradiction { "Contradiction" } else { "Unreadable" }} message={problem.message} on.go_to={on.go_to(problem.line)}/>
         }
       </ul>
     } else if report.is_usable() {
       <p class="success">"No row contradicts another."</p>
     }
+    if not report.doubts.is_empty() {
+      <ul class="doubts">
+        for i, doubt in report.doubts key i {
+          <Finding line={doubt.line} label="Check this" message={doubt.message} on.go_to={on.go_to(doubt.line)}/>
+        }
+      </ul>
+    }
   </section>
 }
 
-view ProblemRow(problem: Problem, on.go_to) {
+view Finding(line: Int, label: Str, message: Str, on.go_to) {
   <li>
-    <button class="link" on.click={on.go_to()}>"Line {problem.line}"</button>
-    <span>
-      <b>
-        if problem.is_contradiction { "Contradiction. " } else { "Unreadable. " }
-      </b>
-      {problem.message}
-    </span>
+    <button class="link" on.click={on.go_to()}>"Line {line}"</button>
+    <span><b>"{label}. "</b>{message}</span>
   </li>
 }
 
