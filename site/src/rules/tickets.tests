@@ -62,6 +62,12 @@ test "a narrower condition is ruled out, but an opposite one needn't be" {
     == ["<PC>|is a Mac|", "<PC>|is not a Mac|"]
 }
 
+test "a narrower condition is ruled out even if it has a denial, or punctuation" {
+  expect shown(["Ash,PC,Desk,a laptop", "Ash,PC,Repair,a laptop that won't boot"])[0]
+    == "<PC>|a laptop|a laptop that won't boot"
+  expect shown(["Ash,PC,Desk,VIP", "Ash,PC,Macs,a Mac (VIP)"])[0] == "<PC>|VIP|a Mac (VIP)"
+}
+
 test "an example that two old names share gives way to the name" {
   expect shown([
     "Ash,Mail,Chat,,It's slow",
