@@ -68,6 +68,16 @@ test "a narrower condition is ruled out even if it has a denial, or punctuation"
   expect shown(["Ash,PC,Desk,VIP", "Ash,PC,Macs,a Mac (VIP)"])[0] == "<PC>|VIP|a Mac (VIP)"
 }
 
+// The claim on `make` asks `could_include` which condition is narrower, so it can't check that.
+test "whatever is added to a condition, the broader one's ticket rules it out" {
+  broad = each("a laptop", "VIP", "it isn't a Mac", "no Wi-Fi")
+  added = each("on loan", "with no charger", "it won't boot", "not in the office", "without a dock")
+  shape = each("$ #", "#, $", "$: #", "$; #", "$ (#)", "# ($)", "$. #!", "$ - #", "“$” and #")
+  narrow = shape.replace("$", broad).replace("#", added)
+  expect shown(["Ash\tPC\tDesk\t{broad}", "Ash\tPC\tBench\t{narrow}"])
+    == ["<PC>|{broad}|{narrow}", "<PC>|{narrow}|"]
+}
+
 test "an example that two old names share gives way to the name" {
   expect shown([
     "Ash,Mail,Chat,,It's slow",
