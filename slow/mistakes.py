@@ -62,8 +62,7 @@ MISTAKES = [
     ("an unreadable line leaves no scrap", "rules/paste.stet",
      "scraps: [scrap]", "scraps: [scrap][..0].list()", "rules/tickets.tests"),
     ("a denial counts as a narrower condition", "rules/names.stet",
-     "    and mine.any(is_denial) == theirs.any(is_denial)\n",
-     "    and (mine.any(is_denial) or true)\n", "rules/tickets.tests"),
+     "not is_denial(word))", "(is_denial(word) or true))", "rules/tickets.tests"),
     ("saved progress isn't refiled", "state/people.stet",
      ", from_text: Roster.read", "", "state/progress_files.tests"),
     ("a file's progress isn't refiled", "state/progress_files.stet",

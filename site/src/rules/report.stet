@@ -19,7 +19,12 @@ pub data ReadRow {
 
 pub ReadRow is fields.Fields
 
-pub data Report { companies: List<Name>, drilled: List<ReadRow>, problems: List<Problem>, doubts: List<Doubt> = [] }
+pub data Report {
+  companies: List<Name>,
+  drilled: List<ReadRow>,
+  problems: List<Problem>,
+  doubts: List<Doubt> = [],
+}
 
 pub fn Report.new(text: Str) -> Report {
   pasted = paste.read(text)
