@@ -45,6 +45,21 @@ test "a name that was never right isn't a habit, and comes back with no clock" {
   expect text_of(tab, ".feedback h2") == "It goes to Chat."
 }
 
+test "a slip on a missed name's review promises the retest that really comes next" {
+  tab = start_shift(mail)
+  for (name, gap) in [("Post", 30s), ("Chat", 10m)] {
+    route_to(tab, name)
+    wait(gap)
+    tab.click("Continue")
+  }
+
+  route_to(tab, "Mail")
+  expect text_of(tab, ".outlook") == "Retest 1 of 4 comes after 1 min, against the clock."
+  wait(1m)
+  tab.click("Continue")
+  expect text_of(tab, ".countdown") == "15s"
+}
+
 test "one name is judged by each learner's own company" {
   tab = open_with(["Ash,Atlas,Wiki", "Elm,Atlas,Sales"])
   join(tab, "Lee", "Elm")
