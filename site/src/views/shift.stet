@@ -3,7 +3,7 @@ import icons { Icon }
 import ../rules/course { Course }
 import ../rules/dealer { Question }
 import ../rules/families { branches_of }
-import ../rules/memory { HabitStep, Memory }
+import ../rules/outlook { outlook }
 import ../rules/shift { Outcome, Shift }
 import ../rules/verdict { explain }
 import ../state/drill
@@ -87,20 +87,6 @@ fn headline(outcome: Outcome) -> Text {
     :habit => "It's {destination} now."
     :unknown | :too_slow => "It goes to {destination}."
   }
-}
-
-// Says what's next for the route that was just answered.
-fn outlook(memory: Memory) -> Text {
-  if memory.lesson is some(lesson) and memory.is_unknown() {
-    return "It comes back after {lesson.step.label}, with no clock."
-  }
-
-  if memory.habit is some(habit) {
-    return "Retest {Int(habit.step) + 1} of {HabitStep.all.size} comes after {habit.step.label}, against the clock."
-  }
-
-  if memory.lesson is not none { return "One more check, a day on, and it's settled." }
-  if memory.slips > 0 { "That habit is beaten." } else { "This name is settled." }
 }
 
 view Paused() {
