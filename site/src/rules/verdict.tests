@@ -48,3 +48,19 @@ test "a name that changed its meaning is a habit only for those who used it" {
   expect outcome("Elm", 8, "Guard").0 == :right
   expect outcome("Elm", 2, "Guard").0 == :unknown
 }
+
+// What Ash's people are told when they answer the first row's ticket with its old name.
+fn told_of_habit(table: [Str]) -> Text {
+  course = course_of("Ash", table)
+  explain(course, course.routes[0], :queue(course.routes[0].old_name))
+}
+
+test "a name isn't called gone while a line that's kept out still leads to it" {
+  expect told_of_habit(["Ash,PC,Macs,a Mac", "Ash,PC,PC,else", "Ash,PC,Desk,else"])
+    == "PC was right at Ash. This ticket no longer goes there."
+}
+
+test "a name that lives on in two branches is said to take both" {
+  expect told_of_habit(["Ash,PC,Macs,a Mac", "Ash,PC,PC,a laptop", "Ash,PC,PC,a tablet"])
+    == "PC was right at Ash. Now it only takes these if a laptop, or if a tablet."
+}
