@@ -64,3 +64,24 @@ test "a name that lives on in two branches is said to take both" {
   expect told_of_habit(["Ash,PC,Macs,a Mac", "Ash,PC,PC,a laptop", "Ash,PC,PC,a tablet"])
     == "PC was right at Ash. Now it only takes these if a laptop, or if a tablet."
 }
+
+table Owner | cell: Str {
+  ash       | "Ash"
+  elm       | "Elm"
+  both      | "Both"
+  missing   | ""
+}
+
+type Place = pc | desk | bench
+type Case = laptop | tablet | otherwise
+data Written { owner: Owner, from: Place, to: Place, when: Case }
+
+test "an explanation never denies a line of the table" (rest: List<Written>) {
+  cells = rest.map(it => Text("{it.owner.cell},{it.from.name},{it.to.name},{it.when.name}"))
+  told = told_of_habit(["Ash,pc,Macs,a Mac"] + cells.map(line => line[..]))
+  expect told.contains("gone") == rest.all(it => it.to != :pc)
+  for line in rest.filter(it => it.owner != :elm and it.from == :pc and it.to == :pc) {
+    scope = if line.when == :otherwise { "no other case" } else { line.when.name }
+    expect told.contains(scope) or not (told.contains("only") or told.contains("something else"))
+  }
+}
