@@ -10,6 +10,7 @@ pub type Course {
   pub readonly written: List<Row>,   // These are all its rows, with repeats and contradictions.
   pub readonly others: List<Row>,    // These belong to the other company alone.
   pub readonly scraps: List<Scrap>,  // These are from unreadable lines that may be its own.
+  pub readonly unsure: List<Name>,   // Lines that are kept out lead to these, at either company.
 }
   claim every route in @routes { route.is_for(@company) and @written.has(route) }
   claim every a in @routes {
@@ -58,6 +59,8 @@ pub fn Course.new(table: Audit, company: Name) -> Course {
     scraps: table.unread
       .flat_map(line => line.scraps)
       .filter(scrap => (scrap.company else company).same_as(company)),
+    unsure: table.disputes.map(it => it.row.new_name)
+      + table.unread.flat_map(line => line.scraps.filter_map(scrap => scrap.new_name)),
   }
 }
 

@@ -37,8 +37,10 @@ pub fn explain(course: Course, route: Row, answer: Answer) -> Text {
 fn explain_habit(course: Course, route: Row) -> Text {
   name = route.old_name
   opening = "{name.text} was right at {course.company.text}."
-  if branch_to(course, route, name) is some(branch) {
-    "{opening} Now it only takes these {scope_of(branch)}."
+  if course.unsure.any(other => other.same_as(name)) {
+    "{opening} This ticket no longer goes there."
+  } else if scope_of_branches(course, route, name) is some(scope) {
+    "{opening} Now it only takes these {scope}."
   } else if course.is_new_name(name) {
     "{opening} The name is still in use, but it means something else now."
   } else {
@@ -48,8 +50,8 @@ fn explain_habit(course: Course, route: Row) -> Text {
 
 fn explain_mistake(course: Course, route: Row, name: Name) -> Text {
   (old_name, company) = (route.old_name, course.company.text)
-  if branch_to(course, route, name) is some(branch) {
-    return "{old_name.text} was split, and {name.text} takes it {scope_of(branch)}."
+  if scope_of_branches(course, route, name) is some(scope) {
+    return "{old_name.text} was split, and {name.text} takes it {scope}."
   }
 
   for row in course.others {
@@ -67,11 +69,11 @@ fn explain_mistake(course: Course, route: Row, name: Name) -> Text {
   "{name.text} is an old name from the other company, so it isn't a habit of yours."
 }
 
-// The branch of this route's split that leads to a name, if there is one.
-fn branch_to(course: Course, route: Row, name: Name) -> Row? {
-  course.routes.first_where(
-    row => row.old_name.same_as(route.old_name) and row.new_name.same_as(name)
-  )
+// Says when this route's split leads to a name, if it ever does.
+fn scope_of_branches(course: Course, route: Row, name: Name) -> Text? {
+  branches =
+    course.routes.filter(row => row.old_name.same_as(route.old_name) and row.new_name.same_as(name))
+  if branches.is_empty() { none } else { branches.map(scope_of).join(", or ") }
 }
 
 fn scope_of(branch: Row) -> Text {
