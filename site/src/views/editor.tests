@@ -99,6 +99,25 @@ test "a table that's replaced can be had back" {
   expect tab.value(field) == "Ash,Mail,Chat" and tab.is_visible("In use")
 }
 
+test "a table whose use is undone goes back to being edits" {
+  set_time_limit(2m)
+  tab = open_tab("/")
+  paste_table(tab, ["Elm,Post,Wiki"])
+  tab.click("Use this table")
+  tab.click("Undo")
+  expect tab.value(field) == "Elm,Post,Wiki" and tab.is_visible("Not in use yet")
+}
+
+test "the sample replaces edits only after a yes" {
+  set_time_limit(2m)
+  tab = open_tab("/")
+  paste_table(tab, ["Elm,Post,Wiki"])
+  tab.click("Load the sample")
+  expect tab.value(field) == "Elm,Post,Wiki"
+  tab.click("Replace them")
+  expect tab.is_visible("The sample is in use")
+}
+
 test "progress outlasts an edit, except on a row whose destination changes" {
   tab = start_shift(["Ash,Mail,Chat", "Ash,PC,Desk"])
   for _ in 0..2 {
