@@ -118,6 +118,31 @@ test "the sample replaces edits only after a yes" {
   expect tab.is_visible("The sample is in use")
 }
 
+// The buttons are read from the page, so that one which is added later is tried too.
+test "no control loses edits unasked, apart from the one that says it does" {
+  set_time_limit(2m)
+  typed = "Elm,Post,Wiki"
+  tab = open_tab("/")
+  paste_table(tab, [typed])
+  labels = tab.texts(css("main section:has(textarea) button"))
+  expect labels.has("Clear") and labels.has("Open a file")
+  for label in labels.filter(label => label != "Discard edits") {
+    if label == "Open a file" {
+      tab.add_file("names.csv", "text/csv", "Ash,A,B".bytes)
+      tab.type(css("input[type=file]"), "names.csv")
+    } else {
+      tab.click(label)
+    }
+
+    for way_back in ["Cancel", "Undo"] {
+      if tab.is_visible(way_back) { tab.click(way_back) }
+    }
+
+    tab.reload()
+    expect (label, tab.value(field)) == (label, typed)
+  }
+}
+
 test "progress outlasts an edit, except on a row whose destination changes" {
   tab = start_shift(["Ash,Mail,Chat", "Ash,PC,Desk"])
   for _ in 0..2 {
