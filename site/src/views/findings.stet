@@ -24,7 +24,12 @@ pub view Findings(report: Report, on.go_to: Int) {
       </p>
       <ul>
         for problem in report.problems {
-          <Finding line={problem.line} label={if problem.is_contradiction { "Contradiction" } else { "Unreadable" }} message={problem.message} on.go_to={on.go_to(problem.line)}/>
+          <Finding
+            line={problem.line}
+            label={if problem.is_contradiction { "Contradiction" } else { "Unreadable" }}
+            message={problem.message}
+            on.go_to={on.go_to(problem.line)}
+          />
         }
       </ul>
     } else if report.is_usable() {
@@ -33,7 +38,12 @@ pub view Findings(report: Report, on.go_to: Int) {
     if not report.doubts.is_empty() {
       <ul class="doubts">
         for i, doubt in report.doubts key i {
-          <Finding line={doubt.line} label="Check this" message={doubt.message} on.go_to={on.go_to(doubt.line)}/>
+          <Finding
+            line={doubt.line}
+            label="Check this"
+            message={doubt.message}
+            on.go_to={on.go_to(doubt.line)}
+          />
         }
       </ul>
     }
