@@ -1,16 +1,13 @@
 // Where a manager pastes the table. The drill keeps its old one until the new one is put to use.
 import icons { Icon }
-import storage
 import uploads
 import extra/code_view { CodeField, Mark }
+import widgets/dialog
 import widgets/toasts
 import ../rules/report { Report }
 import ../state/changeover
 import ../state/sharing
 import ./findings { Findings, RowsAsRead }
-
-// Edits that aren't in use yet outlast a reload, and a visit to another screen.
-live unsaved = storage.slot<Text?>("draft", none, area: :session)
 
 pub view TableEditor() {
   <header>
@@ -18,7 +15,7 @@ pub view TableEditor() {
       <h1>"The old-to-new table"</h1>
       <p>"Paste it from a spreadsheet, a CSV file or a wiki. It stays in this browser."</p>
     </hgroup>
-    <button disabled={@unsaved.value is not none} on.click={sharing.copy_link()}>
+    <button disabled={changeover.edits is not none} on.click={sharing.copy_link()}>
       <Icon name={icons.link}/>"Copy a link for the team"
     </button>
   </header>
@@ -26,14 +23,31 @@ pub view TableEditor() {
 }
 
 view Editor() {
-  var draft = @unsaved.value else changeover.text
+  var draft = changeover.edits else changeover.text
   live report = Report(@draft)
   live is_edited = @draft != changeover.text
 
   task keep_draft {
     restart on @draft
 
-    @unsaved.set(if @is_edited { @draft } else { none })
+    changeover.keep_edits(@draft)
+  }
+
+  action replace_draft(text: Text) {
+    restart if running
+
+    if @is_edited and not @draft.is_blank() and @draft != changeover.sample {
+      is_sure = await dialog.confirm(
+        "Replace your edits?",
+        detail: "They aren't in use yet, so they'd be lost.",
+        accept: "Replace them",
+        is_destructive: true,
+      )
+      if not is_sure { return }
+    }
+
+    @draft = text
+    if text == "" { Window.focus("table") }
   }
 
   action open_file(file: File) {
@@ -48,12 +62,7 @@ view Editor() {
     }
 
     // A text field has only one kind of line break, and the report's lines have to match its own.
-    @draft = text.replace("\r\n", "\n").replace("\r", "\n")
-  }
-
-  fn put_to_use() {
-    @unsaved.set(none)
-    changeover.replace(@draft)
+    replace_draft(text.replace("\r\n", "\n").replace("\r", "\n"))
   }
 
   fn go_to(line: Int) {
@@ -67,7 +76,7 @@ view Editor() {
       <button
         class="primary"
         disabled={not @is_edited or not @report.is_usable()}
-        on.click={put_to_use()}
+        on.click={changeover.replace(@draft, was_typed: true)}
       >
         "Use this table"
       </button>
@@ -87,19 +96,11 @@ view Editor() {
         <button
           class="ghost"
           disabled={@draft == changeover.sample}
-          on.click={@draft = changeover.sample}
+          on.click={replace_draft(changeover.sample)}
         >
           "Load the sample"
         </button>
-        <button
-          class="ghost"
-          on.click={
-            @draft = ""
-            Window.focus("table")
-          }
-        >
-          "Clear"
-        </button>
+        <button class="ghost" on.click={replace_draft("")}>"Clear"</button>
         <uploads.FileButton
           accept=".csv,.tsv,.txt,.md"
           multiple={false}

@@ -96,6 +96,7 @@ test "a table that's replaced can be had back" {
   tab.click("Use this table")
   expect tab.is_visible("In use")
   tab.click("Undo")
+  tab.click("Discard edits")
   expect tab.value(field) == "Ash,Mail,Chat" and tab.is_visible("In use")
 }
 
