@@ -71,4 +71,14 @@ MISTAKES = [
      " or not ticket.ruled_out.is_empty()", "", "views/shift.tests"),
     ("a late answer isn't timed from the deal", "state/drill.stet",
      "    @dealt_at = Clock.monotonic()\n", "", "views/shift.tests"),
+    ("a second table keeps the first one's columns", "rules/paste.stet",
+     "      columns = columns_of(line)\n      continue", "      continue", "rules/paste.tests"),
+    ("any line may have outer bars", "rules/paste.stet",
+     "if is_wiki and has_outer", "if (is_wiki or true) and has_outer", "rules/paste.tests"),
+    ("a doubt isn't shown", "rules/report.stet",
+     "pasted.doubts.sorted_by", "pasted.doubts[..0].sorted_by", "views/editor.tests"),
+    ("a habit's retest is promised before an earlier review", "rules/outlook.stet",
+     "habit.due_at() <= (", "habit.since <= (", "rules/outlook.tests"),
+    ("Undo drops the table that was typed", "views/editor.stet",
+     "was_typed: true", "was_typed: false", "views/editor.tests"),
 ]
