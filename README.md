@@ -15,6 +15,30 @@ no server. It opens with a made-up merger, so there's something to try at once.
 slow/plant_mistakes.py plants the mistakes that slow/mistakes.py lists, one at a time, and checks
 that a test or a claim catches each. It takes several minutes, so the gate doesn't run it.
 
+## Questions for the owner
+
+Each of these has been tried, and the brief doesn't settle it.
+
+1. **Should a name be required?** A person is a name and a company, and a blank name is "Guest". So
+   two Guests, or two Kims, from one company become one person when their files are added, and one's
+   retests can clear the other's habit. Requiring a name would stop the first, and only accounts or
+   an id for each person the second.
+2. **Should conditions that overlap be kept out?** They're compared only by their words. "A Mac" and
+   "it's a Mac", or "a Mac or an iPad", may go to different places with no report, and the first
+   one's ticket then denies the other, which is nonsense. Nor does a ticket for "a Mac" say anything
+   of "VIP". The manager could be asked to confirm each split, or to rank its branches.
+3. **Is a computer's clock to be trusted?** A habit that was beaten at one that's a year ahead hides
+   real slips elsewhere for that year, whenever their files are added. Files from the future could
+   be refused, at the cost of that person's progress.
+4. **How strict is a retest's gap?** It only counts answers to that row, at that computer. The map
+   can be read just before a retest, feedback shows a split's other branches, and hiding the page
+   puts a timed ticket back. So the figures suit practice, and not assessment.
+5. **Should "-", "N/A" or "TBD" be a name?** They're drilled as written, though they may mean that a
+   system is retired, unchanged or undecided. They could be reported instead.
+6. **Should more of a manager's work be kept?** Edits that aren't in use go when the tab is closed,
+   and a table that's replaced can be had back for ten seconds. Keeping either for longer would have
+   tabs, and people at a shared computer, share them.
+
 ## Using it
 
 **A manager** pastes the old-to-new table under *Table*, from a spreadsheet, a CSV file or a wiki,
@@ -64,15 +88,15 @@ These are proved for every table, once it has been read into rows.
 - **A name is read by the learner's own background.** They're drilled on all of their company's
   uncontradicted rows and the shared ones, and never on the other company's. The list of names to
   pick from always has the right answer and the old one.
-- **A ticket settles its split.** It carries its row's condition, and never denies it. A ticket with
-  no condition rules out those of the name's other branches, even contradictory or unreadable ones.
-  A ticket with a condition rules out the narrower ones. All of the company's drilled rows that
-  match its subject and its detail lead to one place. Making out an unreadable line, and telling
-  which condition is narrower, are only tested.
+- **A ticket settles its split.** It carries its row's condition, and never denies those same
+  words. A ticket with no condition rules out those of the name's other branches, even contradictory
+  or unreadable ones. A ticket with a condition rules out the narrower ones. All of the company's
+  drilled rows that match its subject and its detail, word for word, lead to one place. Making out
+  an unreadable line, and telling which condition is narrower, are only tested.
 - **Contradictory rows are kept out.** Every row that contradicts another, in the sense below, is
-  reported by its line, as is every unreadable one, and nothing else is. A disputed row is never
-  dealt. Splits with distinct conditions, combined names and a name that each company used its own
-  way never count as contradictions.
+  reported by its line, as is every unreadable one, and no other row is kept out. A disputed row is
+  never dealt. Splits with distinct conditions, combined names and a name that each company used its
+  own way never count as contradictions.
 - **Progress files keep to the same rules.** Every row in a file is taken in, and nobody else's
   progress changes. A mistake at either computer stands until retests that came after it are passed.
   An answer elsewhere moves a habit only if it was a slip or a passed retest there, and a missed
@@ -81,6 +105,9 @@ These are proved for every table, once it has been read into rows.
 
 The proofs stop here:
 
+- "Another person" means one with another name or company.
+- They take a learner's company as given. That the page offers the right companies, and passes on
+  the one that was picked, is only tested.
 - Those about files are for progress that the page wrote, and not for a file that was edited by
   hand. Which computer's mistake came after the other's is only as right as their clocks, and the
   proof about an old file is for a clock that hasn't been put back.
@@ -88,24 +115,30 @@ The proofs stop here:
   rests on Stet's experimental model of pages. That every answer does get recorded, for the person
   at the desk and with the right time, is only tested.
 - A claim says nothing of a call that panics, as an answer would if its tally had reached 2³² − 1.
+  Only a file that was edited by hand can bring that about.
 
 Everything else is only tested: reading the pasted text, deciding that two spellings are one name,
 refiling progress that an earlier version saved, the wording of tickets and reports, the running
-clock, saving, links, the map, the totals, and all that's drawn. Generated tables are followed from
-their text to their reports and tickets, against a plain model. Page tests read the screens back,
-including with two tabs at once, with files between browsers, on a phone's screen and with a table
-of 1,000 rows.
+clock, saving, links, the map, the totals, and all that's drawn. Generated tables are read back in
+each format, and followed from their text to their reports and tickets, against a plain model. Page
+tests read the screens back, including with two tabs at once, with files between browsers, on a
+phone's screen and with a table of 1,000 rows.
 
 ## Decisions where the brief is silent
 
+- Each row is read under the nearest headings above it, so several tables can be pasted together if
+  they have one separator. With no headings, the columns are in the order shown above.
+- The manager is asked to check a column that's left out, a quote that runs over other rows, and a
+  cell that looks cut in two, but those rows are still drilled. An unquoted comma is only noticed if
+  it makes a cell too many, or is spaced unlike the line's other commas.
 - Two rows contradict each other if they send one company's old name to different places, and their
   conditions are the same or one is blank. A blank means "always", so the rest of a split has to say
   "otherwise". Both rows are kept out, and the name's other branches are still drilled.
 - Names and conditions are the same if they differ only in case, spacing, the kind of quote or dash,
   or invisible characters. Accents and other punctuation count.
 - Conditions are compared by their wording, and aren't understood. If one has all of another's words
-  and more, as "a laptop on loan" has, it wins, and the broader one's ticket rules it out. Two
-  conditions that mean the same in different words aren't noticed.
+  and more, as "a laptop on loan" has, it wins, and the broader one's ticket rules it out. One that
+  adds only a "not" is its opposite, and needn't be ruled out.
 - An unreadable line is taken for a branch of any name that its other cells allow. With no old name,
   that's any split. If it has too many cells, each way of rejoining one cut cell is ruled out.
 - The other company's old name is a miss and not a habit, since it was never right for this learner.
