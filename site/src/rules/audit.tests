@@ -34,6 +34,21 @@ test "rows that read alike contradict each other, whatever their apostrophes and
   expect disputed_lines(["Ash,PC,Kim's Lab", "Ash,PC,Kim’s Lab"]) == []
 }
 
+test "rows contradict each other if one's alternatives are all among the other's" {
+  wider = each("a Mac or an iPad", "it's a Mac", "Mac", "an iPad or a Mac")
+  found = audited(["Ash,PC,Macs,a Mac", "Ash,PC,Tablets,{wider}", "Ash,PC,Desk,otherwise"])
+  expect found.disputes.map(it => (it.row.line, it.rival.line)) == [(1, 2), (2, 1)]
+  expect found.agreed.map(row => row.line) == [3]
+
+  together = audited(["Ash,PC,Macs,a Mac", "Ash,PC,Macs,{wider}", "Ash,PC,Desk,otherwise"])
+  expect together.agreed.size == 3
+}
+
+test "conditions that only share an alternative, or some words, aren't contradictions" {
+  expect disputed_lines(["Ash,PC,Win,Windows 10 or later", "Ash,PC,Macs,macOS 13 or later"]) == []
+  expect disputed_lines(["Ash,PC,Macs,a Mac or an iPad", "Ash,PC,Loans,a Mac on loan"]) == []
+}
+
 test "each dispute says what's wrong" {
   found = audited(["Ash,PC,Macs,Mac", "Ash,PC,Desk", "Elm,A,B,VIP", "Elm,A,C,VIP"])
   expect found.disputes.map(dispute => dispute.explanation()) == [
