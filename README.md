@@ -95,8 +95,9 @@ These are proved for every table, once it has been read into rows.
   an unreadable line, and telling which condition is narrower, are only tested.
 - **Contradictory rows are kept out.** Every row that contradicts another, in the sense below, is
   reported by its line, as is every unreadable one, and no other row is kept out. A disputed row is
-  never dealt. Splits with distinct conditions, combined names and a name that each company used its
-  own way never count as contradictions.
+  never dealt. Branches that each have an alternative of their own, combined names and a name that
+  each company used its own way never count as contradictions. Parting a condition into its
+  alternatives is only tested.
 - **Progress files keep to the same rules.** Every row in a file is taken in, and nobody else's
   progress changes. A mistake at either computer stands until retests that came after it are passed.
   An answer elsewhere moves a habit only if it was a slip or a passed retest there, and a missed
@@ -132,8 +133,13 @@ phone's screen and with a table of 1,000 rows.
   cell that looks cut in two, but those rows are still drilled. An unquoted comma is only noticed if
   it makes a cell too many, or is spaced unlike the line's other commas.
 - Two rows contradict each other if they send one company's old name to different places, and their
-  conditions are the same or one is blank. A blank means "always", so the rest of a split has to say
-  "otherwise". Both rows are kept out, and the name's other branches are still drilled.
+  conditions are the same, overlap, or one is blank. A blank means "always", so the rest of a split
+  has to say "otherwise". Both rows are kept out, and the name's other branches are still drilled.
+- A condition is parted into alternatives at the word "or", with any comma or brackets beside it.
+  Each loses an opening "it's" or "it is", and then "a", "an" or "the". Two conditions overlap if all
+  of one's alternatives are among the other's, as with "it's a Mac" and "a Mac or an iPad". **Other
+  overlaps go unnoticed,** such as "a Mac" and "an Apple laptop", or "a Mac or a PC" and "a Mac or an
+  iPad".
 - Names and conditions are the same if they differ only in case, spacing, the kind of quote or dash,
   or invisible characters. Accents and other punctuation count.
 - Conditions are compared by their wording, and aren't understood. If one has all of another's words

@@ -1,6 +1,7 @@
 // Finds the rows that contradict each other, and keeps them apart from those that can be drilled.
-import ./names { Name, without_repeats }
+import ./names { Condition, Name, without_repeats }
 import ./paste { Pasted, Unread }
+import ./phrases { alternatives }
 import ./rows { Row }
 
 // A row that's kept out of the drill, and the first row that it disagrees with.
@@ -17,13 +18,21 @@ pub type Audit {
   }
   claim every dispute in @disputes { contradicts(dispute.row, dispute.rival) }
 
-// Two rows contradict each other if they send the same ticket to different places. One with no
-// condition takes every ticket, so it leaves none for another row.
+// Two rows contradict each other if they send the same ticket to different places.
 pub fn contradicts(a: Row, b: Row) -> Bool {
   a.old_name.same_as(b.old_name)
     and not a.new_name.same_as(b.new_name)
     and share_a_company(a, b)
-    and (a.condition is :always or b.condition is :always or a.condition.same_as(b.condition))
+    and share_tickets(a.condition, b.condition)
+}
+
+// A row with no condition takes every ticket, so it leaves none for another row.
+fn share_tickets(a: Condition, b: Condition) -> Bool {
+  match (a, b) {
+    (:always, _) | (_, :always) | (:otherwise, :otherwise) => true
+    (:only_if(first), :only_if(second)) => phrases.overlap(first, second)
+    else => false
+  }
 }
 
 fn share_a_company(a: Row, b: Row) -> Bool {
@@ -51,8 +60,8 @@ pub fn audit(pasted: Pasted) -> Audit {
   Audit { agreed, disputes, unread: pasted.unread }
 }
 
-// What must never be thrown out: a split with distinct conditions, names that were combined, and a
-// name that each company used for something of its own.
+// What must never be thrown out: a split whose branches each have a case of their own, names that
+// were combined, and a name that each company used for something of its own.
 pub proof fn fair_rows_agree(a: Row, b: Row) {
   claim contradicts(a, b) == contradicts(b, a)
   claim if a.old_name.key != b.old_name.key or a.new_name.key == b.new_name.key {
@@ -65,7 +74,8 @@ pub proof fn fair_rows_agree(a: Row, b: Row) {
 
   claim if a.condition is :only_if(first)
       and b.condition is :only_if(second)
-      and first.key != second.key {
+      and has_case_beyond(first, second)
+      and has_case_beyond(second, first) {
     not contradicts(a, b)
   }
 
@@ -81,8 +91,13 @@ pub proof fn clashing_rows_disagree(a: Row, b: Row) {
   claim if a.condition is :always { contradicts(a, b) }
   claim if a.condition is :otherwise and b.condition is :otherwise { contradicts(a, b) }
   claim if a.condition is :only_if(first) and b.condition is :only_if(second) {
-    contradicts(a, b) == (first.key == second.key)
+    contradicts(a, b) == not (has_case_beyond(first, second) and has_case_beyond(second, first))
+      and (first.key != second.key or contradicts(a, b))
   }
+}
+
+spec fn has_case_beyond(phrase: Name, other: Name) -> Bool {
+  any case in alternatives(phrase.key) { not alternatives(other.key).has(case) }
 }
 
 spec fn is_disputed(row: Row, rows: [Row]) -> Bool { rows.any(other => contradicts(row, other)) }
@@ -103,6 +118,9 @@ pub fn Dispute.explanation(self) -> Text {
     (:always, _) => "{name} always goes to {here}, but {rival} {@rival.condition.text()}. "
       + "If this row takes what's left, write “otherwise” as its condition."
     (_, :always) => "{name} goes to {here} {@row.condition.text()}, but {rival} in every case."
-    else => "{name} goes to {here} {@row.condition.text()}, but {rival} in the same case."
+    _ if @row.condition.same_as(@rival.condition) =>
+      "{name} goes to {here} {@row.condition.text()}, but {rival} in the same case."
+    else => "{name} goes to {here} {@row.condition.text()}, but {rival} {@rival.condition.text()}. "
+      + "These overlap, so give each case to just one row."
   }
 }

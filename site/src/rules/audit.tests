@@ -60,6 +60,12 @@ test "each dispute says what's wrong" {
   ]
 }
 
+test "a dispute over overlapping conditions quotes both" {
+  expect audited(["Ash,PC,Macs,a Mac", "Ash,PC,Tablets,a Mac or an iPad"]).disputes[0].explanation()
+    == "PC goes to Macs if a Mac, but line 2 sends it to Tablets if a Mac or an iPad. "
+      + "These overlap, so give each case to just one row."
+}
+
 test "a company is offered only if it has a row to drill" {
   lines: List<Str> = ["Ash,A,B", "ash,C,D", "Elm,A,B", "Elm,A,C"]
   expect audited(lines).companies().map(name => name.text) == ["Ash"]

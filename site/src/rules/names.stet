@@ -66,14 +66,17 @@ pub fn Condition.read(cell: Str) -> Condition {
   key = without_period(typed.key)
   if always_words.has(key) { return :always }
   if otherwise_words.has(key) { return :otherwise }
-  :only_if(Name { text: without_lead_in(without_period(typed.text)), key: without_lead_in(key) })
+  :only_if(Name {
+    text: without_opening(without_period(typed.text), lead_ins),
+    key: without_opening(key, lead_ins),
+  })
 }
 
 fn without_period(phrase: Str) -> Text { (phrase.strip_suffix(".") else phrase).trim() }
 
-fn without_lead_in(phrase: Str) -> Text {
-  lead_in = lead_ins.first_where(words => phrase.lower_ascii().starts_with(words)) else ""
-  phrase[lead_in.size..]
+pub fn without_opening(phrase: Str, openings: [Text]) -> Text {
+  opening = openings.first_where(words => phrase.lower_ascii().starts_with(words)) else ""
+  phrase[opening.size..]
 }
 
 pub fn Condition.same_as(self, other: Condition) -> Bool {
