@@ -20,9 +20,29 @@ test "each branch of a split has its detail, and the last rules the others out" 
     == ["No sound|Mac|", "<PC>|phone|", "No sound||Mac+phone"]
 }
 
+test "a ticket with a condition rules out the other branches too" {
+  expect shown(["Ash,PC,Macs,a Mac", "Ash,PC,VIP Desk,VIP"]) == ["<PC>|a Mac|VIP", "<PC>|VIP|a Mac"]
+  expect shown(["Ash,PC,Macs,a Mac", "Ash,PC,Gold,VIP", "Ash,PC,Red,VIP", "Ash,PC,,in York"])
+    == ["<PC>|a Mac|VIP+in York"]
+}
+
+test "it omits just its opposite, and what its own wording implies" {
+  expect shown(["Ash,PC,Desk,a laptop", "Ash,PC,Loans,a laptop on loan", "Ash,PC,VIP Desk,VIP"])
+    == [
+      "<PC>|a laptop|a laptop on loan+VIP",
+      "<PC>|a laptop on loan|VIP",
+      "<PC>|VIP|a laptop+a laptop on loan",
+    ]
+  expect shown(["Ash,PC,Macs,a Mac", "Ash,PC,Desk,not a Mac"]) == ["<PC>|a Mac|", "<PC>|not a Mac|"]
+  expect shown(["Ash,PC,Macs,a Mac or an iPad", "Ash,PC,Loans,a Mac on loan"])
+    == ["<PC>|a Mac or an iPad|a Mac on loan", "<PC>|a Mac on loan|"]
+}
+
 test "a branch that's kept out of the drill is still ruled out" {
   expect shown(["Ash,PC,Macs,Mac", "Ash,PC,Apple,Mac", "Ash,PC,Desk,otherwise", "Elm,PC,X,VIP"])
     == ["<PC>||Mac"]
+  expect shown(["Ash,PC,Macs,a Mac", "Ash,PC,Tablets,a Mac or an iPad", "Ash,PC,Desk,otherwise"])
+    == ["<PC>||a Mac+a Mac or an iPad"]
 }
 
 test "an unreadable branch is still ruled out, whichever cell it lacks" {
