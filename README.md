@@ -88,11 +88,12 @@ These are proved for every table, once it has been read into rows.
 - **A name is read by the learner's own background.** They're drilled on all of their company's
   uncontradicted rows and the shared ones, and never on the other company's. The list of names to
   pick from always has the right answer and the old one.
-- **A ticket settles its split.** It carries its row's condition, and never denies those same
-  words. A ticket with no condition rules out those of the name's other branches, even contradictory
-  or unreadable ones. A ticket with a condition rules out the narrower ones. All of the company's
-  drilled rows that match its subject and its detail, word for word, lead to one place. Making out
-  an unreadable line, and telling which condition is narrower, are only tested.
+- **A ticket settles its split.** It carries its row's condition, and rules out that of each of the
+  name's branches that leads elsewhere, even a contradictory or unreadable one. It omits only its
+  own condition's opposite, and what its own implies. It never denies its own words, or a condition
+  that they imply. All of the company's drilled rows that match its subject and its detail, word for
+  word, lead to one place. Making out an unreadable line, and telling from the wording what's
+  implied or opposite, are only tested.
 - **Contradictory rows are kept out.** Every row that contradicts another, in the sense below, is
   reported by its line, as is every unreadable one, and no other row is kept out. A disputed row is
   never dealt. Branches that each have an alternative of their own, combined names and a name that
@@ -143,8 +144,15 @@ phone's screen and with a table of 1,000 rows.
 - Names and conditions are the same if they differ only in case, spacing, the kind of quote or dash,
   or invisible characters. Accents and other punctuation count.
 - Conditions are compared by their wording, and aren't understood. If one has all of another's words
-  and more, as "a laptop on loan" has, it wins, and the broader one's ticket rules it out. One that
-  adds only a "not" is its opposite, and needn't be ruled out.
+  and more, as "a laptop on loan" has, it implies the broader one and wins. The broader one's ticket
+  rules it out, and its own says nothing of the broader. A word after a "not" doesn't count as that
+  word, and a condition that adds only a "not" is the other's opposite.
+- A list of things, such as "a Mac on loan or an iPad", implies a condition only if each thing does.
+  Any other "or" may join just two words, as in "a laptop that's lost or stolen", so there one
+  narrower alternative is enough.
+- An overlap that goes unnoticed can still spoil a ticket. One for "a MacBook" rules out "a Mac", and
+  two conditions with the same words in another order don't rule each other out. A ticket also rules
+  out branches that between them leave it no room, such as both "a Mac" and "not a Mac".
 - An unreadable line is taken for a branch of any name that its other cells allow. With no old name,
   that's any split. If it has too many cells, each way of rejoining one cut cell is ruled out.
 - The other company's old name is a miss and not a habit, since it was never right for this learner.

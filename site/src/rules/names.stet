@@ -98,28 +98,6 @@ pub fn Condition.phrase(self) -> Name? {
   if self is :only_if(phrase) { phrase } else { none }
 }
 
-// Whether a ticket that meets this condition might meet a narrower one too, as "a laptop" might be
-// "a laptop on loan". A phrase that adds only a "not" is no narrower: it's the opposite.
-pub fn Condition.could_include(self, narrower: Name) -> Bool {
-  :only_if(phrase) = self else return true
-  (mine, theirs) = (words_of(phrase), words_of(narrower))
-  mine.all(word => theirs.has(word))
-    and theirs.any(word => not mine.has(word) and not is_denial(word))
-}
-
-// Marks inside a word stay, since "Mac/iPad" is no narrower than "Mac".
-const marks_round_words = ascii_set(`.:;!?()[]"'-`)
-
-fn words_of(phrase: Name) -> List<Text> {
-  words = phrase.key.replace(",", " ")
-    .words()
-    .list()
-    .map(word => Text(word.trim_chars(marks_round_words)))
-  words.filter(word => word != "")
-}
-
-fn is_denial(word: Text) -> Bool { word is "no" | "not" | "without" or word.ends_with("n't") }
-
 pub fn Condition.text(self) -> Text {
   match self {
     :always => ""

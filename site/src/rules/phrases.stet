@@ -26,6 +26,84 @@ pub fn overlap(a: Name, b: Name) -> Bool {
   first.all(it => second.has(it)) or second.all(it => first.has(it))
 }
 
+// Whether a ticket that confirms `own` has said that `other` holds too, as "a laptop on loan" has
+// said "a laptop".
+pub fn implies(own: Name, other: Name) -> Bool {
+  if own.same_as(other) { return true }
+  (mine, theirs) = (cases_of(own), cases_of(other))
+  if mine.all(case => theirs.any(it => case.has_all_of(it))) { return true }
+
+  // An "or" may join just a part of each case, and "a laptop that's lost or stolen" is a laptop.
+  not is_list_of_things(mine)
+    and mine.any(case => theirs.any(it => case.has_all_of(it) and not it.has_all_of(case)))
+}
+
+// "A Mac on loan or an iPad" is one, but "a Mac with a crack or a dent" has an article too many.
+fn is_list_of_things(cases: [Case]) -> Bool {
+  cases[1..].all(case => case.had_article)
+    and cases.all(case => case.words.all(word => word.text != "a"))
+}
+
+// Whether one only adds a denial to the other. One that comes after an "or" doesn't deny the whole.
+pub fn are_opposite(a: Name, b: Name) -> Bool {
+  (first, second) = (cases_of(a), cases_of(b))
+  first[0].main_words() == second[0].main_words()
+    and first[0].denials() != second[0].denials()
+    and first[1..].map(case => case.words) == second[1..].map(case => case.words)
+}
+
+// A denial goes with the word after it, so "not a Mac" doesn't have the word "Mac".
+data Word { text: Text, is_denied: Bool }
+
+// One of a condition's alternatives, without its opening.
+data Case { words: List<Word>, had_article: Bool }
+
+fn Case.has_all_of(self, other: Case) -> Bool {
+  not other.words.is_empty() and other.words.all(word => @words.has(word))
+}
+
+fn Case.main_words(self) -> List<Text> {
+  @words.map(word => word.text).filter(text => text is not "a" | "with")
+}
+
+fn Case.denials(self) -> Int { @words.count(word => word.is_denied) }
+
+// There's always at least one.
+fn cases_of(phrase: Name) -> List<Case> {
+  var key = phrase.key.replace("n't", " not")
+
+  // "A Mac, an iPad or a phone" lists three.
+  if key.contains(" or ") {
+    for article in articles { key = key.replace(", {article}", " or {article}") }
+  }
+
+  parts_of(key).map(part => {
+    rest = without_opening(part, articles)
+    Case { words: words_of(rest), had_article: rest != part }
+  })
+}
+
+// Marks inside a word stay, since "Mac/iPad" is no narrower than "Mac".
+const marks_round_words = ascii_set(`.:;!?()[]"'-`)
+
+// The articles count as one word. They can't be left out, since "block A" isn't any block.
+fn words_of(part: Str) -> List<Word> {
+  var words = List<Word>(), is_denied = false
+  for typed in part.replace(",", " ").words() {
+    match typed.trim_chars(marks_round_words) {
+      "" => continue
+      "no" | "not" | "without" => is_denied = true
+      "a" | "an" | "the" => if not is_denied { words.push(Word { text: "a", is_denied }) }
+      text => {
+        words.push(Word { text, is_denied })
+        is_denied = false
+      }
+    }
+  }
+
+  words
+}
+
 test "a condition is parted at the word “or”, and each part loses its opening" {
   expect alternatives("it's a mac, or it is an ipad (or the phone)") == ["mac", "ipad", "phone"]
   expect alternatives("the a team or another floor") == ["a team", "another floor"]

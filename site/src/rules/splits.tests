@@ -74,6 +74,7 @@ table Meaning        | words: Str {
   mac_or_ipad        | "a Mac or an iPad"
   vip_or_mac         | "VIP or Mac"
   loaned_mac_or_ipad | "a Mac on loan or an iPad"
+  vip_or_loaned_mac  | "VIP or a Mac on loan"
 }
 
 fn Meaning.holds(self, facts: Facts) -> Bool {
@@ -90,6 +91,7 @@ fn Meaning.holds(self, facts: Facts) -> Bool {
     :other_vip => facts.is_vip and not facts.is_mac
     :mac_or_ipad => facts.is_mac or facts.is_ipad
     :vip_or_mac => facts.is_vip or facts.is_mac
+    :vip_or_loaned_mac => facts.is_vip or (facts.is_mac and facts.is_on_loan)
     :loaned_mac_or_ipad => (facts.is_mac and facts.is_on_loan) or facts.is_ipad
   }
 }

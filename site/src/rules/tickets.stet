@@ -2,6 +2,7 @@
 import random
 import ./course { Course }
 import ./names { Condition, Name, without_repeats }
+import ./phrases { are_opposite, implies }
 import ./rows { Row, Scrap }
 
 // What tells the learner which of their old names a ticket is about. An example is the better
@@ -12,7 +13,7 @@ pub data Ticket {
   route: Row,
   cue: Cue,
   detail: Name?,          // This is the condition that holds.
-  ruled_out: List<Name>,  // These are conditions that don't, though a reader might wonder.
+  ruled_out: List<Name>,  // These are the other branches' conditions, which don't.
   wording: Wording,
 }
 
@@ -66,8 +67,11 @@ pub fn make(course: Course, route: Row, seed: Int) -> Ticket {
     }
   }
 
-  // It never denies its own detail.
+  // It never denies its own detail, or anything that the detail implies.
   claim every phrase in result.ruled_out { phrase.key != result.detail?.key }
+  claim if result.detail is some(detail) {
+    every phrase in result.ruled_out { not implies(detail, phrase) }
+  }
 
   var rng = random.new(seed)
   examples = route.examples.filter(example => is_telling(course, route, example))
@@ -84,12 +88,13 @@ pub fn make(course: Course, route: Row, seed: Int) -> Ticket {
   }
 }
 
-// A ticket with no detail has to deny each condition, and one with a detail, each narrower one.
+// A ticket has to deny each condition, apart from its detail's opposite and what its detail
+// implies.
 spec fn rules_out(ticket: Ticket, condition: Condition) -> Bool {
   if condition is :only_if(phrase) {
-    if ticket.detail is none or ticket.route.condition.could_include(phrase) {
-      ticket.ruled_out.any(denied => denied.key == phrase.key)
-    }
+    ticket.ruled_out.any(denied => denied.key == phrase.key)
+      or (ticket.detail is some(detail)
+        and (implies(detail, phrase) or are_opposite(detail, phrase)))
   }
 }
 
@@ -135,8 +140,9 @@ fn may_be_other_branch(scrap: Scrap, route: Row) -> Bool {
 fn conditions_to_rule_out(course: Course, route: Row) -> List<Name> {
   written = course.written.filter(row => is_other_branch(row, route)).map(row => row.condition)
   unread = course.scraps.filter(it => may_be_other_branch(it, route)).map(it => it.condition)
-  phrases = (written + unread).filter_map(condition => condition.phrase())
-  without_repeats(phrases.filter(phrase => route.condition.could_include(phrase)))
+  rivals = (written + unread).filter_map(condition => condition.phrase())
+  own = route.condition.phrase() else return without_repeats(rivals)
+  without_repeats(rivals.filter(rival => not implies(own, rival) and not are_opposite(own, rival)))
 }
 
 fn make_wording(edit rng: random.Rng) -> Wording {

@@ -15,9 +15,9 @@ fn shown(lines: [Str]) -> List<Text> {
   })
 }
 
-test "each branch of a split has its detail, and the last rules the others out" {
+test "each branch of a split has its detail, and rules the others out" {
   expect shown(["Ash,PC,Macs,Mac,No sound", "Ash,PC,Tel,phone", "Ash,PC,Desk,otherwise,No sound"])
-    == ["No sound|Mac|", "<PC>|phone|", "No sound||Mac+phone"]
+    == ["No sound|Mac|phone", "<PC>|phone|Mac", "No sound||Mac+phone"]
 }
 
 test "a ticket with a condition rules out the other branches too" {
@@ -88,7 +88,48 @@ test "a narrower condition is ruled out even if it has a denial, or punctuation"
   expect shown(["Ash,PC,Desk,VIP", "Ash,PC,Macs,a Mac (VIP)"])[0] == "<PC>|VIP|a Mac (VIP)"
 }
 
-// The claim on `make` asks `could_include` which condition is narrower, so it can't check that.
+test "an opposite is known however the denial is worded" {
+  for (plain, denied) in [
+    ("it's a Mac", "it isn’t a Mac"),
+    ("the laptop is a Mac", "the laptop isn't a Mac"),
+    ("with a dock", "without a dock"),
+    ("Wi-Fi", "no Wi-Fi"),
+    ("a Mac or an iPad", "not a Mac or an iPad"),
+  ] {
+    expect shown(["Ash,PC,Macs,{plain}", "Ash,PC,Desk,{denied}"])
+      == ["<PC>|{plain}|", "<PC>|{denied}|"]
+  }
+}
+
+test "a narrower condition doesn't deny the broader one, whatever its articles and its “or”" {
+  for (broad, narrow) in [
+    ("a laptop", "a laptop that's lost or stolen"),
+    ("a laptop", "a lost or stolen laptop"),
+    ("a laptop", "a laptop with a cracked screen or a flat battery"),
+    ("Windows", "Windows 10 or later"),
+    ("it's an iPad", "a loaned iPad"),
+    ("on a laptop", "on the laptop at home"),
+    ("a Mac, an iPad or a phone", "a Mac"),
+  ] {
+    expect shown(["Ash\tPC\tDesk\t{broad}", "Ash\tPC\tBench\t{narrow}"])
+      == ["<PC>|{broad}|{narrow}", "<PC>|{narrow}|"]
+  }
+}
+
+test "conditions that only look alike rule each other out" {
+  for (first, second) in [
+    ("Windows 10 or later", "macOS 13 or later"),
+    ("block A", "block B"),
+    ("a Mac", "not a Mac on loan"),
+    ("VIP or on loan", "VIP or not on loan"),
+    ("a Mac", "???"),
+  ] {
+    expect shown(["Ash,PC,Desk,{first}", "Ash,PC,Bench,{second}"])
+      == ["<PC>|{first}|{second}", "<PC>|{second}|{first}"]
+  }
+}
+
+// The claim on `make` asks `implies` which condition is broader, so it can't check that.
 test "whatever is added to a condition, the broader one's ticket rules it out" {
   broad = each("a laptop", "VIP", "it isn't a Mac", "no Wi-Fi")
   added = each("on loan", "with no charger", "it won't boot", "not in the office", "without a dock")
@@ -195,8 +236,9 @@ test "a pasted table's report and tickets agree with a plain reading of it" (tab
       is_of_split = other.from == own.from or (other.from == :missing and own.when != :always)
       could_apply = match own.when {
         :always | :otherwise => other.when is :mac | :loan | :vip
-        :mac => other.when == :loan
-        :loan | :vip => false
+        :mac => other.when is :loan | :vip
+        :loan => other.when == :vip
+        :vip => other.when is :mac | :loan
       }
 
       other.whose != :elm and is_of_split and other.to != own.to and could_apply

@@ -73,8 +73,8 @@ test "a split can be settled from the ticket alone" {
   tab = start_shift(["Ash,PC,Macs,it's a Mac", "Ash,PC,Tel,it's a phone", "Ash,PC,Desk,otherwise"])
   for _ in 0..3 {
     route_to(tab, match text_of(tab, ".details li") {
-      "Confirmed: it's a Mac" => "Macs"
-      "Confirmed: it's a phone" => "Tel"
+      "Confirmed: it's a Mac / Not the case: it's a phone" => "Macs"
+      "Confirmed: it's a phone / Not the case: it's a Mac" => "Tel"
       "Not the case: it's a Mac / Not the case: it's a phone" => "Desk"
       else => panic("the ticket has no detail")
     })
