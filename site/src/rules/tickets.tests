@@ -26,6 +26,13 @@ test "a ticket with a condition rules out the other branches too" {
     == ["<PC>|a Mac|VIP+in York"]
 }
 
+test "a branch for all other cases takes what's left" {
+  rest = each("all other cases", "In all other cases.", "Any other case")
+  lines: List<Str> = ["Ash,PC,Macs,a Mac", "Ash,PC,VIP Desk,VIP", "Ash,PC,Desk,{rest}"]
+  expect Report(lines.join("\n")).problems.is_empty()
+  expect shown(lines) == ["<PC>|a Mac|VIP", "<PC>|VIP|a Mac", "<PC>||a Mac+VIP"]
+}
+
 test "it omits just its opposite, and what its own wording implies" {
   expect shown(["Ash,PC,Desk,a laptop", "Ash,PC,Loans,a laptop on loan", "Ash,PC,VIP Desk,VIP"])
     == [
