@@ -120,3 +120,22 @@ test "a ticket rules out another branch, unless that must hold as well or is its
   expect ticket.ruled_out.map(phrase => phrase.text)
     == [Text(other.words)].filter(_ => not must_hold and not is_opposite)
 }
+
+test "a split is the same however its last branch says “otherwise”" (others: List<Meaning>) {
+  wording = each(
+    "else",
+    "other",
+    "default",
+    "anything else",
+    "everything else",
+    "all others",
+    "all other cases",
+    "in all other cases",
+    "any other case",
+  )
+  conditions = others.map(other => Text(other.words))
+  usual = Report(table_of(conditions + [Text("otherwise")]).join("\n"))
+  for typed in [Text(wording), " {wording.upper_ascii()}."] {
+    expect Report(table_of(conditions + [typed]).join("\n")) == usual
+  }
+}
