@@ -135,7 +135,8 @@ phone's screen and with a table of 1,000 rows.
   it makes a cell too many, or is spaced unlike the line's other commas.
 - Two rows contradict each other if they send one company's old name to different places, and their
   conditions are the same, overlap, or one is blank. A blank means "always", so the rest of a split
-  has to say "otherwise". Both rows are kept out, and the name's other branches are still drilled.
+  has to say "otherwise", or such as "else", "all other cases" or "any other case". Both rows are
+  kept out, and the name's other branches are still drilled.
 - A condition is parted into alternatives at the word "or", with any comma or brackets beside it.
   Each loses an opening "it's" or "it is", and then "a", "an" or "the". Two conditions overlap if all
   of one's alternatives are among the other's, as with "it's a Mac" and "a Mac or an iPad". **Other

@@ -56,6 +56,7 @@ const always_words: List<Text> = ["", "-", "n/a", "always", "all", "any"]
 
 const otherwise_words: List<Text> = [
   "otherwise", "else", "other", "default", "anything else", "everything else", "all others",
+  "all other cases", "in all other cases", "any other case",
 ]
 
 const lead_ins: List<Text> = ["only if ", "only when ", "if ", "when "]
