@@ -1,5 +1,5 @@
 import test_tabs { css, open_tab, wait }
-import ./views/helpers { join, open_with, route_to, text_of }
+import ./views/helpers { join, open_with, route_to, start_shift, text_of }
 
 with test_tabs
 
@@ -18,6 +18,32 @@ test "every screen fits a phone, even with a very long name" {
     expect not tab.overflows_horizontally(css("html"))
     tab.click(step)
   }
+}
+
+const twelve_cases: List<Text> = [
+  "the laptop is a Mac", "the user is a VIP", "it's on loan", "in the Leeds office",
+  "in the York office", "working from home", "an iPad", "under warranty", "lost or stolen",
+  "it runs Linux", "a new starter", "a lab machine",
+]
+
+test "a phone shows a timed ticket of a twelve-way split together with all of its names" {
+  set_time_limit(2m)
+  rows = List.filled_by(12, i => Text("Ash,PC,Queue {i},{twelve_cases[i]},It won't charge"))
+  tab = start_shift(rows.map(row => row[..]))
+  tab.resize(390, 844)
+  route_to(tab, "PC")
+  wait(1m)
+  tab.click("Continue")
+
+  own = twelve_cases.first_where(case => text_of(tab, ".confirmed") == "Confirmed: {case}")
+    else panic("the ticket confirms a case")
+  others = twelve_cases.filter(case => case != own).join(" · ")
+  expect text_of(tab, ".details li") == "Confirmed: {own} / Not the case: {others}"
+
+  names = tab.bounding_box(css("[role=listbox]"))
+  expect tab.bounding_box(css(".countdown")).y > 0.0
+  expect names.y + names.height <= tab.bounding_box(css("nav")).y
+  expect not tab.overflows_horizontally(css("html"))
 }
 
 test "a new ticket starts at the top of a small screen" {

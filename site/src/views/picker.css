@@ -55,6 +55,10 @@ label {
 }
 
 @media (max-width: 46rem) {
-  .picker :global([role="listbox"]) { gap: 0.25rem }
+  .picker :global([role="listbox"]) {
+    grid-template-columns: repeat(auto-fill, minmax(6.6rem, 1fr));
+    gap: 0.25rem;
+  }
+
   .picker :global([role="option"]) { min-height: 2.05rem; font-size: 0.88rem }
 }

@@ -75,7 +75,7 @@ test "a split can be settled from the ticket alone" {
     route_to(tab, match text_of(tab, ".details li") {
       "Confirmed: it's a Mac / Not the case: it's a phone" => "Macs"
       "Confirmed: it's a phone / Not the case: it's a Mac" => "Tel"
-      "Not the case: it's a Mac / Not the case: it's a phone" => "Desk"
+      "Not the case: it's a Mac · it's a phone" => "Desk"
       else => panic("the ticket has no detail")
     })
 

@@ -33,10 +33,24 @@ footer small {
 }
 
 .details li {
-  display: flex;
-  align-items: center;
-  gap: 0.5rem;
   margin: 0;
+}
+
+.details :global(svg) {
+  display: inline;
+  margin-inline-end: 0.35rem;
+  vertical-align: -0.2em;
+}
+
+/* Against the clock, what's confirmed has to stand out from a long list of what isn't. */
+.confirmed {
+  font-size: 1.1rem;
+  font-weight: 600;
+}
+
+/* A line breaks between conditions where it can. */
+.ruled-out span {
+  display: inline-block;
 }
 
 footer {
@@ -60,6 +74,7 @@ footer small {
 /* A phone has to show the ticket and the names together. */
 @media (max-width: 46rem) {
   .ticket { gap: 0.4rem }
+  .ruled-out { font-size: 0.875rem; line-height: 1.35 }
   .stamp { top: -0.4rem; font-size: 0.95rem }
   footer { display: none }
 }

@@ -31,10 +31,18 @@ pub view TicketCard(ticket: Ticket, company: Name, verdict: Verdict? = none) {
 view Details(ticket: Ticket) {
   <ul class="details" aria-label="Details">
     if ticket.detail is some(detail) {
-      <li><Icon name={icons.check}/><span><b>"Confirmed: "</b>{detail.text}</span></li>
+      <li class="confirmed"><Icon name={icons.check}/>"Confirmed: {detail.text}"</li>
     }
-    for phrase in ticket.ruled_out key phrase.text {
-      <li><Icon name={icons.x}/><span><b>"Not the case: "</b>{phrase.text}</span></li>
+    if not ticket.ruled_out.is_empty() {
+      <li class="ruled-out">
+        <Icon name={icons.x}/>
+        <b>"Not the case: "</b>
+        for i, phrase in ticket.ruled_out key i {
+          <span>
+            {phrase.text} if i + 1 < ticket.ruled_out.size { <b>" ·"</b> }
+          </span> " "
+        }
+      </li>
     }
   </ul>
 }
