@@ -1,4 +1,6 @@
+import json
 import test_tabs { BrowserTab, css, open_tab, wait }
+import ../rules/names { Name }
 import ../views/helpers { join, open_with, route_to, start_shift, text_of }
 
 with test_tabs
@@ -90,6 +92,50 @@ test "a habit carries on at another computer, and its passed retest can be broug
     add_progress(first, name, bytes)
     first.click("Drill")
     expect first.count(css(".passed")) == 1 and text_of(first, ".tally") == "1 slip"
+  }
+}
+
+// A Guest answers their one ticket, and asks for their file.
+fn ask_as_guest(tab: BrowserTab, answer: Str) {
+  tab.click("I worked at Ash")
+  tab.click("Start a shift")
+  route_to(tab, answer)
+  tab.click("End shift")
+  tab.click("Back to my desk")
+  tab.click("Download my progress")
+}
+
+fn give_name(tab: BrowserTab, name: Str) {
+  tab.type("Your full name", name)
+  tab.click("Download")
+}
+
+test "two Guests from one company reach their manager as two people" {
+  set_time_limit(2m)
+  manager = open_elsewhere("manager")
+  manager.click("Team")
+  for (name, answer) in [("Kim Lee", "Mail"), ("Bo Ray", "Chat")] {
+    tab = open_elsewhere(name)
+    ask_as_guest(tab, answer)
+    expect tab.downloads().is_empty()
+    give_name(tab, name)
+    add_progress(manager, "{name}.json", tab.downloads()[0].body)
+  }
+
+  expect text_of(manager, ".people td b, .people td:nth-child(3)") == "Bo Ray / 0 / Kim Lee / 1"
+}
+
+test "a Guest's file from an earlier version is turned down, and changes no figure" {
+  set_time_limit(2m)
+  tab = open_with(early_table)
+  tab.click("I worked at Ash’s")
+  tab.click("Team")
+  before = text_of(tab, ".people, .troubles")
+  saved = json.decode<Learner>(early_file)
+  for i, name in ["Guest", "GUEST", "\u{200b}"] {
+    add_progress(tab, "{i}.json", json.encode(Learner { ..saved, name: Name(name) }).bytes)
+    expect text_of(tab, ".people, .troubles") == before
+    expect tab.is_visible("{i}.json is a Guest's file. Ask them to download it again with a name.")
   }
 }
 
