@@ -4,9 +4,11 @@ import site
 import widgets/dialog
 import widgets/toasts
 import ./rules/learner { Learner }
+import ./rules/roster { Roster }
 import ./rules/shift as shift_rules { Shift }
 import ./state/drill
 import ./state/people
+import ./state/progress_files
 import ./state/sharing
 import ./views/desk { Desk }
 import ./views/editor { TableEditor }
@@ -23,6 +25,12 @@ claim before Learner.record(_, route, verdict, was_timed, _) {
     outcome.ticket.route == route and outcome.verdict == verdict and outcome.was_timed == was_timed
   }
 }
+
+// A Guest's progress never leaves this browser in a file, and never comes into it from one.
+claim before progress_files.download(learner) { not learner.is_guest() }
+claim never uses Files.download except [progress_files.download]
+claim before people.take_in(learner) { not learner.is_guest() }
+claim never uses Roster.take_in except [people.take_in, Roster.read]
 
 table Screen | label: Str     | icon: icons.Drawing {
   drill      | "Drill"        | icons.ticket
