@@ -43,7 +43,8 @@ Each of these has been tried, and the brief doesn't settle it.
 
 **A manager** pastes the old-to-new table under *Table*, from a spreadsheet, a CSV file or a wiki,
 and sends the team a link that holds it. *Team* shows who has which kind of trouble, and with which
-names. People at other computers download their progress as a file, which is added there.
+names. People at other computers download their progress as a file, which is added there. A Guest's
+file from an earlier version is refused, and has to be downloaded again with a name.
 
     Company   | Old name | New name      | When                | Examples
     Larkspur  | Hardware | Apple Bench   | the laptop is a Mac | My laptop won't charge
@@ -54,7 +55,8 @@ names. People at other computers download their progress as a file, which is add
 
 **A technician** picks their former company, studies *What changed*, and works shifts of up to ten
 tickets. Old and new names are offered in one list. A *rush* puts names that they've met against an
-8-second clock, to bring out habits that a calm answer hid. Anyone can double their clocks.
+8-second clock, to bring out habits that a calm answer hid. Anyone can double their clocks. Someone
+who gives no name drills as a Guest, and is asked for a full name when they download their progress.
 
 | After | It's asked again in | Against a clock of |
 |-|-|-|
@@ -104,6 +106,10 @@ These are proved for every table, once it has been read into rows.
   An answer elsewhere moves a habit only if it was a slip or a passed retest there, and a missed
   name likewise. The order of the files makes no difference. An old file undoes nothing, and a newer
   one's retests count.
+- **No file carries a Guest's progress,** whether it's downloaded or added. A Guest who gives a name
+  keeps all of their progress and their clock setting, and nobody else's changes. The name is refused
+  exactly if it's blank, is "Guest", or belongs to someone from that company in this browser, and then
+  nothing changes. That the desk and the file then go to the named person is only tested.
 
 The proofs stop here:
 
@@ -114,8 +120,8 @@ The proofs stop here:
   hand. Which computer's mistake came after the other's is only as right as their clocks, and the
   proof about an old file is for a clock that hasn't been put back.
 - Whatever the page records as an answer has the row, verdict and timing that a shift gave it. That
-  rests on Stet's experimental model of pages. That every answer does get recorded, for the person
-  at the desk and with the right time, is only tested.
+  rests on Stet's experimental model of pages, as does keeping Guests out of files. That every answer
+  does get recorded, for the person at the desk and with the right time, is only tested.
 - A claim says nothing of a call that panics, as an answer would if its tally had reached 2³² − 1.
   Only a file that was edited by hand can bring that about.
 
@@ -165,6 +171,10 @@ phone's screen and with a table of 1,000 rows.
   wins, and a retest's gap is judged by the answers that its computer knew of. Tallies take the
   larger of the two, since the files may share answers. Mistakes that were saved before they had
   dates count as older than the rest, and among themselves the larger tally counts as the later.
+- A person is a name of up to 40 characters and a company. So **two people with one full name and
+  company become one** when their files are added, and one's retests can clear the other's habit. A
+  browser has one Guest for each company. A name of one word is accepted, and one that can't be seen
+  counts as blank.
 - There are no accounts. Whoever uses a browser can see and change all that's in it.
 
 ## The code

@@ -20,6 +20,19 @@ test "every screen fits a phone, even with a very long name" {
   }
 }
 
+test "a full name can be given on a small phone, and fits there" {
+  set_time_limit(2m)
+  tab = open_tab("/")
+  tab.resize(320, 640)
+  join(tab, "Maria Guadalupe Fernandez de la Cruz", "Larkspur")
+  for step in ["Switch person", "I worked at Larkspur", "Download my progress"] {
+    tab.click(step)
+    expect not tab.overflows_horizontally(css("html"))
+  }
+
+  expect not tab.overflows_horizontally(css("dialog"))
+}
+
 const twelve_cases: List<Text> = [
   "the laptop is a Mac", "the user is a VIP", "it's on loan", "in the Leeds office",
   "in the York office", "working from home", "an iPad", "under warranty", "lost or stolen",

@@ -26,6 +26,46 @@ pub fn Roster.join(edit self, name: Name, company: Name) -> Text {
   learner.id()
 }
 
+pub table Refusal | reason: Str {
+  blank | "A name is needed, so that your manager knows whose progress this is."
+  guest | "Anyone could be “Guest”, so give your own name."
+  taken | "Someone from your company already has that name in this browser."
+  gone  | "This Guest has been named or removed in another tab."
+}
+
+// A Guest becomes a person of their own, who is returned.
+pub fn Roster.name_guest(edit self, guest_id: Str, name: Name) -> Learner {
+  claim succeeds
+    == ((old @learners).get(guest_id) is some(guest)
+      and name.key != ""
+      and name.key != "guest"
+      and not (old @learners).has(Learner { name, company: guest.company }.id()))
+  claim if fails { identical(self, old self) }
+
+  // Only the name changes, so they keep all of their progress and their clock, and leave no Guest.
+  claim if succeeds {
+    (old @learners).get(guest_id) is some(guest)
+      and result == Learner { ..guest, name }
+      and @learners.get(result.id()) == result
+      and not @learners.has(guest_id)
+  }
+
+  // Nobody else is changed or lost, and nobody else appears.
+  claim every id, learner in old @learners { id == guest_id or @learners.get(id) == learner }
+  claim if succeeds {
+    every id, _ in @learners { id == result.id() or (old @learners).has(id) }
+  }
+
+  guest = @learners.get(guest_id) else fail Refusal.gone
+  named = Learner { ..guest, name }
+  if name.key == "" { fail Refusal.blank }
+  if named.is_guest() { fail Refusal.guest }
+  if @learners.has(named.id()) { fail Refusal.taken }
+  @learners.retain((id, _) => id != guest_id)
+  @learners[named.id()] = named
+  named
+}
+
 // Someone may have been removed in another tab while their ticket was open.
 pub fn Roster.record(edit self, learner_id: Str, outcome: Outcome, now: Moment) {
   // The answer goes to the ticket's own row, with the verdict and the timing that it had.

@@ -17,8 +17,15 @@ pub live current: Learner? = @everyone.first_where(learner => learner.id() == @c
 
 pub fn join(typed_name: Str, company: Name) {
   typed = Name(typed_name)
-  name = if typed.text == "" { Name("Guest") } else { typed }
+  name = if typed.key == "" { Name("Guest") } else { typed }
   @chosen_id.set(@roster.change(roster => roster.join(name, company)))
+}
+
+// The Guest stays at their desk, under the new name.
+pub fn name_guest(guest_id: Str, name: Name) -> Learner {
+  named = @roster.change(roster => roster.name_guest(guest_id, name))
+  choose(named)
+  named
 }
 
 pub fn choose(learner: Learner) { @chosen_id.set(learner.id()) }

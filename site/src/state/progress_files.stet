@@ -20,6 +20,13 @@ pub action add(file: File) {
     else return toasts.show("{Files.name(file)} isn't a progress file.", kind: :error)
 
   learner = saved.refiled()
+  if learner.is_guest() {
+    return toasts.show(
+      "{Files.name(file)} is a Guest's file. Ask them to download it again with a name.",
+      kind: :error,
+    )
+  }
+
   (name, company) = (learner.name.text, learner.company.text)
   if not changeover.companies.any(known => known.same_as(learner.company)) {
     return toasts.show("{name} is from {company}, which isn't in this table.", kind: :error)

@@ -1,7 +1,7 @@
 import json
 import test_tabs { BrowserTab, css, open_tab, wait }
 import ../rules/names { Name }
-import ../views/helpers { join, open_with, route_to, start_shift, text_of }
+import ../views/helpers { ask_as_guest, give_name, join, open_with, route_to, start_shift, text_of }
 
 with test_tabs
 
@@ -93,21 +93,6 @@ test "a habit carries on at another computer, and its passed retest can be broug
     first.click("Drill")
     expect first.count(css(".passed")) == 1 and text_of(first, ".tally") == "1 slip"
   }
-}
-
-// A Guest answers their one ticket, and asks for their file.
-fn ask_as_guest(tab: BrowserTab, answer: Str) {
-  tab.click("I worked at Ash")
-  tab.click("Start a shift")
-  route_to(tab, answer)
-  tab.click("End shift")
-  tab.click("Back to my desk")
-  tab.click("Download my progress")
-}
-
-fn give_name(tab: BrowserTab, name: Str) {
-  tab.type("Your full name", name)
-  tab.click("Download")
 }
 
 test "two Guests from one company reach their manager as two people" {

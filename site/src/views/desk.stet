@@ -7,7 +7,7 @@ import ../rules/progress { Progress, Waiting }
 import ../rules/waits
 import ../state/drill
 import ../state/people
-import ../state/progress_files
+import ./download { DownloadButton }
 import ./ladders { Ladders }
 import ./standings { Standings }
 
@@ -32,9 +32,7 @@ pub view Desk(learner: Learner, course: Course) {
       </p>
     </hgroup>
     <div class="row">
-      <button class="ghost" on.click={progress_files.download(learner)}>
-        <Icon name={icons.download}/>"Download my progress"
-      </button>
+      <DownloadButton learner={learner}/>
       <button on.click={people.leave()}><Icon name={icons.users}/>"Switch person"</button>
     </div>
   </header>

@@ -9,7 +9,7 @@ pub fn open_with(lines: [Str]) -> BrowserTab {
 }
 
 pub fn join(tab: BrowserTab, name: Str, company: Str) {
-  tab.type("Your name", name)
+  tab.type("Your full name", name)
   tab.click("I worked at {company}")
 }
 
@@ -27,3 +27,18 @@ pub fn route_to(tab: BrowserTab, name: Str) {
 }
 
 pub fn text_of(tab: BrowserTab, selector: Str) -> Text { tab.texts(css(selector)).join(" / ") }
+
+// A Guest answers their one ticket, and asks for their file.
+pub fn ask_as_guest(tab: BrowserTab, answer: Str) {
+  tab.click("I worked at Ash")
+  tab.click("Start a shift")
+  route_to(tab, answer)
+  tab.click("End shift")
+  tab.click("Back to my desk")
+  tab.click("Download my progress")
+}
+
+pub fn give_name(tab: BrowserTab, name: Str) {
+  tab.type("Your full name", name)
+  tab.click("Download")
+}

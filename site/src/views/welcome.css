@@ -59,6 +59,7 @@
 
 .choose {
   display: grid;
+  grid-template-columns: minmax(0, 1fr);
   gap: 1rem;
 }
 
@@ -78,7 +79,12 @@
   display: flex;
   align-items: center;
   gap: 0.6rem;
+  min-width: 0;
   white-space: nowrap;
+}
+
+.choose input {
+  min-width: 0;
 }
 
 .returning {
@@ -94,8 +100,10 @@
 }
 
 .returning button {
+  max-width: 100%;
   height: auto;
   padding-block: 0.4rem;
+  white-space: normal;
 }
 
 .companies,

@@ -46,8 +46,8 @@ view ChooseCompany() {
     <header>
       <h2>"Where did you work before the merger?"</h2>
       <label>
-        "Your name"
-        <input value={edit @name} placeholder="Guest" maxlength="40" autocomplete="given-name"/>
+        "Your full name"
+        <input value={edit @name} placeholder="Guest" maxlength="40" autocomplete="name"/>
       </label>
     </header>
     <div class="companies">

@@ -11,10 +11,10 @@ test "each of the table's companies is offered, with its own old names" {
 
 test "someone who comes back is offered their own place, and no second one" {
   tab = open_tab("/")
-  tab.type("Your name", " Kim ")
+  tab.type("Your full name", " Kim ")
   tab.click("I worked at Tidewater")
   tab.click("Switch person")
-  tab.type("Your name", "KIM")
+  tab.type("Your full name", "KIM")
   tab.click("I worked at Tidewater")
   tab.click("Switch person")
   tab.click("I worked at Larkspur")
@@ -25,4 +25,11 @@ test "someone who comes back is offered their own place, and no second one" {
   later.click("Carry on as Kim from Tidewater")
   later.reload()
   expect later.is_visible("Kim's desk") and later.is_visible("Formerly of Tidewater")
+}
+
+test "a name that can't be seen is no name" {
+  tab = open_tab("/")
+  tab.type("Your full name", "\u{200b}")
+  tab.click("I worked at Larkspur")
+  expect tab.is_visible("Guest's desk")
 }
