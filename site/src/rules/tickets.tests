@@ -62,6 +62,21 @@ test "an unreadable branch is still ruled out, whichever cell it lacks" {
     == ["<PC>|a Mac|a Mac on loan"]
 }
 
+test "a placeholder is reported and never taught, but its branch is ruled out" {
+  lines: List<Str> = [
+    "Ash,PC,tbd,a Mac", "Ash,PC,Desk,otherwise", "Ash,Fax,N/A", "Ash,–,Cloud", "Ash,Americas,NA",
+  ]
+
+  expect Report(lines.join("\n")).problems.map(it => "{it.line} {it.message}") == [
+    "1 It has no new name. “tbd” is only a placeholder.",
+    "3 It has no new name. “N/A” is only a placeholder.",
+    "4 It has no old name. “–” is only a placeholder.",
+  ]
+  expect shown(lines) == ["<PC>||a Mac", "<Americas>||"]
+  expect course_of("Ash", lines).directory().map(name => name.text)
+    == ["Americas", "Desk", "NA", "PC"]
+}
+
 test "an unreadable line that can't be another branch isn't ruled out" {
   for line in ["Elm,PC,,a Mac", "Ash,Tel,,a Mac", ",PC,Desk,a Mac", "Ash,PC", "Merger plan"] {
     expect shown([line, "Ash,PC,Desk,otherwise"]) == ["<PC>||"]
