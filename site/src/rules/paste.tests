@@ -107,6 +107,50 @@ test "a name that can't be seen is no name" {
   expect read("Ash,Mail,\u{200b}").unread.map(unread => unread.reason) == ["It has no new name."]
 }
 
+table Cell    | text: Str  | is_name: Bool {
+  mail        | "Mail"     | true
+  america     | "NA"       | true
+  team        | "TBD Team" | true
+  question    | "Why?"     | true
+  blank       | ""         | false
+  undecided   | "TBD"      | false
+  unconfirmed | "tbc"      | false
+  no_answer   | "N/a"      | false
+  unknown     | "?"        | false
+  hyphen      | "-"        | false
+  dash        | "—"        | false
+  typed_dash  | "--"       | false
+}
+
+fn Cell.or_blank(self) -> Str {
+  if @is_name { @text } else { "" }
+}
+
+test "a table reads as if its placeholders were blank, and each is quoted" (
+  format: Format,
+  rows: List<(Owner, Cell, Cell)>,
+) {
+  heading = format.line(["Company", "Old", "New", "When"])
+  var typed = copy heading, blanked = copy heading
+  for (owner, from, to) in rows {
+    typed.add("\n" + format.line([owner.cell, from.text, to.text, "VIP"]))
+    blanked.add("\n" + format.line([owner.cell, from.or_blank(), to.or_blank(), "VIP"]))
+  }
+
+  (found, usual) = (read(typed), read(blanked))
+  expect found.rows == usual.rows
+  expect found.rows.size == rows.count(it => it.0 != :missing and it.1.is_name and it.2.is_name)
+  expect found.unread.map(it => (it.line, it.scraps))
+    == usual.unread.map(it => (it.line, it.scraps))
+  for i, unread in found.unread {
+    expect unread.reason.starts_with(usual.unread[i].reason)
+    (_, from, to) = rows[unread.line - 2]
+    for cell in [from, to] {
+      expect unread.reason.contains("“{cell.text}”") == (not cell.is_name and cell != :blank)
+    }
+  }
+}
+
 // However a table is laid out, it has to read back as what its writer meant.
 table Format | between: Str | edge: Str {
   tabs       | "\t"         | ""
