@@ -27,10 +27,10 @@ pub fn Roster.join(edit self, name: Name, company: Name) -> Text {
 }
 
 pub table Refusal | reason: Str {
-  blank | "A name is needed, so that your manager knows whose progress this is."
-  guest | "Anyone could be “Guest”, so give your own name."
-  taken | "Someone from your company already has that name in this browser."
-  gone  | "This Guest has been named or removed in another tab."
+  blank           | "A name is needed, so that your manager knows whose progress this is."
+  guest           | "Anyone could be “Guest”, so give your own name."
+  taken           | "Someone from your company already has that name in this browser."
+  gone            | "This Guest has been named or removed in another tab."
 }
 
 // A Guest becomes a person of their own, who is returned.
