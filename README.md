@@ -160,6 +160,8 @@ phone's screen and with a table of 1,000 rows.
 - An overlap that goes unnoticed can still spoil a ticket. One for "a MacBook" rules out "a Mac", and
   two conditions with the same words in another order don't rule each other out. A ticket also rules
   out branches that between them leave it no room, such as both "a Mac" and "not a Mac".
+- An old or new name that's only "TBD", "TBC", "N/A", "?" or a dash (even "--") counts as blank, so
+  its line is reported as unreadable, with the placeholder quoted. "NA" and "TBD Team" are names.
 - An unreadable line is taken for a branch of any name that its other cells allow. With no old name,
   that's any split. If it has too many cells, each way of rejoining one cut cell is ruled out.
 - The other company's old name is a miss and not a habit, since it was never right for this learner.

@@ -21,6 +21,8 @@ data Line { number: Int, cells: List<Text>, doubt: Text? }
 
 const both_words: List<Text> = ["both", "all", "everyone", "*"]
 
+const placeholders: List<Text> = ["tbd", "tbc", "n/a", "?"]
+
 const filler_words: List<Text> = [
   "name", "names", "system", "queue", "or", "only", "split", "ticket", "tickets",
 ]
@@ -229,19 +231,25 @@ fn read_row(line: Line, columns: [Column?]) -> Row {
   }
 
   scrap = read_scrap(line.cells, columns)
-  if name_in(line.cells, columns, :company) is none { fail lacks(line, "company", scrap) }
+  if name_in(line.cells, columns, :company) is none { fail lacks(line, columns, "company") }
   Row {
     line: line.number,
     company: scrap.company,
-    old_name: scrap.old_name else fail lacks(line, "old name", scrap),
-    new_name: scrap.new_name else fail lacks(line, "new name", scrap),
+    old_name: scrap.old_name else fail lacks(line, columns, "old name"),
+    new_name: scrap.new_name else fail lacks(line, columns, "new name"),
     condition: scrap.condition,
     examples: scrap.examples,
   }
 }
 
-fn lacks(line: Line, label: Str, scrap: Scrap) -> Unread {
-  Unread { line: line.number, reason: "It has no {label}.", scraps: [scrap] }
+fn lacks(line: Line, columns: [Column?], label: Str) -> Unread {
+  var reason = "It has no {label}."
+  for column in [Column.old_name, Column.new_name] {
+    name = Name(cell_in(line.cells, columns, column))
+    if is_placeholder(name) { reason.add(" “{name.text}” is only a placeholder.") }
+  }
+
+  Unread { line: line.number, reason, scraps: [read_scrap(line.cells, columns)] }
 }
 
 // There's no telling which cell was cut, so each column in turn takes the extra ones.
@@ -271,7 +279,12 @@ fn cell_in(cells: [Text], columns: [Column?], column: Column) -> Text {
 
 fn name_in(cells: [Text], columns: [Column?], column: Column) -> Name? {
   name = Name(cell_in(cells, columns, column))
-  if name.key == "" { none } else { name }
+  if name.key == "" or (column != :company and is_placeholder(name)) { none } else { name }
+}
+
+// A key has a hyphen for each kind of dash, and a dash may be typed as several.
+fn is_placeholder(name: Name) -> Bool {
+  placeholders.has(name.key) or (name.key != "" and name.key.bytes.all(byte => byte == '-'))
 }
 
 fn read_examples(cell: Str) -> List<Name> {
