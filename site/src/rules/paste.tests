@@ -65,6 +65,21 @@ test "a wiki's table is read without its bars and its rule" {
   expect summary("| Ash | Mail | Chat |") == ["1 Ash: Mail > Chat"]
 }
 
+test "a Jira or Confluence table is read as any wiki's is" {
+  text = """
+    ||Company||Old name||New name||When||
+    |Ash|PC|Macs|a Mac|
+    |Ash|Mail|Chat| |
+    |Elm|Post|Chat| |
+    """
+  expect summary(text) == ["2 Ash: PC > Macs if a Mac", "3 Ash: Mail > Chat", "4 Elm: Post > Chat"]
+  expect read(text).unread.is_empty() and read(text).doubts.is_empty()
+}
+
+test "a row may have two bars between its cells, as its headings do" {
+  expect summary("||Company||Old||New||When||\n||Ash||Mail||Chat||") == ["2 Ash: Mail > Chat"]
+}
+
 test "a blank first cell isn't taken for a wiki's outer bar" {
   text =
     "Company | Old | New | When | Examples\nAsh | PC | Desk | else |\n    | PC | Macs | a Mac |"
