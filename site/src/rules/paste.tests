@@ -145,7 +145,7 @@ test "a table reads as if its placeholders were blank, and each is quoted" (
   format: Format,
   rows: List<(Owner, Cell, Cell)>,
 ) {
-  heading = format.line(["Company", "Old", "New", "When"])
+  heading = format.heading(["Company", "Old", "New", "When"])
   var typed = copy heading, blanked = copy heading
   for (owner, from, to) in rows {
     typed.add("\n" + format.line([owner.cell, from.text, to.text, "VIP"]))
@@ -173,6 +173,7 @@ table Format | between: Str | edge: Str {
   semicolons | ";"          | ""
   bars       | " | "        | ""
   wiki       | " | "        | "|"
+  jira       | "|"          | "|"
 }
 
 table Headings | words: Str {
@@ -218,6 +219,11 @@ fn Format.line(self, cells: [Text]) -> Text {
   "{@edge}{quoted.join(@between)}{@edge}"
 }
 
+fn Format.heading(self, cells: [Text]) -> Text {
+  if self != :jira { return @line(cells) }
+  "||{cells.map(cell => if cell == "" { Text(" ") } else { cell }).join("||")}||"
+}
+
 fn expect_to_read(lines: [Text], meant: [Meant]) {
   pasted = read(lines.join("\n"))
   rows = pasted.rows.map(row => {
@@ -243,8 +249,9 @@ test "tables read back as they were meant, each under its own headings" (
     var order = [0, 1, 2, 3, 4], rng = random.new(block.order)
     rng.shuffle(edit order)
     headings = block.headings.words.split('#').list().map(word => Text(word))
-    for cells in [headings].list() + block.rows.map(row => row.cells()) {
-      lines.push(format.line(order.map(column => cells[column])))
+    lines.push(format.heading(order.map(column => headings[column])))
+    for row in block.rows {
+      lines.push(format.line(order.map(column => row.cells()[column])))
     }
   }
 
@@ -264,7 +271,7 @@ test "a table with no headings reads back as it was meant" (
 
 test "a cell too many is reported in every format" (format: Format, row: Meant) {
   headings = Headings.plain.words.split('#').list().map(word => Text(word))
-  pasted = read("{format.line(headings)}\n{format.line(row.cells() + [Text("York")])}")
+  pasted = read("{format.heading(headings)}\n{format.line(row.cells() + [Text("York")])}")
   expect pasted.rows.is_empty()
   expect pasted.unread.map(unread => unread.reason.starts_with("It has more cells")) == [true]
 }
@@ -291,11 +298,11 @@ test "a mishap that changes how a table is read never goes unmentioned" {
     for row in 1..=2 { table[row][column] = "\"" }
   }
 
-  var lines = table.map(cells => format.line(cells))
+  var lines = [format.heading(table[0])].list() + table[1..].map(cells => format.line(cells))
   if mishap is :bare_separator {
     // Nobody can type a tab in a cell, and a wiki's bar is written with a backslash.
     if format is :tabs { return }
-    mark = if format is :bars | :wiki { "\\|" } else { format.between }
+    mark = if format is :bars | :wiki | :jira { "\\|" } else { format.between }
     lines[1] = lines[1].replace(table[1][column % 4], "{table[1][column % 4]}{mark} York")
   }
 
