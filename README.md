@@ -41,8 +41,8 @@ Each of these has been tried, and the brief doesn't settle it.
 
 ## Using it
 
-**A manager** pastes the old-to-new table under *Table*, from a spreadsheet, a CSV file or a wiki,
-and sends the team a link that holds it. *Team* shows who has which kind of trouble, and with which
+**A manager** pastes the old-to-new table under *Table*, from a spreadsheet, a CSV file or a wiki
+such as Jira or Confluence, and sends the team a link that holds it. *Team* shows who has which kind of trouble, and with which
 names. People at other computers download their progress as a file, which is added there. A Guest's
 file from an earlier version is refused, and has to be downloaded again with a name.
 

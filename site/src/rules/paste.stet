@@ -17,7 +17,7 @@ pub data Pasted { rows: List<Row> = [], unread: List<Unread> = [], doubts: List<
 type Column = company | old_name | new_name | condition | examples
 
 // The cells of one line, which may run on over several if a quoted cell has line breaks.
-data Line { number: Int, cells: List<Text>, doubt: Text? }
+data Line { number: Int, cells: List<Text>, has_double_bars: Bool, doubt: Text? }
 
 const both_words: List<Text> = ["both", "all", "everyone", "*"]
 
@@ -71,10 +71,20 @@ fn split_lines(text: Str) -> List<Line> {
 
     // A wiki's table has a rule under its headings.
     if cells.all(cell => cell.bytes.all(byte => byte is '-' | ':')) { continue }
-    lines.push(Line { number: reader.line, cells, doubt: doubt_about_cuts(reader.row, separator) })
+    lines.push(Line {
+      number: reader.line,
+      cells,
+      has_double_bars: cells[0] == ""
+        and reader.row.chunks(2).all(pair => (pair.get(1) else "") == ""),
+      doubt: doubt_about_cuts(reader.row, separator),
+    })
   }
 
-  if separator == '|' { remove_outer_bars(edit lines) }
+  if separator == '|' {
+    undouble_bars(edit lines)
+    remove_outer_bars(edit lines)
+  }
+
   lines
 }
 
@@ -102,6 +112,24 @@ fn doubt_about_cuts(cells: [Text], separator: csv.Separator) -> Text? {
     "A cell may have been cut in two. If so, put quotes round it."
   } else {
     none
+  }
+}
+
+// Jira and Confluence put two bars between headings, which looks like a blank cell. In a row it is
+// one, unless the row would then be wider than its headings.
+fn undouble_bars(edit lines: List<Line>) {
+  top = top_heading(lines)?.number
+  var width: Int? = none  // This is none unless the headings above had two bars.
+  for edit line in lines {
+    is_headings = is_heading(line) or line.number == top
+    is_too_wide = width is some(most) and line.cells.size > most
+    if line.has_double_bars and (is_headings or is_too_wide) {
+      line.cells = line.cells.chunks(2).list().map(pair => pair[0])
+    }
+
+    if is_headings {
+      width = if line.has_double_bars { line.cells.size } else { none }
+    }
   }
 }
 
