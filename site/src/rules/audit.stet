@@ -1,7 +1,7 @@
 // Finds the rows that contradict each other, and keeps them apart from those that can be drilled.
-import ./names { Condition, Name, without_repeats }
+import ./names { Name, without_repeats }
 import ./paste { Pasted, Unread }
-import ./phrases { alternatives }
+import ./phrases { alternatives, overlap }
 import ./rows { Row }
 
 // A row that's kept out of the drill, and the first row that it disagrees with.
@@ -19,20 +19,25 @@ pub type Audit {
   claim every dispute in @disputes { contradicts(dispute.row, dispute.rival) }
 
 // Two rows contradict each other if they send the same ticket to different places.
-pub fn contradicts(a: Row, b: Row) -> Bool {
-  a.old_name.same_as(b.old_name)
-    and not a.new_name.same_as(b.new_name)
-    and share_a_company(a, b)
-    and share_tickets(a.condition, b.condition)
+pub spec fn contradicts(a: Row, b: Row) -> Bool { clash(parted(a), parted(b)) }
+
+// Each row is compared with every other, so its condition is parted just once.
+data Parted { row: Row, alternatives: List<Text> }
+
+fn parted(row: Row) -> Parted {
+  Parted { row, alternatives: alternatives(row.condition.phrase()?.key else "") }
 }
 
 // A row with no condition takes every ticket, so it leaves none for another row.
-fn share_tickets(a: Condition, b: Condition) -> Bool {
-  match (a, b) {
-    (:always, _) | (_, :always) | (:otherwise, :otherwise) => true
-    (:only_if(first), :only_if(second)) => phrases.overlap(first, second)
-    else => false
-  }
+fn clash(a: Parted, b: Parted) -> Bool {
+  a.row.old_name.same_as(b.row.old_name)
+    and not a.row.new_name.same_as(b.row.new_name)
+    and share_a_company(a.row, b.row)
+    and match (a.row.condition, b.row.condition) {
+      (:always, _) | (_, :always) | (:otherwise, :otherwise) => true
+      (:only_if(_), :only_if(_)) => overlap(a.alternatives, b.alternatives)
+      else => false
+    }
 }
 
 fn share_a_company(a: Row, b: Row) -> Bool {
@@ -49,9 +54,10 @@ pub fn audit(pasted: Pasted) -> Audit {
   claim result.unread == pasted.unread
 
   var agreed = List<Row>(), disputes = List<Dispute>()
-  for row in pasted.rows {
-    if pasted.rows.first_where(other => contradicts(row, other)) is some(rival) {
-      disputes.push(Dispute { row, rival })
+  all = pasted.rows.map(parted)
+  for i, row in pasted.rows {
+    if all.first_where(other => clash(all[i], other)) is some(rival) {
+      disputes.push(Dispute { row, rival: rival.row })
     } else {
       agreed.push(row)
     }

@@ -19,12 +19,8 @@ fn parts_of(key: Str) -> List<Text> {
     .map(part => without_opening(part.trim_chars(marks_round_parts), subjects))
 }
 
-// Whether all of one's alternatives are among the other's.
-pub fn overlap(a: Name, b: Name) -> Bool {
-  if a.same_as(b) { return true }
-  (first, second) = (alternatives(a.key), alternatives(b.key))
-  first.all(it => second.has(it)) or second.all(it => first.has(it))
-}
+// Whether all of one condition's alternatives are among the other's.
+pub fn overlap(a: [Text], b: [Text]) -> Bool { a.all(it => b.has(it)) or b.all(it => a.has(it)) }
 
 // Whether a ticket that confirms `own` has said that `other` holds too, as "a laptop on loan" has
 // said "a laptop".
