@@ -21,6 +21,32 @@ test "the sample's contradiction is reported" {
   expect tab.is_disabled("Use this table")
 }
 
+test "a Jira table's overlaps and placeholders are reported, and never reach the drill" {
+  set_time_limit(2m)
+  tab = open_tab("/")
+  paste_table(tab, [
+    "||Company||Old name||New name||When||",
+    "|Ash|PC|Macs|a Mac|",
+    "|Ash|PC|Tablets|a Mac or an iPad|",
+    "|Ash|PC|TBD|VIP|",
+    "|Ash|PC|Desk|all other cases|",
+  ])
+  expect text_of(tab, ".findings h2") == "1 row to drill, for Ash"
+  expect text_of(tab, ".findings li button") == "Line 2 / Line 3 / Line 4"
+  expect tab.texts(css(".findings li span"))[1..] == [
+    "Contradiction. PC goes to Tablets if a Mac or an iPad, but line 2 sends it to Macs if a Mac. "
+      + "These overlap, so give each case to just one row.",
+    "Unreadable. It has no new name. “TBD” is only a placeholder.",
+  ]
+
+  tab.click("Use this table")
+  tab.click("Drill")
+  join(tab, "Kim", "Ash")
+  tab.click("Start a shift")
+  expect text_of(tab, ".details li") == "Not the case: a Mac · a Mac or an iPad · VIP"
+  expect text_of(tab, "[role=option]") == "Desk / PC"
+}
+
 test "contradictory rows are reported, and never reach the drill" {
   set_time_limit(2m)
   tab = open_tab("/")
