@@ -15,36 +15,13 @@ no server. It opens with a made-up merger, so there's something to try at once.
 slow/plant_mistakes.py plants the mistakes that slow/mistakes.py lists, one at a time, and checks
 that a test or a claim catches each. It takes several minutes, so the gate doesn't run it.
 
-## Questions for the owner
-
-Each of these has been tried, and the brief doesn't settle it.
-
-1. **Should a name be required?** A person is a name and a company, and a blank name is "Guest". So
-   two Guests, or two Kims, from one company become one person when their files are added, and one's
-   retests can clear the other's habit. Requiring a name would stop the first, and only accounts or
-   an id for each person the second.
-2. **Should conditions that overlap be kept out?** They're compared only by their words. "A Mac" and
-   "it's a Mac", or "a Mac or an iPad", may go to different places with no report, and the first
-   one's ticket then denies the other, which is nonsense. Nor does a ticket for "a Mac" say anything
-   of "VIP". The manager could be asked to confirm each split, or to rank its branches.
-3. **Is a computer's clock to be trusted?** A habit that was beaten at one that's a year ahead hides
-   real slips elsewhere for that year, whenever their files are added. Files from the future could
-   be refused, at the cost of that person's progress.
-4. **How strict is a retest's gap?** It only counts answers to that row, at that computer. The map
-   can be read just before a retest, feedback shows a split's other branches, and hiding the page
-   puts a timed ticket back. So the figures suit practice, and not assessment.
-5. **Should "-", "N/A" or "TBD" be a name?** They're drilled as written, though they may mean that a
-   system is retired, unchanged or undecided. They could be reported instead.
-6. **Should more of a manager's work be kept?** Edits that aren't in use go when the tab is closed,
-   and a table that's replaced can be had back for ten seconds. Keeping either for longer would have
-   tabs, and people at a shared computer, share them.
-
 ## Using it
 
 **A manager** pastes the old-to-new table under *Table*, from a spreadsheet, a CSV file or a wiki
-such as Jira or Confluence, and sends the team a link that holds it. *Team* shows who has which kind of trouble, and with which
-names. People at other computers download their progress as a file, which is added there. A Guest's
-file from an earlier version is refused, and has to be downloaded again with a name.
+such as Jira or Confluence, and sends the team a link that holds it. *Team* shows who has which kind
+of trouble, and with which names. People at other computers download their progress as a file, which
+is added there. A Guest's file from an earlier version is refused, and has to be downloaded again
+with a name.
 
     Company   | Old name | New name      | When                | Examples
     Larkspur  | Hardware | Apple Bench   | the laptop is a Mac | My laptop won't charge
@@ -63,6 +40,23 @@ who gives no name drills as a Guest, and is asked for a full name when they down
 | An old habit | 1 minute, 1 hour, 2 days, 1 week | 15, 12, 10, 8 seconds |
 | A miss, or "I don't know" | 30 seconds, 10 minutes, 1 day | none |
 | A right first answer | 1 day | none |
+
+## Limits
+
+- **Two people with one full name and company become one** when their files are added, and one's
+  retests can clear the other's habit.
+- **Conditions overlap only by the one rule below, and other overlaps go unnoticed.** They can spoil
+  a ticket: one for "a MacBook" rules out "a Mac", and two conditions with the same words in another
+  order don't rule each other out. Branches are ruled out one by one, even if together they leave a
+  ticket no room, as "a Mac or a PC" and "an iPad or a phone" leave none for "a Mac or an iPad", and
+  "a Mac" and "not a Mac" none for "VIP".
+- **Computers' clocks are trusted.** A habit that was beaten at one that's a year ahead hides real
+  slips elsewhere for that year, whenever their files are added.
+- **The drill is practice, and not assessment.** A retest's gap only counts answers to that row, at
+  that computer. The map can be read just before a retest, feedback shows a split's other branches,
+  and hiding the page puts a timed ticket back.
+- **Edits that aren't in use go when the tab is closed,** and a table that's replaced can be had back
+  for ten seconds.
 
 ## The rules, and what's proved
 
@@ -128,9 +122,10 @@ The proofs stop here:
 Everything else is only tested: reading the pasted text, deciding that two spellings are one name,
 refiling progress that an earlier version saved, the wording of tickets and reports, the running
 clock, saving, links, the map, the totals, and all that's drawn. Generated tables are read back in
-each format, and followed from their text to their reports and tickets, against a plain model. Page
-tests read the screens back, including with two tabs at once, with files between browsers, on a
-phone's screen and with a table of 1,000 rows.
+each format, and followed from their text to their reports and tickets, against a plain model. What a
+ticket rules out is checked against truth tables of its conditions. Page tests read the screens back,
+including with two tabs at once, with files between browsers, on a phone's screen and with a table
+of 1,000 rows.
 
 ## Decisions where the brief is silent
 
@@ -141,25 +136,20 @@ phone's screen and with a table of 1,000 rows.
   it makes a cell too many, or is spaced unlike the line's other commas.
 - Two rows contradict each other if they send one company's old name to different places, and their
   conditions are the same, overlap, or one is blank. A blank means "always", so the rest of a split
-  has to say "otherwise", or such as "else", "all other cases" or "any other case". Both rows are
+  has to say "otherwise", or "else", "all other cases", "any other case" or the like. Both rows are
   kept out, and the name's other branches are still drilled.
 - A condition is parted into alternatives at the word "or", with any comma or brackets beside it.
   Each loses an opening "it's" or "it is", and then "a", "an" or "the". Two conditions overlap if all
-  of one's alternatives are among the other's, as with "it's a Mac" and "a Mac or an iPad". **Other
-  overlaps go unnoticed,** such as "a Mac" and "an Apple laptop", or "a Mac or a PC" and "a Mac or an
-  iPad".
+  of one's alternatives are among the other's, as with "it's a Mac" and "a Mac or an iPad".
 - Names and conditions are the same if they differ only in case, spacing, the kind of quote or dash,
   or invisible characters. Accents and other punctuation count.
 - Conditions are compared by their wording, and aren't understood. If one has all of another's words
   and more, as "a laptop on loan" has, it implies the broader one and wins. The broader one's ticket
-  rules it out, and its own says nothing of the broader. A word after a "not" doesn't count as that
-  word, and a condition that adds only a "not" is the other's opposite.
+  rules it out, and its own says nothing of the broader. "Not a Mac" doesn't have the word
+  "Mac", and a condition that adds only a "not" is the other's opposite.
 - A list of things, such as "a Mac on loan or an iPad", implies a condition only if each thing does.
   Any other "or" may join just two words, as in "a laptop that's lost or stolen", so there one
   narrower alternative is enough.
-- An overlap that goes unnoticed can still spoil a ticket. One for "a MacBook" rules out "a Mac", and
-  two conditions with the same words in another order don't rule each other out. A ticket also rules
-  out branches that between them leave it no room, such as both "a Mac" and "not a Mac".
 - An old or new name that's only "TBD", "TBC", "N/A", "?" or a dash (even "--") counts as blank, so
   its line is reported as unreadable, with the placeholder quoted. "NA" and "TBD Team" are names.
 - An unreadable line is taken for a branch of any name that its other cells allow. With no old name,
@@ -173,10 +163,8 @@ phone's screen and with a table of 1,000 rows.
   wins, and a retest's gap is judged by the answers that its computer knew of. Tallies take the
   larger of the two, since the files may share answers. Mistakes that were saved before they had
   dates count as older than the rest, and among themselves the larger tally counts as the later.
-- A person is a name of up to 40 characters and a company. So **two people with one full name and
-  company become one** when their files are added, and one's retests can clear the other's habit. A
-  browser has one Guest for each company. A name of one word is accepted, and one that can't be seen
-  counts as blank.
+- A person is a name of up to 40 characters and a company, and a browser has one Guest for each
+  company. A name of one word is accepted, and one that can't be seen counts as blank.
 - There are no accounts. Whoever uses a browser can see and change all that's in it.
 
 ## The code
