@@ -55,14 +55,36 @@ MISTAKES = [
      "table.agreed + table.disputes[..0].map(it => it.row)).filter", "prove"),
     ("a contradiction isn't reported", "rules/report.stet",
      "(unreadable + disputes)", "(unreadable + disputes[..0].list())", "prove"),
+    ("a ticket denies a broader condition", "rules/tickets.stet",
+     "not implies(own, rival) and", "not own.same_as(rival) and", "prove"),
+    ("only the narrower of two overlapping rows is kept out", "rules/phrases.stet",
+     " or b.all(it => a.has(it))", "", "prove"),
+    ("a Guest's clock setting is lost with their name", "rules/roster.stet",
+     "named = Learner { ..guest, name }", "named = Learner { ..guest, name, has_extra_time: false }",
+     "prove"),
+    ("a Guest may take someone's name", "rules/roster.stet",
+     "if @learners.has(named.id()) {", "if @learners.get(named.id()) == named {", "prove"),
+    ("a Guest's file is added", "state/progress_files.stet",
+     "if learner.is_guest()", "if saved.is_guest()", "prove"),
 
     # These are where the proofs stop.
     ("a curly apostrophe makes another name", "rules/names.stet",
      "'‘' | '’' |", "'‘' |", "rules/tickets.tests"),
     ("an unreadable line leaves no scrap", "rules/paste.stet",
-     "scraps: [scrap]", "scraps: [scrap][..0].list()", "rules/tickets.tests"),
-    ("a denial counts as a narrower condition", "rules/names.stet",
-     "not is_denial(word))", "(is_denial(word) or true))", "rules/tickets.tests"),
+     "[read_scrap(line.cells, columns)]", "[read_scrap(line.cells, columns)][..0].list()", "rules/tickets.tests"),
+    ("a denial is never an opposite", "rules/phrases.stet",
+     "first[0].denials() != second[0].denials()", "first[0].denials() > 9", "rules/splits.tests"),
+    ("one alternative is enough to imply a condition", "rules/phrases.stet",
+     "if mine.all(case => theirs", "if mine.any(case => theirs", "rules/splits.tests"),
+    ("an alternative keeps its “it is”", "rules/phrases.stet",
+     ', "it is "]', "]", "rules/splits.tests"),
+    ("a name that begins with a placeholder is one", "rules/paste.stet",
+     "placeholders.has(name.key)", "placeholders.any(it => name.key.starts_with(it))",
+     "rules/paste.tests"),
+    ("a Jira row's blank cells are taken for double bars", "rules/paste.stet",
+     "(is_headings or is_too_wide)", "(is_headings or is_too_wide or true)", "rules/paste.tests"),
+    ("a named Guest loses their desk", "state/people.stet",
+     "  choose(named)\n", "", "views/download.tests"),
     ("saved progress isn't refiled", "state/people.stet",
      ", from_text: Roster.read", "", "state/progress_files.tests"),
     ("a file's progress isn't refiled", "state/progress_files.stet",
