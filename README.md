@@ -147,9 +147,9 @@ of 1,000 rows.
   and more, as "a laptop on loan" has, it implies the broader one and wins. The broader one's ticket
   rules it out, and its own says nothing of the broader. "Not a Mac" doesn't have the word
   "Mac", and a condition that adds only a "not" is the other's opposite.
-- A list of things, such as "a Mac on loan or an iPad", implies a condition only if each thing does.
-  Any other "or" may join just two words, as in "a laptop that's lost or stolen", so there one
-  narrower alternative is enough.
+- A list of things, such as "a Mac on loan or an iPad", implies a condition only if each thing does,
+  though they may share an ending, as in "a Mac or an iPad on loan". Any other "or" may join just two
+  words, as in "a laptop that's lost or stolen", so there one narrower alternative is enough.
 - An old or new name that's only "TBD", "TBC", "N/A", "?" or a dash (even "--") counts as blank, so
   its line is reported as unreadable, with the placeholder quoted. "NA" and "TBD Team" are names.
 - An unreadable line is taken for a branch of any name that its other cells allow. With no old name,

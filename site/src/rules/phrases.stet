@@ -30,8 +30,13 @@ pub fn implies(own: Name, other: Name) -> Bool {
   if mine.all(case => theirs.any(it => case.has_all_of(it))) { return true }
 
   // An "or" may join just a part of each case, and "a laptop that's lost or stolen" is a laptop.
-  not is_list_of_things(mine)
-    and mine.any(case => theirs.any(it => case.has_all_of(it) and not it.has_all_of(case)))
+  if not is_list_of_things(mine) {
+    return mine.any(case => theirs.any(it => case.is_narrower_than(it)))
+  }
+
+  // A list's things may share its ending, as in "a Mac or an iPad on loan".
+  mine[0].had_article
+    and theirs.any(it => not it.had_article and mine[mine.size - 1].is_narrower_than(it))
 }
 
 // "A Mac on loan or an iPad" is one, but "a Mac with a crack or a dent" has an article too many.
@@ -56,6 +61,10 @@ data Case { words: List<Word>, had_article: Bool }
 
 fn Case.has_all_of(self, other: Case) -> Bool {
   not other.words.is_empty() and other.words.all(word => @words.has(word))
+}
+
+fn Case.is_narrower_than(self, other: Case) -> Bool {
+  @has_all_of(other) and not other.has_all_of(self)
 }
 
 fn Case.main_words(self) -> List<Text> {

@@ -128,6 +128,7 @@ test "a narrower condition doesn't deny the broader one, whatever its articles a
     ("a laptop", "a laptop that's lost or stolen"),
     ("a laptop", "a lost or stolen laptop"),
     ("a laptop", "a laptop with a cracked screen or a flat battery"),
+    ("on loan", "a Mac or an iPad on loan"),
     ("Windows", "Windows 10 or later"),
     ("it's an iPad", "a loaned iPad"),
     ("on a laptop", "on the laptop at home"),
