@@ -41,6 +41,45 @@ who gives no name drills as a Guest, and is asked for a full name when they down
 | A miss, or "I don't know" | 30 seconds, 10 minutes, 1 day | none |
 | A right first answer | 1 day | none |
 
+## Ready for cutover
+
+**The date.** The manager can set, change or clear a cutover date under *Table*. Cutover is the start
+of that day, in the local time of whoever is looking. The date is put to use, undone and sent in the
+link with the table. Desks and *Team* show it, with the calendar days left or gone by. It changes no
+gap or clock.
+
+**A settled name is clock-tested** once it has had a right answer against a clock, doubled or not,
+that settled it or found it settled, later than its latest slip or miss at any computer. Running out
+of time neither earns that nor loses it. A rush deals due retests and reviews first, then settled
+names that aren't clock-tested, and then the rest.
+
+**The forecast** is when someone would be ready if, from now on, they answered every ticket rightly
+the moment it was due, and answers and rushes took no time. Their **status** is the first of these
+that fits, counting only their rows in the table in use.
+
+| Status | When |
+|-|-|
+| Not started | None has been answered |
+| Ready | All are clock-tested |
+| Behind | The forecast is later than cutover. With no date, nobody is |
+| Stalled | There has been no answer for over 72 hours, though all that time a ticket was waiting or a settled name needed its clock test. A new name has always been waiting |
+| On course | Otherwise |
+
+*Team* counts the people of each status and the lines that are kept out of the drill, and lists those
+to chase first. A desk shows its own status, and says when a rush is what's needed next.
+
+**The team list.** Under *Team*, the manager can paste who's expected, with a name and a company on
+each line. Anyone who isn't here yet is added with no progress. A line whose name is blank, too long
+or "Guest", or whose company isn't in the table, is reported and skipped. The list stays out of the
+link.
+
+These must always hold:
+
+- Nobody is Ready while any of their names has a habit, is unsettled, or hasn't been right against a
+  clock since its latest mistake, in whatever order files are added.
+- Someone who does just what the forecast assumes is Ready exactly when it said.
+- Setting a date or pasting a list changes nobody's progress.
+
 ## Limits
 
 - **Two people with one full name and company become one** when their files are added, and one's
