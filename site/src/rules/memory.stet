@@ -70,6 +70,10 @@ pub data Memory {
   // saved before they were kept has only the counts.
   slipped_at: Moment? = none,
   missed_at: Moment? = none,
+
+  // This is the latest right answer against a clock that settled the name, or found it settled. A
+  // mistake leaves it here, and outdates it, so that an old file has nothing to bring back.
+  tested_at: Moment? = none,
 }
 
 pub Memory is Json
@@ -81,6 +85,7 @@ pub spec fn Memory.is_sound(self) -> Bool {
     and (if @answered_at is none { @lesson is none and @slips == 0 and @misses == 0 })
     and (@slipped_at is none or @slips > 0)
     and (@missed_at is none or @misses > 0)
+    and (@tested_at is none or @answered_at is not none)
 }
 
 claim Memory {}.is_sound()
@@ -171,7 +176,15 @@ pub fn Memory.after(self, verdict: Verdict, was_timed: Bool, now: Moment) -> Mem
   claim result.answered_at == now
   claim if @is_sound() { result.is_sound() }
 
-  Memory {
+  // Only a right answer against a clock, which leaves the name settled, is a clock test. No other
+  // answer earns one, and only a mistake loses it.
+  spec is_test = verdict == :right and was_timed and result.standing() == :settled
+  claim if not is_test { result.tested_at == @tested_at }
+  claim if is_test and @has_time_left() { result.is_clock_tested() }
+  claim if verdict is :habit | :unknown { not result.is_tested_since_mistakes() }
+  claim if verdict is :right | :too_slow and @is_clock_tested() { result.is_clock_tested() }
+
+  later = Memory {
     habit: @habit_after(verdict, was_timed, now),
     lesson: @lesson_after(verdict, now),
     answered_at: now,
@@ -179,15 +192,35 @@ pub fn Memory.after(self, verdict: Verdict, was_timed: Bool, now: Moment) -> Mem
     slips: @slips + one_if(verdict == :habit),
     misses: @misses + one_if(verdict == :unknown),
     timeouts: @timeouts + one_if(verdict == :too_slow),
-    slipped_at: if verdict == :habit { stamp_after(@slipped_at, now) } else { @slipped_at },
-    missed_at: if verdict == :unknown { stamp_after(@missed_at, now) } else { @missed_at },
+    slipped_at: if verdict == :habit { @stamp_mistake(@slipped_at, now) } else { @slipped_at },
+    missed_at: if verdict == :unknown { @stamp_mistake(@missed_at, now) } else { @missed_at },
+    tested_at: @tested_at,
   }
+
+  if verdict != :right or not was_timed or later.standing() != :settled { return later }
+  Memory { ..later, tested_at: latest(@tested_at, stamp_after(@last_mistake(), now)) }
 }
 
-// A new mistake has to count as the latest, even if the clock has been put back.
+// A new mistake or clock test has to count as the latest, even if the clock has been put back.
 fn stamp_after(previous: Moment?, now: Moment) -> Moment {
   if previous is some(stamp) and stamp >= now { stamp + 1ms } else { now }
 }
+
+fn Memory.stamp_mistake(self, previous: Moment?, now: Moment) -> Moment {
+  stamp_after(latest(previous, @tested_at), now)
+}
+
+// Moments end some 18,000 years from now, and nothing can be stamped later than the last.
+pub spec fn Memory.has_time_left(self) -> Bool {
+  if @last_mistake() is some(stamp) { stamp + 1ms > stamp }
+}
+
+pub fn latest(a: Moment?, b: Moment?) -> Moment? {
+  first = a else return b
+  max(first, b else first)
+}
+
+fn Memory.last_mistake(self) -> Moment? { latest(@slipped_at, @missed_at) }
 
 fn one_if(condition: Bool) -> u32 {
   if condition { 1 } else { 0 }
@@ -244,6 +277,28 @@ pub fn Memory.standing(self) -> Standing {
   if @is_unknown() { return :unknown }
   if @lesson is not none { return :confirming }
   if @is_new() { :fresh } else { :settled }
+}
+
+// A mistake with no date was saved before there were clock tests, so it's older than any of them.
+pub fn Memory.is_tested_since_mistakes(self) -> Bool {
+  claim result
+    == (@tested_at is some(tested)
+      and (if @slipped_at is some(slipped) { tested > slipped })
+      and (if @missed_at is some(missed) { tested > missed }))
+
+  tested = @tested_at else return false
+  mistake = @last_mistake() else return true
+  tested > mistake
+}
+
+pub fn Memory.is_clock_tested(self) -> Bool {
+  claim result
+    == (@answered_at is not none
+      and @habit is none
+      and @lesson is none
+      and @is_tested_since_mistakes())
+
+  @standing() == :settled and @is_tested_since_mistakes()
 }
 
 // Only a right answer settles a name, and never a first one. It takes a week's rest after a habit,

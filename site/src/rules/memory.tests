@@ -64,3 +64,32 @@ test "nothing is due again as soon as it's answered" (answers: List<(Verdict, Bo
     expect not (memory.is_new() or memory.is_habit_due(now) or memory.is_lesson_due(now))
   }
 }
+
+fn settled() -> Memory {
+  Memory {}.after(:right, false, start).after(:right, false, start + 24h)
+}
+
+test "a name is clock-tested by a right, timed answer that settles it or finds it settled" {
+  early = Memory {}.after(:right, false, start).after(:right, true, start + 5m)
+  expect not early.is_clock_tested() and early.after(:right, true, start + 24h).is_clock_tested()
+
+  calm = early.after(:right, false, start + 24h)
+  expect calm.standing() == :settled and not calm.is_clock_tested()
+  expect calm.after(:right, true, start + 24h).is_clock_tested()
+}
+
+test "running out of time neither earns a clock test nor loses it" {
+  late = settled().after(:too_slow, true, start + 25h)
+  expect late.standing() == :settled and not late.is_clock_tested()
+  expect late.after(:right, true, start + 26h).after(:too_slow, true, start + 27h).is_clock_tested()
+}
+
+test "a miss calls for a new clock test, however the clock was set at the last" {
+  now = start + 48h
+  for tested_at in [now - 1h, now, now + 90_000h] {
+    var memory = settled().after(:right, true, tested_at).after(:unknown, true, now)
+    for wait in [1h, 2h, 26h] { memory = memory.after(:right, false, now + wait) }
+    expect memory.standing() == :settled and not memory.is_clock_tested()
+    expect memory.after(:right, true, now + 26h).is_clock_tested()
+  }
+}

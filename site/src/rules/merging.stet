@@ -4,7 +4,7 @@
 // retests that came after that mistake count. If both have seen it, the one that has passed more is
 // taken. The latest answer decides neither: it may be a calm one, from a computer that knows of no
 // habit.
-import ./memory { Habit, HabitStep, LessonStep, Memory }
+import ./memory { Habit, HabitStep, LessonStep, Memory, latest }
 import ./verdict { Verdict }
 
 pub fn merged(a: Memory, b: Memory) -> Memory {
@@ -20,6 +20,9 @@ pub fn merged(a: Memory, b: Memory) -> Memory {
   claim result.rights == max(a.rights, b.rights) and result.timeouts == max(a.timeouts, b.timeouts)
   claim result.slips == max(a.slips, b.slips) and result.misses == max(a.misses, b.misses)
 
+  // A clock test counts exactly if it came after every mistake on both sides.
+  claim result.is_tested_since_mistakes() == (is_tested_after(a, b) or is_tested_after(b, a))
+
   answered_at = latest(a.answered_at, b.answered_at)
   habit = if habit_place(a) < habit_place(b) { b.habit } else { a.habit }
   Memory {
@@ -32,12 +35,16 @@ pub fn merged(a: Memory, b: Memory) -> Memory {
     timeouts: max(a.timeouts, b.timeouts),
     slipped_at: latest(a.slipped_at, b.slipped_at),
     missed_at: latest(a.missed_at, b.missed_at),
+    tested_at: latest(a.tested_at, b.tested_at),
   }
 }
 
-fn latest(a: Moment?, b: Moment?) -> Moment? {
-  first = a else return b
-  max(first, b else first)
+spec fn is_tested_after(here: Memory, there: Memory) -> Bool {
+  here.tested_at is some(tested)
+    and is_before(here.slipped_at, tested)
+    and is_before(here.missed_at, tested)
+    and is_before(there.slipped_at, tested)
+    and is_before(there.missed_at, tested)
 }
 
 // A mistake with no date was saved by an earlier version, so it's older than any that has one.
@@ -143,6 +150,32 @@ pub proof fn an_unseen_mistake_stands(here: Memory, there: Memory) {
   claim if here.misses > 0 and there.misses == 0 { merged(here, there).lesson == here.lesson }
   claim if here.missed_at is some(mine) and is_before(there.missed_at, mine) {
     merged(here, there).lesson == here.lesson
+  }
+}
+
+// A mistake outdates every clock test that came before it, and every one that its computer knew of,
+// whatever the clocks said. Neither calm answers nor other files make up for it.
+pub proof fn a_mistake_needs_a_new_clock_test(
+  here: Memory,
+  file: Memory,
+  verdict: Verdict,
+  was_timed: Bool,
+  now: Moment,
+) {
+  claim if verdict is :habit | :unknown and here.after(verdict, was_timed, now) returns later {
+    if file.tested_at is some(tested) and (tested <= now or tested <= (here.tested_at else now)) {
+      not merged(later, file).is_tested_since_mistakes()
+    }
+  }
+
+  claim if not (verdict == :right and was_timed)
+      and not merged(here, file).is_tested_since_mistakes()
+      and here.after(verdict, was_timed, now) returns later {
+    not merged(later, file).is_tested_since_mistakes()
+  }
+
+  claim if not here.is_tested_since_mistakes() and not file.is_tested_since_mistakes() {
+    not merged(here, file).is_clock_tested()
   }
 }
 

@@ -75,3 +75,49 @@ test "files never clear a habit with fewer than four retests since its last slip
     expect (if team_view.habit is some(habit) { 4 - Int(habit.step) } else { 0 }) >= retests_left
   }
 }
+
+fn reviewed(take memory: Memory) -> Memory {
+  while memory.lesson is some(lesson) { memory = memory.after(:right, false, lesson.due_at()) }
+  memory
+}
+
+test "a miss elsewhere outdates a clock test, even once it's settled again" {
+  ready = reviewed(Memory {}.after(:right, false, start)).after(:right, true, start + 24h)
+  missed = Memory {}.after(:unknown, false, start + 48h)
+  expect merged(Memory {}, ready).is_clock_tested()
+  expect not merged(ready, missed).is_clock_tested() and not merged(missed, ready).is_clock_tested()
+
+  both = merged(merged(merged(ready, missed), reviewed(missed)), ready)
+  expect both.standing() == :settled and not both.is_clock_tested()
+  expect merged(both, ready.after(:right, true, start + 100h)).is_clock_tested()
+}
+
+test "a clock test at the very moment of a miss elsewhere isn't later than it" {
+  ready = reviewed(Memory {}.after(:right, false, start)).after(:right, true, start + 48h)
+  missed = reviewed(Memory {}.after(:unknown, false, start + 48h))
+  expect not merged(ready, missed).is_clock_tested()
+}
+
+test "files show a clock test exactly if one came after the last mistake anywhere" (
+  steps: List<Step>,
+) {
+  // Everyone starts with a settled name, which few generated steps would get to.
+  settled = reviewed(Memory {}.after(:right, false, start))
+  var computers = [settled, settled, settled], now = start + 24h, is_tested = false
+  for step in steps {
+    match step {
+      :carry(from, to) => computers[Int(to)] = merged(computers[Int(to)], computers[Int(from)])
+      :answer(at, verdict, was_timed, wait) => {
+        now = now + wait.gap
+        computers[Int(at)] = computers[Int(at)].after(verdict, was_timed, now)
+        if verdict is :habit | :unknown { is_tested = false }
+        if verdict == :right and was_timed and computers[Int(at)].standing() == :settled {
+          is_tested = true
+        }
+      }
+    }
+
+    team_view = reviewed(merged(merged(computers[2], computers[0]), computers[1]))
+    expect team_view.is_clock_tested() == (is_tested and team_view.habit is none)
+  }
+}
