@@ -66,6 +66,15 @@ pub fn deal(
       or course.routes.all(route => not learner.memory_of(route).is_lesson_due(now))
   }
 
+  // A rush has due retests first, then due reviews, and then names that need their clock test.
+  claim if pace == :rush and result is some(question) {
+    dealt = learner.memory_of(question.ticket.route)
+    every route in course.routes {
+      not is_ready(learner, route, pace, asked, now)
+        or not is_more_urgent(learner.memory_of(route), dealt, now)
+    }
+  }
+
   var ready = ready_routes(course, learner, pace, asked, now), rng = random.new(seed)
   rng.shuffle(edit ready)
   route = try ready.min_by(route => place_in_line(learner.memory_of(route), now))
@@ -74,6 +83,13 @@ pub fn deal(
     ticket: tickets.make(course, route, seed),
     time_limit: usual_limit.map(limit => learner.time_allowed(limit)),
   }
+}
+
+spec fn is_more_urgent(memory: Memory, other: Memory, now: Moment) -> Bool {
+  if other.is_habit_due(now) { return false }
+  if memory.is_habit_due(now) { return true }
+  if other.is_lesson_due(now) { return false }
+  memory.is_lesson_due(now) or (memory.needs_clock_test() and not other.needs_clock_test())
 }
 
 pub fn ready_routes(
@@ -113,7 +129,9 @@ fn is_ready(learner: Learner, route: Row, pace: Pace, asked: [Row], now: Moment)
 }
 
 fn place_in_line(memory: Memory, now: Moment) -> Int {
-  if memory.is_habit_due(now) { 0 } else if memory.is_lesson_due(now) { 1 } else { 2 }
+  if memory.is_habit_due(now) { return 0 }
+  if memory.is_lesson_due(now) { return 1 }
+  if memory.needs_clock_test() { 2 } else { 3 }
 }
 
 fn time_limit(memory: Memory, pace: Pace, now: Moment) -> Duration? {

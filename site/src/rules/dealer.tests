@@ -39,6 +39,19 @@ test "a rush leaves out new names, resting habits and what it has already asked"
   expect later.map(route => route.line) == [1, 3]
 }
 
+test "a rush deals what's due, then what needs its clock test, and then the rest" (seed: Int) {
+  var learner = kim(), asked = List<Row>()
+  routes = course().routes
+  learner.record(routes[3], :right, false, start)
+  learner.record(routes[2], :right, true, start + 24h)
+  learner.record(routes[3], :right, false, start + 24h)
+  while deal(course(), learner, :rush, asked, start + 25h, seed) is some(question) {
+    asked.push(question.ticket.route)
+  }
+
+  expect asked.map(route => route.line) == [1, 2, 4, 3]
+}
+
 test "the next retest is the earliest of either kind" {
   expect next_retest(course(), kim()) == start + 30s
   expect next_retest(course_of("Ash", ["Ash,A,W", "Ash,C,Y"]), kim()) == start + 1m

@@ -301,6 +301,8 @@ pub fn Memory.is_clock_tested(self) -> Bool {
   @standing() == :settled and @is_tested_since_mistakes()
 }
 
+pub fn Memory.needs_clock_test(self) -> Bool { @standing() == :settled and not @is_clock_tested() }
+
 // Only a right answer settles a name, and never a first one. It takes a week's rest after a habit,
 // and a day's after anything else.
 pub proof fn nothing_is_settled_cheaply(
