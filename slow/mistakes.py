@@ -40,8 +40,8 @@ MISTAKES = [
      "roster.record(learner_id, Outcome { ..outcome, was_timed: true }, now)", "prove"),
     ("every retest has the first step's clock", "rules/dealer.stet",
      "{ memory.habit?.step.time_limit }", "{ some(15s) }", "prove"),
-    ("a new name is never ready", "rules/dealer.stet",
-     ":steady => memory.is_new() or ", ":steady => ", "prove"),
+    ("a new name is never ready", "rules/memory.stet",
+     "@is_new() or @is_habit_due(now)", "@is_habit_due(now)", "prove"),
     ("a habit's ladder ends early", "rules/memory.stet",
      ":days   => :week", ":days   => none", "prove"),
     ("a missed name can be crammed", "rules/memory.stet",

@@ -118,7 +118,7 @@ fn is_ready(learner: Learner, route: Row, pace: Pace, asked: [Row], now: Moment)
 
   memory = learner.memory_of(route)
   match pace {
-    :steady => memory.is_new() or memory.is_habit_due(now) or memory.is_lesson_due(now)
+    :steady => memory.is_waiting(now)
 
     // A habit is left alone during its gap, which a rush would otherwise cut short.
     :rush => {
@@ -141,7 +141,5 @@ fn time_limit(memory: Memory, pace: Pace, now: Moment) -> Duration? {
 
 // When the first of the retests that are still being waited for will be due.
 pub fn next_retest(course: Course, learner: Learner) -> Moment? {
-  memories = course.routes.map(route => learner.memory_of(route))
-  habits = memories.filter_map(memory => memory.habit?.due_at())
-  (habits + memories.filter_map(memory => memory.lesson?.due_at())).min()
+  course.routes.filter_map(route => learner.memory_of(route).next_due_at()).min()
 }

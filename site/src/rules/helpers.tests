@@ -1,3 +1,4 @@
+import time
 import ./audit { audit }
 import ./course { Course }
 import ./names { Name }
@@ -5,4 +6,10 @@ import ./paste
 
 pub fn course_of(company: Str, lines: [Str]) -> Course {
   Course(audit(paste.read(lines.join("\n"))), Name(company))
+}
+
+// A time in March 2027, such as "09:00" or "09:10:30", in UTC. A test's browser starts on the 1st.
+pub fn march(day: Int, clock: Str) -> Moment {
+  date = time.Date.of(2027, 3, day) else panic("it's a day in March")
+  date.at(time.TimeOfDay.parse(clock) else panic("it's a time of day"))
 }

@@ -119,6 +119,16 @@ pub fn Memory.is_lesson_due(self, now: Moment) -> Bool {
   @lesson is some(lesson) and is_over(lesson.since, lesson.due_at(), now)
 }
 
+// Whether a shift would deal it.
+pub fn Memory.is_waiting(self, now: Moment) -> Bool {
+  @is_new() or @is_habit_due(now) or @is_lesson_due(now)
+}
+
+pub fn Memory.next_due_at(self) -> Moment? {
+  habit = @habit else return @lesson?.due_at()
+  min(habit.due_at(), @lesson?.due_at() else habit.due_at())
+}
+
 pub fn Memory.after(self, verdict: Verdict, was_timed: Bool, now: Moment) -> Memory {
   // Each answer is counted once, as what it was.
   claim result.rights == @rights + (if verdict == :right { 1 } else { 0 })
