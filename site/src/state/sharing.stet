@@ -3,6 +3,7 @@ import browser
 import router
 import widgets/toasts
 import ../rules/links
+import ../rules/plan { Plan }
 import ../rules/report { Report }
 import ./changeover
 
@@ -38,11 +39,11 @@ fn open_link(fragment: Str) {
   table = links.from_fragment(fragment) else return report_damage()
   if not Report(table).is_usable() { return report_damage() }
   if table == changeover.text { return }
-  if changeover.is_sample { changeover.replace(table) } else { @offered = table }
+  if changeover.is_sample { changeover.replace(Plan { table }) } else { @offered = table }
 }
 
 pub fn answer_offer(is_accepted: Bool) {
-  if @offered.take() is some(table) and is_accepted { changeover.replace(table) }
+  if @offered.take() is some(table) and is_accepted { changeover.replace(Plan { table }) }
 }
 
 fn report_damage() {

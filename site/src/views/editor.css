@@ -35,3 +35,10 @@
   margin: 0;
   color: var(--muted-foreground);
 }
+
+.cutover-field label {
+  display: flex;
+  align-items: center;
+  gap: 0.6rem;
+  white-space: nowrap;
+}

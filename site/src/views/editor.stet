@@ -1,9 +1,11 @@
 // Where a manager pastes the table. The drill keeps its old one until the new one is put to use.
 import icons { Icon }
+import time { Date }
 import uploads
 import extra/code_view { CodeField, Mark }
 import widgets/dialog
 import widgets/toasts
+import ../rules/plan { Plan }
 import ../rules/report { Report }
 import ../state/changeover
 import ../state/sharing
@@ -15,28 +17,35 @@ pub view TableEditor() {
       <h1>"The old-to-new table"</h1>
       <p>"Paste it from a spreadsheet, a CSV file or a wiki. It stays in this browser."</p>
     </hgroup>
-    <button disabled={changeover.edits is not none} on.click={sharing.copy_link()}>
+    <button disabled={changeover.has_edits} on.click={sharing.copy_link()}>
       <Icon name={icons.link}/>"Copy a link for the team"
     </button>
   </header>
-  <Editor key={changeover.text}/>
+  <Editor key={changeover.plan}/>
 }
 
 view Editor() {
-  var draft = changeover.edits else changeover.text
+  var draft = changeover.edited.table
+  var cutover = changeover.edited.cutover
+  live plan = Plan { table: @draft, cutover: @cutover }
   live report = Report(@draft)
-  live is_edited = @draft != changeover.text
+  live is_edited = @plan != changeover.plan
 
   task keep_draft {
-    restart on @draft
+    restart on @plan
 
-    changeover.keep_edits(@draft)
+    changeover.keep_edits(@plan)
+  }
+
+  fn discard_edits() {
+    @draft = changeover.text
+    @cutover = changeover.cutover
   }
 
   action replace_draft(text: Text) {
     restart if running
 
-    if @is_edited and not @draft.is_blank() and @draft != changeover.sample {
+    if @draft != changeover.text and not @draft.is_blank() and @draft != changeover.sample {
       is_sure = await dialog.confirm(
         "Replace your edits?",
         detail: "They aren't in use yet, so they'd be lost.",
@@ -72,11 +81,12 @@ view Editor() {
   }
 
   <section class="stack">
+    <CutoverField cutover={edit @cutover}/>
     <div class="row">
       <button
         class="primary"
         disabled={not @is_edited or not @report.is_usable()}
-        on.click={changeover.replace(@draft, was_typed: true)}
+        on.click={changeover.replace(@plan, was_typed: true)}
       >
         "Use this table"
       </button>
@@ -91,7 +101,7 @@ view Editor() {
       </span>
       <div class="row end tools">
         if @is_edited {
-          <button class="ghost" on.click={@draft = changeover.text}>"Discard edits"</button>
+          <button class="ghost" on.click={discard_edits()}>"Discard edits"</button>
         }
         <button
           class="ghost"
@@ -122,6 +132,18 @@ view Editor() {
     <Guide/>
   </div>
   if not @report.drilled.is_empty() { <RowsAsRead rows={@report.drilled}/> }
+}
+
+view CutoverField(edit cutover: Date?) {
+  <div class="row cutover-field">
+    <label>"Cutover date" <input type="date" max="9999-12-31" value={edit @cutover}/></label>
+    if @cutover is not none {
+      <button class="ghost" on.click={@cutover = none}>"Clear the date"</button>
+    }
+    <small class="muted">
+      "The old queues close as that day begins. It's put to use with the table."
+    </small>
+  </div>
 }
 
 fn marks_for(report: Report, text: Str) -> List<Mark> {

@@ -1,5 +1,5 @@
 import test_tabs { BrowserTab, css, open_tab, role }
-import ./helpers { join, route_to, start_shift, text_of }
+import ./helpers { join, route_to, set_cutover, start_shift, text_of }
 
 with test_tabs
 
@@ -188,4 +188,57 @@ test "a file can be opened, and a third company is queried" {
   tab.add_file("names.csv", "text/csv", "Ash,A,B\r\nElm,A,B\r\nElmm,C,D\r\n".bytes)
   tab.type(css("input[type=file]"), "names.csv")
   expect tab.is_visible("That's 3 companies. Is one of them misspelled?")
+}
+
+test "a date is an edit until it's put to use, and can then be changed or cleared" {
+  set_time_limit(2m)
+  tab = open_tab("/?show=table")
+  tab.type("Cutover date", "2027-03-11")
+  tab.reload()
+  expect tab.value("Cutover date") == "2027-03-11" and tab.is_visible("Not in use yet")
+  expect tab.is_disabled("Copy a link for the team")
+  tab.click("Discard edits")
+  expect tab.value("Cutover date") == "" and tab.is_visible("The sample is in use")
+
+  for date in ["2027-03-11", "2027-03-18"] {
+    set_cutover(tab, date)
+    expect open_tab("/?show=table").value("Cutover date") == date
+    expect not tab.is_disabled("Copy a link for the team")
+  }
+
+  tab.click("Clear the date")
+  tab.reload()
+  expect tab.value("Cutover date") == "" and tab.is_visible("Not in use yet")
+  tab.click("Use this table")
+  expect open_tab("/?show=table").value("Cutover date") == ""
+}
+
+test "a date is undone together with its table" {
+  set_time_limit(2m)
+  tab = open_tab("/")
+  set_cutover(tab, "2027-03-11")
+  tab.reload()
+  paste_table(tab, ["Elm,Post,Wiki"])
+  set_cutover(tab, "2027-03-18")
+  tab.click("Undo")
+  expect tab.value("Cutover date") == "2027-03-18" and tab.value(field) == "Elm,Post,Wiki"
+  tab.click("Discard edits")
+  expect tab.value("Cutover date") == "2027-03-11" and tab.is_visible("The sample is in use")
+}
+
+test "a date that's set in another tab changes no progress, and doesn't end a shift" {
+  set_time_limit(2m)
+  tab = start_shift(["Ash,Mail,Chat"])
+  route_to(tab, "Mail")
+  before = tab.stored(:local, "roster") else panic("an answer was saved")
+  set_cutover(open_tab("/"), "2027-03-11")
+  expect tab.stored(:local, "roster") == before and text_of(tab, ".stamp") == "Old habit"
+}
+
+test "edits to the table don't bring back a date that another tab has changed" {
+  set_time_limit(2m)
+  tab = open_tab("/")
+  paste_table(tab, ["Elm,Post,Wiki"])
+  set_cutover(open_tab("/"), "2027-03-11")
+  expect tab.value("Cutover date") == "2027-03-11" and tab.value(field) == "Elm,Post,Wiki"
 }

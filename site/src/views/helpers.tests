@@ -42,3 +42,10 @@ pub fn give_name(tab: BrowserTab, name: Str) {
   tab.type("Your full name", name)
   tab.click("Download")
 }
+
+// The date is written as 2027-03-11. It leaves the tab under Table.
+pub fn set_cutover(tab: BrowserTab, date: Str) {
+  tab.click(css("nav a", text: "Table"))
+  tab.type("Cutover date", date)
+  tab.click("Use this table")
+}
