@@ -1,11 +1,14 @@
 import icons { Icon }
+import locale
 import router
 import site
 import widgets/dialog
 import widgets/toasts
 import ./rules/learner { Learner }
+import ./rules/plan { Plan }
 import ./rules/roster { Roster }
 import ./rules/shift as shift_rules { Shift }
+import ./state/changeover
 import ./state/drill
 import ./state/people
 import ./state/progress_files
@@ -76,7 +79,7 @@ view Frame(show: Screen) {
       }
     </main>
   </div>
-  if sharing.offered is not none { <OfferedTable/> }
+  if sharing.offered is some(plan) { <OfferedTable plan={plan}/> }
   <dialog.ConfirmDialog/>
   <toasts.ToastList/>
 }
@@ -102,7 +105,7 @@ view Drill() {
 
 // This can't be a `dialog.confirm`, which takes the arrival of a link in an open tab for Back, and
 // declines.
-view OfferedTable() {
+view OfferedTable(plan: Plan) {
   <dialog.AlertDialog
     class="confirm"
     aria-labelledby="offer"
@@ -110,6 +113,11 @@ view OfferedTable() {
   >
     <h2 id="offer">"Use the table from this link?"</h2>
     <p>"It replaces the one in this browser. Progress is kept for the rows that are the same."</p>
+    if plan.cutover is some(date) {
+      <p>"Its cutover date is {locale.date(date, :long)}."</p>
+    } else if changeover.cutover is not none {
+      <p>"It has no cutover date, so yours would be cleared."</p>
+    }
     <div class="confirm-buttons">
       <button on.click={sharing.answer_offer(false)}>"Keep mine"</button>
       <button class="primary" on.click={sharing.answer_offer(true)}>"Use the link's table"</button>

@@ -8,12 +8,12 @@ import ../rules/report { Report }
 import ./changeover
 
 // A link's table waits here until someone agrees to give up their own for it.
-pub var offered: Text? = none
+pub var offered: Plan? = none
 
 pub action copy_link() {
   skip if running
 
-  link = "{window.origin}{window.location.pathname}#{links.to_fragment(changeover.text)}"
+  link = "{window.origin}{window.location.pathname}#{links.to_fragment(changeover.plan)}"
   if await Clipboard.write(link) {
     toasts.show(
       "The link is copied. It holds the whole table, and nobody's results.",
@@ -36,14 +36,17 @@ task follow_links {
 }
 
 fn open_link(fragment: Str) {
-  table = links.from_fragment(fragment) else return report_damage()
-  if not Report(table).is_usable() { return report_damage() }
-  if table == changeover.text { return }
-  if changeover.is_sample { changeover.replace(Plan { table }) } else { @offered = table }
+  plan = links.from_fragment(fragment) else return report_damage()
+  if not Report(plan.table).is_usable() { return report_damage() }
+  if plan == changeover.plan { return }
+
+  // The sample is nobody's own, until it's given a date.
+  has_nothing_to_lose = changeover.is_sample and changeover.cutover is none
+  if has_nothing_to_lose { changeover.replace(plan) } else { @offered = plan }
 }
 
 pub fn answer_offer(is_accepted: Bool) {
-  if @offered.take() is some(table) and is_accepted { changeover.replace(Plan { table }) }
+  if @offered.take() is some(plan) and is_accepted { changeover.replace(plan) }
 }
 
 fn report_damage() {

@@ -1,9 +1,9 @@
 import test_tabs { BrowserTab, css, open_tab }
-import ../views/helpers { open_with, text_of }
+import ../views/helpers { copy_link, open_with, set_cutover, text_of }
 
 with test_tabs
 
-fn link_to(table: Str) -> Text { "/#{links.to_fragment(table)}" }
+fn link_to(table: Str) -> Text { "/#{links.to_fragment(Plan { table })}" }
 
 test "a link that's copied brings the table to another browser" {
   manager = open_with(["Ash,Café,Chat", "Elm,Post,Wiki"])
@@ -39,4 +39,56 @@ test "a link that's been cut short changes nothing" {
   tab = open_tab(link[..link.size - 4])
   expect tab.is_visible("That link is cut short or damaged, so its table wasn't loaded.")
   expect text_of(tab, ".company strong") == "Larkspur / Tidewater"
+}
+
+fn date_in(tab: BrowserTab) -> Text {
+  tab.visit("/?show=table")
+  tab.value("Cutover date")
+}
+
+test "a link that differs only in its date is offered, even if the table is the sample" {
+  set_time_limit(2m)
+  manager = open_tab("/")
+  set_cutover(manager, "2027-03-11")
+  first = copy_link(manager)
+  set_cutover(manager, "2027-03-18")
+  second = copy_link(manager)
+
+  phone = open_tab(first, browser: "phone")
+  expect date_in(phone) == "2027-03-11"
+  phone.visit(first)
+  expect not phone.is_visible("Keep mine")
+  for (choice, date) in [("Keep mine", "2027-03-11"), ("Use the link's table", "2027-03-18")] {
+    phone.visit(second)
+    expect phone.is_visible("Its cutover date is March 18, 2027.")
+    phone.click(choice)
+    expect date_in(phone) == date
+  }
+}
+
+test "a link from before there were dates has none, and its use can be undone" {
+  set_time_limit(2m)
+  tab = open_with(["Ash,Mail,Chat"])
+  set_cutover(tab, "2027-03-11")
+  for is_undone in [true, false] {
+    tab.reload()
+    tab.visit("/#table=13.QXNoLE1haWwsQ2hhdA")
+    expect tab.is_visible("It has no cutover date, so yours would be cleared.")
+    tab.click("Use the link's table")
+    if is_undone { tab.click("Undo") }
+    expect date_in(tab) == (if is_undone { "2027-03-11" } else { "" })
+  }
+}
+
+test "a link with a date is refused wherever it's cut short" {
+  set_time_limit(2m)
+  manager = open_with(["Ash,Mail,Chat"])
+  set_cutover(manager, "2027-03-11")
+  link = copy_link(manager)
+  for size in "/#table=".size..link.size by 3 {
+    tab = open_tab(link[..size], browser: "phone")
+    expect tab.is_visible("That link is cut short or damaged, so its table wasn't loaded.")
+    expect tab.stored_keys(:local).is_empty()
+    tab.close()
+  }
 }

@@ -49,3 +49,9 @@ pub fn set_cutover(tab: BrowserTab, date: Str) {
   tab.type("Cutover date", date)
   tab.click("Use this table")
 }
+
+// Returns an address that another browser can open. The tab has to be under Table.
+pub fn copy_link(tab: BrowserTab) -> Text {
+  tab.click("Copy a link for the team")
+  "/#{tab.copied()?.cut('#').1 else panic("a link was copied")}"
+}
