@@ -56,4 +56,10 @@ pub fn Progress.waiting(self, now: Moment) -> Waiting {
   }
 }
 
+// How many settled names a rush would clock-test, if there's nothing to do before it.
+pub fn Progress.awaiting_rush(self, now: Moment) -> Int {
+  if @waiting(now).total() > 0 { return 0 }
+  @entries.count(entry => entry.memory.needs_clock_test())
+}
+
 pub fn Waiting.total(self) -> Int { @retests + @reviews + @fresh }

@@ -1,8 +1,9 @@
 // The table that's being drilled, and its cutover date. The table is kept as the text that was
 // pasted.
 import json { Json }
+import locale
 import storage
-import time { Date }
+import time { Date, TimeOfDay }
 import widgets/toasts
 import ../rules/audit { audit }
 import ../rules/paste
@@ -31,9 +32,15 @@ pub live edited = Plan {
   cutover: if @unsaved_date.value is some(edit_made) { edit_made.cutover } else { @cutover },
 }
 
+pub live cutover_at: Moment? = @cutover.map(start_of)
 pub live is_sample = @text == sample
 pub live audited = audit(paste.read(@text))
 pub live companies = @audited.companies()
+
+fn start_of(date: Date) -> Moment {
+  locale.moment_at(date, TimeOfDay.from_ms_since_midnight(0))
+    else panic("the browser knows its own zone")
+}
 
 pub fn keep_edits(draft: Plan) {
   @unsaved.set(if draft.table == @text { none } else { draft.table })

@@ -4,23 +4,22 @@ import ../rules/course { Course }
 import ../rules/dealer
 import ../rules/learner { Learner }
 import ../rules/progress { Progress, Waiting }
+import ../rules/readiness { Readiness }
 import ../rules/waits
+import ../state/changeover
+import ../state/clock
 import ../state/drill
 import ../state/people
+import ./cutover { OwnReadiness }
 import ./download { DownloadButton }
 import ./ladders { Ladders }
 import ./standings { Standings }
 
 pub view Desk(learner: Learner, course: Course) {
-  var now = Clock.now()
+  live timer = clock.ticking()
+  live now = @timer.now
   live progress = Progress(course, learner)
-
-  task keep_time {
-    loop {
-      await sleep(1s)
-      @now = Clock.now()
-    }
-  }
+  live awaiting_rush = @progress.awaiting_rush(@now)
 
   <header>
     <hgroup>
@@ -36,27 +35,46 @@ pub view Desk(learner: Learner, course: Course) {
       <button on.click={people.leave()}><Icon name={icons.users}/>"Switch person"</button>
     </div>
   </header>
+  <OwnReadiness
+    readiness={Readiness(@progress, changeover.cutover_at, @now)}
+    routes={course.routes.size}
+    now={@now}
+  />
   <div class="offers">
     <Inbox
       waiting={@progress.waiting(@now)}
       next_in={dealer.next_retest(course, learner).map(due_at => due_at - @now)}
+      awaiting_rush={@awaiting_rush}
     />
-    <Rush learner={learner} ready={dealer.ready_routes(course, learner, :rush, [], @now).size}/>
+    <Rush
+      learner={learner}
+      ready={dealer.ready_routes(course, learner, :rush, [], @now).size}
+      is_next={@awaiting_rush > 0}
+    />
   </div>
   <Standings progress={@progress}/>
   <Ladders progress={@progress} now={@now}/>
 }
 
-view Inbox(waiting: Waiting, next_in: Duration?) {
+view Inbox(waiting: Waiting, next_in: Duration?, awaiting_rush: Int) {
   <section class="paper inbox">
     if waiting.total() > 0 {
       <h2>"{waiting.total().with_noun("ticket is", "tickets are")} waiting"</h2>
-      <p>{describe(waiting)}</p>
     } else if next_in is some(left) {
       <h2>"The next ticket is due in {waits.describe(left)}"</h2>
-      <p>"The wait is part of the test. You can close this page and come back."</p>
     } else {
       <h2>"Every name is settled"</h2>
+    }
+    if waiting.total() > 0 {
+      <p>{describe(waiting)}</p>
+    } else if awaiting_rush > 0 {
+      <p class="rush-next">
+        <b>"A rush is next: "</b>
+        "{awaiting_rush.with_noun("settled name needs its", "settled names need their")} clock test."
+      </p>
+    } else if next_in is not none {
+      <p>"The wait is part of the test. You can close this page and come back."</p>
+    } else {
       <p>"Try a rush now and then, to see whether they hold."</p>
     }
     <button class="primary" disabled={waiting.total() == 0} on.click={drill.start(:steady)}>
@@ -76,7 +94,7 @@ fn describe(waiting: Waiting) -> Text {
   parts.join(" · ")
 }
 
-view Rush(learner: Learner, ready: Int) {
+view Rush(learner: Learner, ready: Int, is_next: Bool) {
   <section class="rush">
     <h2><Icon name={icons.timer}/>"Rush hour"</h2>
     <p>
@@ -84,7 +102,9 @@ view Rush(learner: Learner, ready: Int) {
       "It uses names that you've met, apart from habits that are waiting for a retest."
     </p>
     <div class="row">
-      <button disabled={ready == 0} on.click={drill.start(:rush)}>"Start a rush"</button>
+      <button class.primary={is_next} disabled={ready == 0} on.click={drill.start(:rush)}>
+        "Start a rush"
+      </button>
       <label>
         <input
           type="checkbox"

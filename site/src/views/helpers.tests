@@ -1,5 +1,6 @@
 import json
-import test_tabs { BrowserTab, css, open_tab, wait }
+import test_tabs { BrowserTab, css, open_blank_tab, open_tab, wait }
+import ../rules/helpers as rule_helpers
 
 // Opens the page as if a manager had already pasted these lines.
 pub fn open_with(lines: [Str]) -> BrowserTab {
@@ -54,4 +55,31 @@ pub fn set_cutover(tab: BrowserTab, date: Str) {
 pub fn copy_link(tab: BrowserTab) -> Text {
   tab.click("Copy a link for the team")
   "/#{tab.copied()?.cut('#').1 else panic("a link was copied")}"
+}
+
+// There a test begins at 04:00 on 1 March, and a day's start isn't the same as in UTC.
+pub fn open_in_new_york(address: Str, browser: Str = "tab") -> BrowserTab {
+  tab = open_blank_tab(browser: browser)
+  tab.set_time_zone("America/New_York")
+  tab.visit(address)
+  tab
+}
+
+// A time in New York, before its clocks change on 14 March.
+pub fn local(day: Int, clock: Str) -> Moment { rule_helpers.march(day, clock) + 5h }
+
+// The tab waits on a screen that has no clock, so that days pass at once, and then comes back.
+pub fn skip_to(tab: BrowserTab, moment: Moment) {
+  tab.click("What changed")
+  wait(moment - Clock.now())
+  tab.back()
+}
+
+// Starts a shift or a rush, answers one ticket a second later or lets its time run out, and goes
+// back to the desk.
+pub fn work_one(tab: BrowserTab, start: Str, answer: Str?) {
+  tab.click(start)
+  if answer is some(name) { route_to(tab, name) } else { wait(17s) }
+  tab.click("End shift")
+  tab.click("Back to my desk")
 }
