@@ -87,3 +87,16 @@ h3 { font-size: 1.15rem }
 @keyframes stamp {
   from { opacity: 0; scale: 2 }
 }
+
+/* The team's table has ten columns, so its headings have to wrap. */
+.people th button {
+  height: auto;
+  font-size: 0.8rem;
+  text-align: inherit;
+}
+
+.people th button * {
+  overflow: visible;
+  overflow-wrap: normal;
+  white-space: normal;
+}

@@ -114,6 +114,15 @@ pub fn Audit.companies(self) -> List<Name> {
   without_repeats(named).filter(company => @agreed.any(row => row.is_for(company)))
 }
 
+// Every company that the table names, even if all of its lines are kept out.
+pub fn Audit.named_companies(self) -> List<Name> {
+  rows = @agreed + @disputes.map(it => it.row)
+  scraps = @unread.flat_map(line => line.scraps)
+  without_repeats(rows.filter_map(row => row.company) + scraps.filter_map(scrap => scrap.company))
+}
+
+pub fn Audit.lines_kept_out(self) -> Int { @disputes.size + @unread.size }
+
 // Says what's wrong, and how to mend it.
 pub fn Dispute.explanation(self) -> Text {
   (name, here, there) = (@row.old_name.text, @row.new_name.text, @rival.new_name.text)

@@ -3,7 +3,9 @@ import fields
 import ./audit { Audit }
 import ./course { Course }
 import ./learner { Learner }
+import ./names { without_repeats }
 import ./progress { Progress }
+import ./readiness { Readiness, Status }
 
 pub data Person {
   id: Text,
@@ -13,6 +15,10 @@ pub data Person {
   unknowns: Int,
   settled: Int,
   routes: Int,
+  status: Status,
+  clock_tested: Int,
+  last_answer: Moment?,
+  forecast: Moment?,
 }
 
 pub Person is fields.Fields
@@ -30,16 +36,37 @@ pub data Trouble {
 
 pub Trouble is fields.Fields
 
-pub fn person(table: Audit, learner: Learner) -> Person {
-  progress = Progress(Course(table, learner.company), learner)
+// All that's known of a person which doesn't change as time passes.
+pub data Member { id: Text, name: Text, company: Text, progress: Progress }
+
+// A long table's course is slow to work out, so that's done once for each company.
+pub fn members(table: Audit, learners: [Learner]) -> List<Member> {
+  without_repeats(learners.map(learner => learner.company)).flat_map(company => {
+    course = Course(table, company)
+    learners.filter(learner => learner.company.same_as(company)).map(learner => Member {
+      id: learner.id(),
+      name: learner.name.text,
+      company: learner.company.text,
+      progress: Progress(course, learner),
+    })
+  })
+}
+
+pub fn person(member: Member, cutover: Moment?, now: Moment) -> Person {
+  progress = member.progress
+  readiness = Readiness(progress, cutover, now)
   Person {
-    id: learner.id(),
-    name: learner.name.text,
-    company: learner.company.text,
+    id: member.id,
+    name: member.name,
+    company: member.company,
     habits: progress.habits().size,
     unknowns: progress.unknowns().size,
     settled: progress.count(:settled),
     routes: progress.entries.size,
+    status: readiness.status,
+    clock_tested: readiness.clock_tested,
+    last_answer: readiness.last_answer,
+    forecast: readiness.forecast,
   }
 }
 

@@ -27,6 +27,7 @@ pub live text = @saved.value
 pub live cutover = @saved_date.value
 pub live plan = Plan { table: @text, cutover: @cutover }
 pub live has_edits = @unsaved.value is not none or @unsaved_date.value is not none
+
 pub live edited = Plan {
   table: @unsaved.value else @text,
   cutover: if @unsaved_date.value is some(edit_made) { edit_made.cutover } else { @cutover },
@@ -36,6 +37,7 @@ pub live cutover_at: Moment? = @cutover.map(start_of)
 pub live is_sample = @text == sample
 pub live audited = audit(paste.read(@text))
 pub live companies = @audited.companies()
+pub live named_companies = @audited.named_companies()
 
 fn start_of(date: Date) -> Moment {
   locale.moment_at(date, TimeOfDay.from_ms_since_midnight(0))
@@ -44,7 +46,9 @@ fn start_of(date: Date) -> Moment {
 
 pub fn keep_edits(draft: Plan) {
   @unsaved.set(if draft.table == @text { none } else { draft.table })
-  @unsaved_date.set(if draft.cutover == @cutover { none } else { DateEdit { cutover: draft.cutover } })
+  @unsaved_date.set(
+    if draft.cutover == @cutover { none } else { DateEdit { cutover: draft.cutover } }
+  )
 }
 
 fn save(next: Plan) {

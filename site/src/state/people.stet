@@ -15,6 +15,9 @@ live chosen_id = storage.slot("learner", "", area: :session)
 pub live everyone = @roster.value.of_companies(changeover.companies)
 pub live current: Learner? = @everyone.first_where(learner => learner.id() == @chosen_id.value)
 
+// Someone whose company has nothing to drill has no desk, but their manager still has to see them.
+pub live on_team = @roster.value.of_companies(changeover.named_companies)
+
 pub fn join(typed_name: Str, company: Name) {
   typed = Name(typed_name)
   name = if typed.key == "" { Name("Guest") } else { typed }

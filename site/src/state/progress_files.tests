@@ -1,7 +1,9 @@
 import json
 import test_tabs { BrowserTab, css, open_tab, wait }
 import ../rules/names { Name }
-import ../views/helpers { ask_as_guest, give_name, join, open_with, route_to, start_shift, text_of }
+import ../views/helpers {
+  add_progress, ask_as_guest, give_name, join, open_with, route_to, start_shift, text_of,
+}
 
 with test_tabs
 
@@ -10,11 +12,6 @@ fn download_progress(tab: BrowserTab) -> List<u8> {
   tab.click("Back to my desk")
   tab.click("Download my progress")
   tab.downloads().last()?.body else panic("a file was downloaded")
-}
-
-fn add_progress(tab: BrowserTab, name: Str, bytes: [u8]) {
-  tab.add_file(name, "application/json", bytes)
-  tab.type(css("input[type=file]"), name)
 }
 
 test "a file brings progress to a manager, and an older one doesn't undo it" {
@@ -36,7 +33,7 @@ test "a file brings progress to a manager, and an older one doesn't undo it" {
     ("c.json", earlier, "1"),
   ] {
     add_progress(manager, name, bytes)
-    expect text_of(manager, ".people td b, .people td:nth-child(3)") == "Kim / {habits}"
+    expect text_of(manager, ".people td b, .people td:nth-child(6)") == "Kim / {habits}"
   }
 }
 
@@ -66,7 +63,7 @@ test "a calm answer at another computer doesn't clear a habit, whichever file is
     manager.click("Team")
     for i, bytes in files {
       add_progress(manager, "{i}.json", bytes)
-      expect text_of(manager, ".people td:nth-child(3)") == counts[i]
+      expect text_of(manager, ".people td:nth-child(6)") == counts[i]
     }
   }
 }
@@ -107,7 +104,7 @@ test "two Guests from one company reach their manager as two people" {
     add_progress(manager, "{name}.json", tab.downloads()[0].body)
   }
 
-  expect text_of(manager, ".people td b, .people td:nth-child(3)") == "Bo Ray / 0 / Kim Lee / 1"
+  expect text_of(manager, ".people td b, .people td:nth-child(6)") == "Bo Ray / 0 / Kim Lee / 1"
 }
 
 test "a Guest's file from an earlier version is turned down, and changes no figure" {
@@ -139,7 +136,7 @@ test "a file from the first version still finds its rows" {
   tab = open_with(early_table)
   tab.click("Team")
   add_progress(tab, "early.json", early_file.bytes)
-  expect text_of(tab, ".people td:nth-child(3), .people td:nth-child(4)") == "1 / 1"
+  expect text_of(tab, ".people td:nth-child(6), .people td:nth-child(7)") == "1 / 1"
 }
 
 test "progress that the first version saved in the browser still finds its rows" {

@@ -1,22 +1,14 @@
 import clock { FakeClock }
 import test_tabs { BrowserTab, css, wait }
 import ./helpers {
-  copy_link, join, local, open_in_new_york, open_with, set_cutover, skip_to, text_of, work_one,
+  copy_link, join, local, open_desk, open_in_new_york, open_with, set_cutover, skip_to, text_of,
+  work_one,
 }
 
 with test_tabs
 
 // The usual clock starts a fraction of a millisecond late, so no wait would end on the minute.
 with Clock = FakeClock()
-
-// Kim Lee sits at her desk, with one name to learn.
-fn open_desk(cutover: Str?) -> BrowserTab {
-  tab = open_in_new_york("/")
-  tab.store(:local, "table", `"Ash,Mail,Chat"`)
-  tab.store(:local, "cutover", cutover.map(date => Text("\"{date}\"")))
-  join(tab, "Kim Lee", "Ash")
-  tab
-}
 
 fn readiness_in(tab: BrowserTab) -> Text { text_of(tab, ".readiness dd") }
 

@@ -35,7 +35,7 @@ test "a Guest who downloads becomes the person they name, with the same habit" {
   tab.click("Download my progress")
   expect tab.count(css("dialog")) == 0 and tab.downloads().size == 2 and last_file(tab) == file
   tab.click("Team")
-  expect text_of(tab, ".people td b, .people td:nth-child(3)") == "Kim Lee / 1"
+  expect text_of(tab, ".people td b, .people td:nth-child(6)") == "Kim Lee / 1"
 }
 
 test "the next Guest starts afresh, can't take that name, and may cancel" {

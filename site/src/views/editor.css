@@ -36,6 +36,10 @@
   color: var(--muted-foreground);
 }
 
+.cutover-field {
+  align-items: center;
+}
+
 .cutover-field label {
   display: flex;
   align-items: center;

@@ -141,7 +141,7 @@ view CutoverField(edit cutover: Date?) {
       <button class="ghost" on.click={@cutover = none}>"Clear the date"</button>
     }
     <small class="muted">
-      "The old queues close as that day begins. It's put to use with the table."
+      "The old queues close as that day begins. “Use this table” puts it to use."
     </small>
   </div>
 }

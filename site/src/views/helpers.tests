@@ -83,3 +83,29 @@ pub fn work_one(tab: BrowserTab, start: Str, answer: Str?) {
   tab.click("End shift")
   tab.click("Back to my desk")
 }
+
+// Kim Lee sits at her desk, with one name to learn.
+pub fn open_desk(cutover: Str?, browser: Str = "tab") -> BrowserTab {
+  tab = open_in_new_york("/", browser: browser)
+  tab.store(:local, "table", `"Ash,Mail,Chat"`)
+  tab.store(:local, "cutover", cutover.map(date => Text("\"{date}\"")))
+  join(tab, "Kim Lee", "Ash")
+  tab
+}
+
+pub fn add_progress(tab: BrowserTab, name: Str, bytes: [u8]) {
+  tab.add_file(name, "application/json", bytes)
+  tab.type(css("input[type=file]"), name)
+}
+
+const people_headings: List<Str> = [
+  "Technician", "Formerly of", "Status", "Forecast", "Last answer", "Old habits", "Not learned yet",
+  "Settled", "Clock-tested",
+]
+
+// The cells that aren't blank, under one of Team's headings.
+pub fn people_column(tab: BrowserTab, heading: Str) -> List<Text> {
+  column = (people_headings.find(heading) else panic("it's a heading")) + 1
+  expect tab.has_text(css(".people th:nth-child({column})"), heading)
+  tab.texts(css(".people td:nth-child({column})")).filter(text => text != "")
+}

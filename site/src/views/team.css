@@ -22,3 +22,20 @@ h2 {
   border-radius: 3px;
   background: var(--tone);
 }
+
+.overview h2 {
+  font-size: 1.6rem;
+}
+
+.overview ul {
+  display: flex;
+  flex-wrap: wrap;
+  gap: 0.5rem 1.5rem;
+  margin: 0;
+  padding: 0;
+  list-style: none;
+}
+
+.overview li {
+  margin: 0;
+}

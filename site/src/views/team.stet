@@ -1,16 +1,25 @@
 // The manager's view of everyone's progress.
 import avatar { Avatar }
 import icons { Icon }
+import locale
 import uploads
 import extra/data_table
 import ../rules/names { Name }
+import ../rules/readiness { Status }
 import ../rules/team { Person, Trouble }
 import ../state/changeover
+import ../state/clock
 import ../state/people
 import ../state/progress_files
+import ./cutover { CutoverDate, StatusBadge }
 import ./labels { NewName, OldName }
 
 pub view Team() {
+  live timer = clock.ticking()
+  live members = team.members(changeover.audited, people.on_team)
+  live rows = @members.map(member => team.person(member, changeover.cutover_at, @timer.now))
+  live troubles = team.troubles(changeover.audited, people.everyone)
+
   <header>
     <hgroup>
       <h1>"The team"</h1>
@@ -20,7 +29,8 @@ pub view Team() {
       <Icon name={icons.file_up}/>"Add progress files"
     </uploads.FileButton>
   </header>
-  if people.everyone.is_empty() {
+  <Overview rows={@rows} now={@timer.now}/>
+  if @members.is_empty() {
     <div class="empty">
       <h2>"Nobody has drilled this table here yet"</h2>
       <p>
@@ -30,22 +40,56 @@ pub view Team() {
       </p>
     </div>
   } else {
-    <People rows={people.everyone.map(learner => team.person(changeover.audited, learner))}/>
-    <Troubles rows={team.troubles(changeover.audited, people.everyone)}/>
+    <People rows={@rows}/>
+    <Troubles rows={@troubles}/>
   }
+}
+
+view Overview(rows: List<Person>, now: Moment) {
+  ready = rows.count(person => person.status == :ready)
+  kept_out = changeover.audited.lines_kept_out()
+
+  <section class="overview stack" aria-label="Readiness">
+    if not rows.is_empty() {
+      <h2>"{ready} of {rows.size} {if ready == 1 { "is" } else { "are" }} ready"</h2>
+      <ul>
+        for status in Status.all if status != :ready {
+          <li>
+            <b>{rows.count(person => person.status == status)}</b>" "<StatusBadge status={status}/>
+          </li>
+        }
+      </ul>
+    }
+    <CutoverDate now={now}/>
+    if changeover.cutover is none {
+      <p class="muted">
+        "There's no cutover date. " <a href="?show=table">"Set one under Table."</a>
+      </p>
+    }
+    if kept_out > 0 {
+      <p class="kept-out">
+        "{kept_out.with_noun("line is", "lines are")} kept out of the drill, and not counted here. "
+        <a href="?show=table">"See why."</a>
+      </p>
+    }
+  </section>
 }
 
 view People(rows: List<Person>) {
   live columns = [
-    data_table.column("name", "Technician"),
-    data_table.column("company", "Formerly of"),
-    data_table.column("habits", "Old habits"),
-    data_table.column("unknowns", "Not learned yet"),
-    data_table.column("settled", "Settled"),
+    data_table.column("name", "Technician", width: 172, cell_class: "wrap"),
+    data_table.column("company", "Formerly of", width: 100, cell_class: "wrap"),
+    data_table.column("status", "Status", width: 112),
+    data_table.column("forecast", "Forecast", width: 120, cell_class: "wrap"),
+    data_table.column("last_answer", "Last answer", width: 120, cell_class: "wrap"),
+    data_table.column("habits", "Old habits", width: 82),
+    data_table.column("unknowns", "Not learned yet", width: 92),
+    data_table.column("settled", "Settled", width: 92, cell_class: "wrap"),
+    data_table.column("clock_tested", "Clock-tested", width: 92, cell_class: "wrap"),
     data_table.actions_column("Remove"),
   ]
   live table =
-    data_table.table(rows, row => row.id, @columns, default_sort: "name", is_paged: false)
+    data_table.table(rows, row => row.id, @columns, default_sort: "status,name", is_paged: false)
 
   <section class="people stack">
     <h2>"People"</h2>
@@ -55,11 +99,26 @@ view People(rows: List<Person>) {
           "name" => <span class="person"><Avatar name={person.name}/><b>{person.name}</b></span>
           "company" | "habits" | "unknowns" => "{@table.cell_text(person, field)}"
           "settled" => "{person.settled} of {person.routes}"
+          "clock_tested" => "{person.clock_tested} of {person.routes}"
+          "status" => <StatusBadge status={person.status}/>
+          "forecast" => <When
+            moment={person.forecast}
+            otherwise={if person.routes == 0 { "Nothing to drill" } else { "" }}
+          />
+          "last_answer" => <When moment={person.last_answer} otherwise="None yet"/>
           else => <RemoveButton person={person}/>
         }
       }
     </data_table.Table>
   </section>
+}
+
+view When(moment: Moment?, otherwise: Str) {
+  if moment is some(known) {
+    <span>{locale.date_time(known)}</span>
+  } else {
+    <span class="muted">{otherwise}</span>
+  }
 }
 
 view RemoveButton(person: Person) {

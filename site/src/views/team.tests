@@ -26,9 +26,9 @@ test "the team's habits and unknown names are counted apart, by person and by co
   drill(tab, "Lee", "Elm", "Chat", "Desk")
   tab.click("Team")
   expect text_of(tab, ".people td b") == "Bo / Kim / Lee"
-  expect text_of(tab, ".people td:nth-child(3)") == "1 / 2 / 0"
-  expect text_of(tab, ".people td:nth-child(4)") == "0 / 0 / 1"
-  expect text_of(tab, ".people td:nth-child(5)") == "0 of 2 / 0 of 2 / 0 of 2"
+  expect text_of(tab, ".people td:nth-child(6)") == "1 / 2 / 0"
+  expect text_of(tab, ".people td:nth-child(7)") == "0 / 0 / 1"
+  expect text_of(tab, ".people td:nth-child(8)") == "0 of 2 / 0 of 2 / 0 of 2"
   expect tab.texts(css(".troubles td:not(:empty)")) == [
     "PC → Desk", "Ash", "2", "0",
     "Mail → Chat", "Ash", "1", "0",
@@ -50,7 +50,7 @@ test "a name that holds for a day counts as settled" {
   wait(24h)
   drill(tab, "Kim", "Ash", "Chat", "PC")
   tab.click("Team")
-  expect text_of(tab, ".people td:nth-child(5)") == "1 of 2"
+  expect text_of(tab, ".people td:nth-child(8)") == "1 of 2"
 }
 
 test "someone is removed only after a yes" {

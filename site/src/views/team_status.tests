@@ -1,0 +1,195 @@
+import clock { FakeClock }
+import json
+import test_tabs { BrowserTab, css, wait }
+import ../rules/helpers as rule_helpers { course_of }
+import ../rules/learner { Learner }
+import ../rules/names { Name }
+import ../rules/roster { Roster }
+import ../rules/verdict { Verdict }
+import ./helpers {
+  add_progress, join, local, open_desk, open_in_new_york, people_column, skip_to, text_of, work_one,
+}
+
+with test_tabs
+with Clock = FakeClock()
+
+// Each answer is against the clock, at 09:00 on its day.
+fn someone(name: Str, answers: [(Int, Verdict)]) -> Learner {
+  var learner = Learner { name: Name(name), company: Name("Ash") }
+  for (day, verdict) in answers {
+    learner.record(
+      course_of("Ash", ["Ash,Mail,Chat"]).routes[0],
+      verdict,
+      true,
+      local(day, "09:00"),
+    )
+  }
+
+  learner
+}
+
+// It's noon on 6 March, and cutover is on the 11th.
+fn open_mixed_team() -> BrowserTab {
+  var roster = Roster {}
+  for learner in [
+    someone("Al", [(1, :right), (2, :right)]),
+    someone("Bea", [(6, :right)]),
+    someone("Flo", []),
+    someone("cy", []),
+    someone("Di", [(1, :right)]),
+    someone("Ed", [(6, :habit)]),
+  ] {
+    roster.take_in(learner)
+  }
+
+  tab = open_in_new_york("/?show=team")
+  skip_to(tab, local(6, "12:00"))
+  tab.store(:local, "table", `"Ash,Mail,Chat"`)
+  tab.store(:local, "cutover", `"2027-03-11"`)
+  tab.store(:local, "roster", json.encode(roster))
+  tab
+}
+
+test "Team counts each status, and lists those to chase first" {
+  set_time_limit(2m)
+  tab = open_mixed_team()
+  expect text_of(tab, ".overview h2, .overview li")
+    == "1 of 6 is ready / 1 Behind / 1 Stalled / 2 Not started / 1 On course"
+  expect text_of(tab, ".cutover") == "Cutover: March 11, 2027 · 5 days left"
+  expect text_of(tab, ".people td b") == "Ed / Di / cy / Flo / Bea / Al"
+  expect people_column(tab, "Status")
+    == ["Behind", "Stalled", "Not started", "Not started", "On course", "Ready"]
+  expect people_column(tab, "Clock-tested")[4..] == ["0 of 1", "1 of 1"]
+  expect people_column(tab, "Last answer") == [
+    "Mar 6, 2027, 9:00 AM", "Mar 1, 2027, 9:00 AM", "None yet", "None yet",
+    "Mar 6, 2027, 9:00 AM", "Mar 2, 2027, 9:00 AM",
+  ]
+
+  // The clocks go forward during Ed's last gap.
+  expect people_column(tab, "Forecast") == [
+    "Mar 15, 2027, 2:00 PM", "Mar 6, 2027, 12:00 PM", "Mar 7, 2027, 12:00 PM",
+    "Mar 7, 2027, 12:00 PM", "Mar 7, 2027, 9:00 AM",
+  ]
+
+  tab.store(:local, "cutover", none)
+  expect text_of(tab, ".overview li") == "0 Behind / 1 Stalled / 2 Not started / 2 On course"
+  expect text_of(tab, ".people td b") == "Di / cy / Flo / Bea / Ed / Al"
+}
+
+test "none of Team's figures is cut off, on a phone or a laptop" {
+  set_time_limit(2m)
+  tab = open_mixed_team()
+  for width in [320, 390, 1280] {
+    tab.resize(width, 800)
+    expect not tab.overflows_horizontally(css("html"))
+    expect tab.bounding_boxes(css(".people td")).all(cell => cell.x + cell.width <= F64(width))
+    for column in 1..=9 {
+      expect not tab.overflows_horizontally(css(".people tr:has(.danger) td:nth-child({column})"))
+    }
+  }
+}
+
+test "someone who stays away becomes Stalled without a reload" {
+  set_time_limit(2m)
+  tab = open_desk(none)
+  skip_to(tab, local(1, "08:59:59"))
+  work_one(tab, "Start a shift", "Chat")
+  tab.click("Team")
+  skip_to(tab, local(5, "09:00"))
+  expect people_column(tab, "Status") == ["On course"]
+  wait(1m)
+  expect people_column(tab, "Status") == ["Stalled"]
+  expect text_of(tab, ".overview li") == "0 Behind / 1 Stalled / 0 Not started / 0 On course"
+  expect people_column(tab, "Last answer") == ["Mar 1, 2027, 9:00 AM"]
+  expect people_column(tab, "Forecast") == ["Mar 5, 2027, 9:01 AM"]
+}
+
+test "someone whose company has only lines that are kept out is Not started" {
+  set_time_limit(2m)
+  tab = open_in_new_york("/")
+  tab.store(:local, "table", `"Ash,Mail,Chat\nElm,Post,Chat\nOak,Fax,Scan"`)
+  join(tab, "Sam Roy", "Elm")
+  work_one(tab, "Start a shift", "Chat")
+  tab.click("Team")
+  expect people_column(tab, "Status") == ["On course"] and tab.count(css(".kept-out")) == 0
+
+  tab.store(:local, "table", `"Ash,Mail,Chat\nElm,Post,Chat\nElm,Post,Wiki\nOak,Fax,TBD"`)
+  add_progress(
+    tab,
+    "jo.json",
+    json.encode(Learner { name: Name("Jo"), company: Name("Oak") }).bytes,
+  )
+  expect text_of(tab, ".overview h2") == "0 of 2 are ready"
+  expect people_column(tab, "Status") == ["Not started", "Not started"]
+  expect people_column(tab, "Forecast") == ["Nothing to drill", "Nothing to drill"]
+  expect text_of(tab, ".kept-out")
+    == "3 lines are kept out of the drill, and not counted here. See why."
+}
+
+fn download(tab: BrowserTab) -> List<u8> {
+  tab.click("Download my progress")
+  tab.downloads().last()?.body else panic("a file was downloaded")
+}
+
+fn open_team(browser: Str) -> BrowserTab {
+  tab = open_in_new_york("/?show=team", browser: browser)
+  tab.store(:local, "table", `"Ash,Mail,Chat"`)
+  tab
+}
+
+fn figures_in(tab: BrowserTab) -> Text {
+  ["Status", "Settled", "Clock-tested"].flat_map(heading => people_column(tab, heading)).join(" / ")
+}
+
+test "a miss at another computer calls for a new clock test, whichever file is added first" {
+  set_time_limit(2m)
+  first = open_desk(none)
+  work_one(first, "Start a shift", "Chat")
+  skip_to(first, local(2, "09:00"))
+  for start in ["Start a shift", "Start a rush"] { work_one(first, start, "Chat") }
+  ready = download(first)
+  first.close()
+
+  second = open_desk(none, browser: "second")
+  skip_to(second, local(3, "09:00"))
+  second.click("Start a shift")
+  wait(1s)
+  for step in ["I don't know", "End shift", "Back to my desk"] { second.click(step) }
+  missed = download(second)
+  for (day, clock) in [(3, "09:01"), (3, "09:12"), (4, "09:13")] {
+    skip_to(second, local(day, clock))
+    work_one(second, "Start a shift", "Chat")
+  }
+
+  reviewed = download(second)
+  for (browser, files, at_first) in [
+    ("ann", [ready, missed], "Ready / 1 of 1 / 1 of 1"),
+    ("bo", [missed, ready], "On course / 0 of 1 / 0 of 1"),
+  ] {
+    manager = open_team(browser)
+    add_progress(manager, "0.json", files[0])
+    expect figures_in(manager) == at_first
+    add_progress(manager, "1.json", files[1])
+    expect figures_in(manager) == "On course / 0 of 1 / 0 of 1"
+    for i, bytes in [reviewed, ready] {
+      add_progress(manager, "later {i}.json", bytes)
+      expect figures_in(manager) == "On course / 1 of 1 / 0 of 1"
+    }
+  }
+}
+
+// The version before clock tests wrote this, for a habit that was beaten against the clock.
+const earlier_file = """
+  \{"name":\{"text":"Kim Lee","key":"kim lee"},"company":\{"text":"Ash","key":"ash"},
+  "has_extra_time":false,"memories":\{"mail\\t\\tchat":\{"answered_at":"2027-02-28T10:01:00.000Z",
+  "rights":4,"slips":1,"misses":0,"timeouts":0,"slipped_at":"2027-02-19T09:00:00.000Z"}}}
+  """
+
+test "progress from before there were clock tests is settled, and not clock-tested" {
+  set_time_limit(2m)
+  from_file = open_team("ann")
+  add_progress(from_file, "kim.json", earlier_file.bytes)
+  in_browser = open_team("bo")
+  in_browser.store(:local, "roster", `{"learners":{"kim lee\tash":` + earlier_file + "}}")
+  for tab in [from_file, in_browser] { expect figures_in(tab) == "On course / 1 of 1 / 0 of 1" }
+}
