@@ -6,6 +6,8 @@ import ./names { Name, as_it_reads }
 import ./rows { Row }
 import ./verdict { Verdict }
 
+pub const longest_name = 40
+
 pub data Learner {
   name: Name,
   company: Name,

@@ -17,7 +17,7 @@ pub data Pasted { rows: List<Row> = [], unread: List<Unread> = [], doubts: List<
 type Column = company | old_name | new_name | condition | examples
 
 // The cells of one line, which may run on over several if a quoted cell has line breaks.
-data Line { number: Int, cells: List<Text>, has_double_bars: Bool, doubt: Text? }
+pub data Line { number: Int, cells: List<Text>, has_double_bars: Bool, doubt: Text? }
 
 const both_words: List<Text> = ["both", "all", "everyone", "*"]
 
@@ -30,7 +30,7 @@ const filler_words: List<Text> = [
 pub fn read(text: Str) -> Pasted {
   // After a broken quote there's no telling where rows end. Half a table could hide a
   // contradiction, so none of it is used.
-  lines = split_lines(text) catch e {
+  lines = split_lines(text, separator_of(text)) catch e {
     reason = "The table can't be read past here, because {e.kind.message()}."
     return Pasted { unread: [Unread { line: e.line, reason }] }
   }
@@ -61,8 +61,7 @@ pub fn read(text: Str) -> Pasted {
   pasted
 }
 
-fn split_lines(text: Str) -> List<Line> {
-  separator = separator_of(text)
+pub fn split_lines(text: Str, separator: csv.Separator) -> List<Line> {
   leniency = csv.Leniency { quotes: :allow_stray, trim_around_quotes: true }
   repaired = csv.repair(text, separator, leniency)
   var reader = csv.reader(repaired, separator), lines = List<Line>()
@@ -148,7 +147,7 @@ fn has_outer_bars(line: Line) -> Bool {
 }
 
 // Commas and semicolons turn up inside cells, so tabs and bars come first.
-fn separator_of(text: Str) -> csv.Separator {
+pub fn separator_of(text: Str) -> csv.Separator {
   outline = without_quoted_cells(text)
   lines = outline.lines().filter(line => not line.is_blank())
   if lines.count(line => line.trim().has('\t')) * 2 > lines.size { return '\t' }

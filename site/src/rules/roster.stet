@@ -3,6 +3,7 @@ import json { Json }
 import ./learner { Learner }
 import ./names { Name }
 import ./shift { Outcome }
+import ./team_list { Expected }
 
 pub data Roster { learners: Map<Text, Learner> = Map() }
 pub Roster is Json
@@ -24,6 +25,26 @@ pub fn Roster.join(edit self, name: Name, company: Name) -> Text {
   learner = Learner { name, company }
   if not @learners.has(learner.id()) { @learners[learner.id()] = learner }
   learner.id()
+}
+
+// Returns how many of them weren't here yet.
+pub fn Roster.add_expected(edit self, people: [Expected]) -> Int {
+  claim result == @learners.size - (old @learners).size
+  claim every person in people { @learners.has(newcomer(person).id()) }
+
+  // Nobody's progress changes, and whoever is added is on the list, and has none.
+  claim every id, learner in old @learners { @learners.get(id) == learner }
+  claim every id, learner in @learners {
+    (old @learners).has(id) or people.any(person => learner == newcomer(person))
+  }
+
+  before = @learners.size
+  for person in people { _ = @join(person.name, person.company) }
+  @learners.size - before
+}
+
+spec fn newcomer(person: Expected) -> Learner {
+  Learner { name: person.name, company: person.company }
 }
 
 pub table Refusal | reason: Str {

@@ -1,7 +1,7 @@
 // Downloads someone's progress as a file. A Guest has to say who they are first.
 import icons { Icon }
 import widgets/dialog
-import ../rules/learner { Learner }
+import ../rules/learner { Learner, longest_name }
 import ../rules/names { Name }
 import ../rules/roster { Refusal }
 import ../state/people
@@ -46,7 +46,7 @@ view AskForName(guest_id: Text, on.close) {
         "Your full name"
         <input
           value={edit @name}
-          maxlength="40"
+          maxlength={longest_name}
           autocomplete="name"
           autofocus
           aria-invalid={@refusal is not none}

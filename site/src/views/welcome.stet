@@ -2,6 +2,7 @@
 import avatar { Avatar }
 import icons { Icon }
 import ../rules/course { Course }
+import ../rules/learner { longest_name }
 import ../rules/memory { HabitStep, LessonStep }
 import ../rules/names { Name, without_repeats }
 import ../state/changeover
@@ -47,7 +48,7 @@ view ChooseCompany() {
       <h2>"Where did you work before the merger?"</h2>
       <label>
         "Your full name"
-        <input value={edit @name} placeholder="Guest" maxlength="40" autocomplete="name"/>
+        <input value={edit @name} placeholder="Guest" maxlength={longest_name} autocomplete="name"/>
       </label>
     </header>
     <div class="companies">

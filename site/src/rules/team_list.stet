@@ -1,0 +1,70 @@
+// Reads a manager's list of who's expected, which has a name and a company on each line.
+import csv
+import ./learner { Learner, longest_name }
+import ./names { Name }
+import ./paste { Line, separator_of, split_lines }
+
+const separators: List<csv.Separator> = ['\t', ',', ';']
+
+pub data Expected { name: Name, company: Name }
+pub data Skipped { key line: Int, reason: Text }
+pub data TeamList { people: List<Expected> = [], skipped: List<Skipped> = [] }
+
+pub fn read(text: Str, companies: [Name]) -> TeamList {
+  // A list never brings in a Guest, or anyone whom Team wouldn't show.
+  claim every person in result.people {
+    person.name.key != ""
+      and person.name.key != "guest"
+      and person.name.text.char_count() <= 40
+      and companies.has(person.company)
+  }
+
+  // A name may hold a comma or a semicolon, and two columns give a guess little to go by. So the
+  // separator is the one that finds the most people.
+  var best = read_with(separator_of(text), text, companies)
+  for separator in separators {
+    list = read_with(separator, text, companies)
+    if list.people.size > best.people.size { best = list }
+  }
+
+  best
+}
+
+fn read_with(separator: csv.Separator, text: Str, companies: [Name]) -> TeamList {
+  lines = split_lines(text, separator) catch e {
+    reason = "The list can't be read, because {e.kind.message()}."
+    return TeamList { skipped: [Skipped { line: e.line, reason }] }
+  }
+
+  var list = TeamList {}
+  for line in lines {
+    person = read_line(line, companies) catch skipped {
+      list.skipped.push(skipped)
+      continue
+    }
+
+    list.people.push(person)
+  }
+
+  list
+}
+
+// A spreadsheet may have further columns, such as one of addresses, which are left out.
+fn read_line(line: Line, companies: [Name]) -> Expected {
+  (name, typed_company) = (Name(line.cells.get(0) else ""), Name(line.cells.get(1) else ""))
+  if name.key == "" { fail skip(line, "It has no name.") }
+  if name.text.char_count() > longest_name {
+    fail skip(line, "The name is longer than {longest_name} characters.")
+  }
+
+  if Learner { name, company: typed_company }.is_guest() {
+    fail skip(line, "Anyone could be “Guest”, so give their own name.")
+  }
+
+  if typed_company.key == "" { fail skip(line, "It has no company.") }
+  company = companies.first_where(known => known.same_as(typed_company))
+    else fail skip(line, "“{typed_company.text}” isn't a company in the table.")
+  Expected { name, company }
+}
+
+fn skip(line: Line, reason: Str) -> Skipped { Skipped { line: line.number, reason } }
