@@ -5,6 +5,7 @@ import ../rules/learner { Learner }
 import ../rules/names { Name }
 import ../rules/roster { Roster }
 import ../rules/shift { Outcome }
+import ../rules/team_list { Expected }
 import ./changeover
 
 live roster = storage.slot("roster", Roster {}, from_text: Roster.read)
@@ -48,6 +49,10 @@ pub fn set_extra_time(learner_id: Str, has_extra_time: Bool) {
 }
 
 pub fn take_in(learner: Learner) { @roster.change(roster => roster.take_in(learner)) }
+
+pub fn add_expected(listed: [Expected]) -> Int {
+  @roster.change(roster => roster.add_expected(listed))
+}
 
 pub action ask_to_remove(learner_id: Text, name: Text) {
   skip if running

@@ -12,6 +12,7 @@ import ../state/clock
 import ../state/people
 import ../state/progress_files
 import ./cutover { CutoverDate, StatusBadge }
+import ./expected { ExpectedPeople }
 import ./labels { NewName, OldName }
 
 pub view Team() {
@@ -43,6 +44,7 @@ pub view Team() {
     <People rows={@rows}/>
     <Troubles rows={@troubles}/>
   }
+  <ExpectedPeople/>
 }
 
 view Overview(rows: List<Person>, now: Moment) {

@@ -1,0 +1,38 @@
+// Where a manager pastes who's expected, so that those who have sent no file are listed too.
+import extra/code_view { CodeField }
+import widgets/toasts
+import ../rules/team_list
+import ../state/changeover
+import ../state/people
+
+pub view ExpectedPeople() {
+  var text = ""
+  live list = team_list.read(@text, changeover.named_companies)
+
+  fn add() {
+    added = people.add_expected(@list.people)
+    if added == 0 { return toasts.show("They're all here already.") }
+    toasts.show("{added.with_noun("person is", "people are")} added.", kind: :success)
+  }
+
+  <section class="expected stack">
+    <hgroup>
+      <h2>"Who's expected"</h2>
+      <p>
+        "Paste a name and a company on each line, from a spreadsheet or as CSV. Anyone who isn't "
+        "here yet is added with no progress. The list stays out of the link."
+      </p>
+    </hgroup>
+    <CodeField aria-label="Team list" value={edit @text}/>
+    <div class="row">
+      <button disabled={@list.people.is_empty()} on.click={add()}>"Add to the team"</button>
+    </div>
+    if not @list.skipped.is_empty() {
+      <ul>
+        for skipped in @list.skipped {
+          <li><b>"Line {skipped.line} is skipped. "</b>{skipped.reason}</li>
+        }
+      </ul>
+    }
+  </section>
+}
