@@ -109,3 +109,18 @@ test "a table of a thousand rows can be pasted, studied and drilled" {
   tab.press("enter")
   expect text_of(tab, ".stamp") == "Routed"
 }
+
+test "a team of three hundred can be pasted and followed, on a table of a thousand rows" {
+  set_time_limit(2m)
+  rows = List.filled_by(1000, i => Text("{if i % 2 == 0 { "Ash" } else { "Elm" }},Old {i},New {i}"))
+  tab = open_with(rows.map(row => row[..]))
+  tab.click("Team")
+  tab.paste("Team list", List.filled_by(300, i => Text("Person {i.zero_pad(3)}\tElm")).join("\n"))
+  tab.click("Add to the team")
+  expect text_of(tab, ".overview h2") == "0 of 300 are ready"
+
+  // An order that the manager has chosen outlasts the figures' keeping up.
+  for _ in 0..2 { tab.click(css(".people th:first-child button")) }
+  wait(3s)
+  expect tab.texts(css(".people td b")).first() == "Person 299"
+}
