@@ -66,8 +66,40 @@ MISTAKES = [
      "if @learners.has(named.id()) {", "if @learners.get(named.id()) == named {", "prove"),
     ("a Guest's file is added", "state/progress_files.stet",
      "if learner.is_guest()", "if saved.is_guest()", "prove"),
+    ("a calm answer is a clock test", "rules/memory.stet",
+     "verdict != :right or not was_timed or later", "verdict != :right or later", "prove"),
+    ("a mistake isn't stamped after a clock test", "rules/memory.stet",
+     "stamp_after(latest(previous, @tested_at), now)", "stamp_after(previous, now)", "prove"),
+    ("a file's clock test is dropped", "rules/merging.stet",
+     "latest(a.tested_at, b.tested_at)", "a.tested_at", "prove"),
+    ("a rush leaves clock tests to chance", "rules/dealer.stet",
+     "{ 2 } else { 3 }", "{ 2 } else { 2 }", "prove"),
+    ("a forecast waits for the later of two ladders", "rules/memory.stet",
+     "min(habit.due_at(), @lesson", "max(habit.due_at(), @lesson", "prove"),
+    ("a forecast of cutover itself is Behind", "rules/readiness.stet",
+     "ready_at > limit =>", "ready_at >= limit =>", "prove"),
+    ("sitting out a gap counts as stalling", "rules/readiness.stet",
+     "due_at < limit)", "due_at < limit + 168h)", "prove"),
+    ("a list wipes someone who's here", "rules/roster.stet",
+     "_ = @join(person.name, person.company)",
+     "@learners[Learner { name: person.name, company: person.company }.id()] = "
+     "Learner { name: person.name, company: person.company }", "prove"),
 
     # These are where the proofs stop.
+    ("cutover is at midnight in UTC", "state/changeover.stet",
+     "from_ms_since_midnight(0))", 'from_ms_since_midnight(0), zone: "UTC")', "views/cutover.tests"),
+    ("Undo keeps the new date", "state/changeover.stet",
+     "save(earlier)", "save(Plan { ..earlier, cutover: next.cutover })", "views/editor.tests"),
+    ("a link replaces the sample's date unasked", "state/sharing.stet",
+     " and changeover.cutover is none", "", "state/sharing.tests"),
+    ("the figures don't keep up with the time", "state/clock.stet",
+     "sleep(1s)", "sleep(1000h)", "views/team_status.tests"),
+    ("Team hides a company with nothing to drill", "views/team.stet",
+     "people.on_team", "people.everyone", "views/team_status.tests"),
+    ("a rush is next while tickets wait", "rules/progress.stet",
+     "@waiting(now).total() > 0", "@waiting(now).total() > 9", "views/cutover.tests"),
+    ("a listed name of 40 characters is too long", "rules/team_list.stet",
+     "char_count() > longest_name", "size > longest_name", "rules/team_list.tests"),
     ("a curly apostrophe makes another name", "rules/names.stet",
      "'‘' | '’' |", "'‘' |", "rules/tickets.tests"),
     ("an unreadable line leaves no scrap", "rules/paste.stet",
