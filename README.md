@@ -18,10 +18,10 @@ that a test or a claim catches each. It takes several minutes, so the gate doesn
 ## Using it
 
 **A manager** pastes the old-to-new table under *Table*, from a spreadsheet, a CSV file or a wiki
-such as Jira or Confluence, and sends the team a link that holds it. *Team* shows who has which kind
-of trouble, and with which names. People at other computers download their progress as a file, which
-is added there. A Guest's file from an earlier version is refused, and has to be downloaded again
-with a name.
+such as Jira or Confluence, and sends the team a link that holds it. *Team* shows who will be ready,
+who has which kind of trouble, and with which names. People at other computers download their
+progress as a file, which is added there. A Guest's file from an earlier version is refused, and has
+to be downloaded again with a name.
 
     Company   | Old name | New name      | When                | Examples
     Larkspur  | Hardware | Apple Bench   | the laptop is a Mac | My laptop won't charge
@@ -90,7 +90,12 @@ These must always hold:
   ticket no room, as "a Mac or a PC" and "an iPad or a phone" leave none for "a Mac or an iPad", and
   "a Mac" and "not a Mac" none for "VIP".
 - **Computers' clocks are trusted.** A habit that was beaten at one that's a year ahead hides real
-  slips elsewhere for that year, whenever their files are added.
+  slips elsewhere for that year, whenever their files are added. A clock test there likewise counts
+  as later than that year's mistakes elsewhere.
+- ***Team* knows only the files that it has been given.** Someone who drills elsewhere, and sends no
+  new file, comes to look Stalled or Behind.
+- **A name on the team list is taken in that browser,** so a Guest who drilled there can't adopt it
+  until the listed person is removed.
 - **The drill is practice, and not assessment.** A retest's gap only counts answers to that row, at
   that computer. The map can be read just before a retest, feedback shows a split's other branches,
   and hiding the page puts a timed ticket back.
@@ -143,6 +148,22 @@ These are proved for every table, once it has been read into rows.
   keeps all of their progress and their clock setting, and nobody else's changes. The name is refused
   exactly if it's blank, is "Guest", or belongs to someone from that company in this browser, and then
   nothing changes. That the desk and the file then go to the named person is only tested.
+- **Nobody is Ready too soon.** Someone is Ready exactly when they have rows, and each is settled and
+  has a clock test that's later than its latest slip and miss. Only a right, timed answer that leaves
+  a name settled is such a test, and running out of time changes nothing of it. A mistake outdates
+  every test that came before it or that its computer knew of, and neither calm answers nor files, in
+  any order, make up for that. A rush deals due retests, then due reviews, then names that need their
+  test, and then the rest.
+- **A forecast comes true.** A name's forecast doesn't move while someone waits for its next ticket,
+  answers that rightly, or is right in a rush. Those tickets come to an end, and the name is settled
+  just when the forecast is reached. A person's forecast is that of their slowest name. That whole
+  shifts and rushes then make them Ready at that very moment is only tested, on generated histories.
+- **A status is the first that fits,** by the table above. Nobody is Stalled unless they had something
+  to do 72 hours ago. Finding the moment at which the cutover day begins is only tested.
+- **A team list changes nobody's progress.** Everyone who's read from it is then here, and whoever is
+  added was on it and has no progress. None has a name that's blank, too long or "Guest", or a company
+  that wasn't found in the table. That every good line is read, and every other reported, is only
+  tested, as is that setting a date changes no progress.
 
 The proofs stop here:
 
@@ -156,15 +177,16 @@ The proofs stop here:
   rests on Stet's experimental model of pages, as does keeping Guests out of files. That every answer
   does get recorded, for the person at the desk and with the right time, is only tested.
 - A claim says nothing of a call that panics, as an answer would if its tally had reached 2³² − 1.
-  Only a file that was edited by hand can bring that about.
+  Only a file that was edited by hand can bring that about. Nor can a clock test be earned after a
+  mistake that's dated at the very end of time, some 18,000 years from now.
 
 Everything else is only tested: reading the pasted text, deciding that two spellings are one name,
 refiling progress that an earlier version saved, the wording of tickets and reports, the running
-clock, saving, links, the map, the totals, and all that's drawn. Generated tables are read back in
-each format, and followed from their text to their reports and tickets, against a plain model. What a
-ticket rules out is checked against truth tables of its conditions. Page tests read the screens back,
-including with two tabs at once, with files between browsers, on a phone's screen and with a table
-of 1,000 rows.
+clock, saving, links, the map, the totals, the days left, Team's order, and all that's drawn.
+Generated tables are read back in each format, and followed from their text to their reports and
+tickets, against a plain model. What a ticket rules out is checked against truth tables of its
+conditions. Page tests read the screens back, including with two tabs at once, with files between
+browsers, in another time zone, on a phone's screen, and with 1,000 rows and 300 people.
 
 ## Decisions where the brief is silent
 
@@ -204,6 +226,16 @@ of 1,000 rows.
   dates count as older than the rest, and among themselves the larger tally counts as the later.
 - A person is a name of up to 40 characters and a company, and a browser has one Guest for each
   company. A name of one word is accepted, and one that can't be seen counts as blank.
+- A date is an edit like any other until "Use this table" is pressed. A link replaces the sample
+  without asking only while the sample has no date. Accepting a link that has no date clears one.
+- A forecast is compared with cutover exactly, and shown without its seconds. So one of 00:00:30 on
+  cutover day reads as midnight, and is Behind.
+- Running out of time counts as an answer, for "Not started", "Stalled" and the last answer.
+- A rush is what's needed next when no ticket is waiting, and a settled name isn't clock-tested.
+- A company is in the table even if all of its lines are kept out. Its people can be listed, have their
+  files added, and show under *Team*. With no rows they're Not started, and have no forecast or desk.
+- In a team list, empty lines and columns after the second are left out, and headings are reported
+  like any other bad line. A quote that's never closed is reported, and then nobody is added.
 - There are no accounts. Whoever uses a browser can see and change all that's in it.
 
 ## The code
@@ -217,4 +249,4 @@ toasts. It leaves these:
 - data_table's grid, since a manager's table comes as text, and problems are reported by line.
 - shortcuts, since the only keys are the name field's and Enter, and any letter may begin a name.
 - tooltips and relative_time. Hints are written out, and a wait has to count down by the second and
-  come due at the same moment as the buttons do.
+  come due at the same moment as the buttons do. A forecast is given to the minute.
