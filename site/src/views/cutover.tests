@@ -49,9 +49,9 @@ test "a rush isn't next while a ticket is waiting, but is during another name's 
   skip_to(tab, local(2, "09:00"))
   work_one(tab, "Start a shift", "Chat")
   tab.store(:local, "table", `"Ash,Mail,Chat\nAsh,PC,Desk"`)
-  expect tab.count(css(".rush-next")) == 0
+  expect tab.count(css(".rush-next")) == 0 and tab.count(css(".rush .primary")) == 0
   work_one(tab, "Start a shift", "PC")
-  expect tab.count(css(".rush-next")) == 1
+  expect tab.count(css(".rush-next")) == 1 and tab.count(css(".rush .primary")) == 1
 }
 
 test "someone who stays away falls Behind as local midnight passes their forecast" {
