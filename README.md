@@ -15,6 +15,12 @@ no server. It opens with a made-up merger, so there's something to try at once.
 slow/plant_mistakes.py plants the mistakes that slow/mistakes.py lists, one at a time, and checks
 that a test or a claim catches each. It takes several minutes, so the gate doesn't run it.
 
+## An open question
+
+**Should Team's spreadsheet list Guests?** Its ticket asks for the people on *Team*, and a Guest can
+be one. But no file may carry a Guest's progress, and the ticket doesn't lift that rule. So Guests are
+left out, and *Team* says so.
+
 ## Using it
 
 **A manager** pastes the old-to-new table under *Table*, from a spreadsheet, a CSV file or a wiki
@@ -79,6 +85,29 @@ These must always hold:
   clock since its latest mistake, in whatever order files are added.
 - Someone who does just what the forecast assumes is Ready exactly when it said.
 - Setting a date or pasting a list changes nobody's progress.
+
+## Team as a spreadsheet
+
+"Download as a spreadsheet" saves a CSV file that's named for the local day, such as
+`Team 2027-03-01.csv`. It has a line for each person on *Team* who isn't a Guest, by status and then
+by name, however the screen is sorted or scrolled. With nobody to report, the button is disabled.
+
+    Technician,Formerly of,Status,Forecast,Last answer,Old habits,Not learned yet,Settled,Clock-tested,Names
+    Sam Roy,Elm,Not started,2027-03-02 09:00,,0,0,0,0,1
+    Kim Lee,Ash,On course,2027-03-10 10:01,2027-03-01 09:00,1,0,0,0,1
+
+*Names* is how many that person has to learn. Times are local, with the seconds dropped, and a cell is
+empty where there's no time. A name or company that begins with `=`, `+`, `-` or `@` gets an apostrophe
+in front, and a cell with a comma or a double quote is then quoted. The file is UTF-8 with a byte order
+mark, and every line ends in CRLF.
+
+These must always hold:
+
+- Each line has the status, times and figures that *Team* shows for that person at that moment.
+- Whatever a name contains, its line reads back as ten cells.
+- Downloading changes nobody's progress.
+
+On the screen, *Team* keeps each date on one line, and its time of day on one line.
 
 ## Limits
 
