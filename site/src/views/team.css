@@ -13,6 +13,15 @@ h2 {
   white-space: normal;
 }
 
+/* At this size the longest date fits its column, so a line breaks only between a date and its time. */
+.when {
+  font-size: 0.85rem;
+}
+
+.when span {
+  white-space: nowrap;
+}
+
 .meter {
   font-variant-numeric: tabular-nums;
 }

@@ -117,7 +117,9 @@ view People(rows: List<Person>) {
 
 view When(moment: Moment?, otherwise: Str) {
   if moment is some(known) {
-    <span>{locale.date_time(known)}</span>
+    <span class="when">
+      <span>"{locale.moment_date(known)},"</span>" "<span>{locale.moment_time(known)}</span>
+    </span>
   } else {
     <span class="muted">{otherwise}</span>
   }

@@ -89,6 +89,29 @@ test "none of Team's figures is cut off, on a phone or a laptop" {
   }
 }
 
+test "each of Team's dates is on one line and inside its cell, and so is each time of day" {
+  set_time_limit(2m)
+  tab = open_mixed_team()
+
+  // Both columns then have days of two digits, which are the widest.
+  skip_to(tab, local(28, "12:00"))
+  add_progress(tab, "gus.json", json.encode(someone("Gus", [(28, :right)])).bytes)
+  for width in [320, 390, 900, 1280] {
+    tab.resize(width, 2400)
+    for (column, times) in [(4, 6), (5, 5)] {
+      cells = tab.bounding_boxes(css(".people td:nth-child({column}):has(.when)"))
+      expect cells.size == times
+      for part in ["first", "last"] {
+        boxes = tab.bounding_boxes(css(".people td:nth-child({column}) .when > :{part}-child"))
+        expect boxes.size == times
+        for i, box in boxes {
+          expect box.height < 20.0 and box.x + box.width <= cells[i].x + cells[i].width
+        }
+      }
+    }
+  }
+}
+
 test "someone who stays away becomes Stalled without a reload" {
   set_time_limit(2m)
   tab = open_desk(none)
