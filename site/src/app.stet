@@ -8,11 +8,13 @@ import ./rules/learner { Learner }
 import ./rules/plan { Plan }
 import ./rules/roster { Roster }
 import ./rules/shift as shift_rules { Shift }
+import ./rules/spreadsheet
 import ./state/changeover
 import ./state/drill
 import ./state/people
 import ./state/progress_files
 import ./state/sharing
+import ./state/team_file
 import ./views/desk { Desk }
 import ./views/editor { TableEditor }
 import ./views/map { NameMap }
@@ -31,7 +33,8 @@ claim before Learner.record(_, route, verdict, was_timed, _) {
 
 // A Guest's progress never leaves this browser in a file, and never comes into it from one.
 claim before progress_files.download(learner) { not learner.is_guest() }
-claim never uses Files.download except [progress_files.download]
+claim before team_file.save(_, text) { spreadsheet.write returned text }
+claim never uses Files.download except [progress_files.download, team_file.save]
 claim before people.take_in(learner) { not learner.is_guest() }
 claim never uses Roster.take_in except [people.take_in, Roster.read]
 

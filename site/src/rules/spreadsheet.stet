@@ -11,9 +11,12 @@ const headings: List<Text> = [
 // Excel needs this to show accents.
 const byte_order_mark = "\u{feff}"
 
+// No file may carry a Guest's progress.
+pub fn reported(people: [Person]) -> List<Person> { people.filter(person => not person.is_guest) }
+
 // `offset_at` says how far local clocks are ahead of UTC, which differs from one moment to another.
 pub fn write(people: [Person], offset_at: fn(Moment) -> Duration) -> Text {
-  lines = people.map(person => {
+  lines = reported(people).map(person => {
     cells(person, local_time(person.forecast, offset_at), local_time(person.last_answer, offset_at))
   })
 

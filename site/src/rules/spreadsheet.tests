@@ -5,6 +5,7 @@ fn someone(name: Str, company: Str = "Ash") -> Person {
     id: name,
     name,
     company,
+    is_guest: false,
     habits: 1,
     unknowns: 2,
     settled: 4,

@@ -11,6 +11,7 @@ pub data Person {
   id: Text,
   name: Text,
   company: Text,
+  is_guest: Bool,
   habits: Int,
   unknowns: Int,
   settled: Int,
@@ -37,7 +38,7 @@ pub data Trouble {
 pub Trouble is fields.Fields
 
 // All that's known of a person which doesn't change as time passes.
-pub data Member { id: Text, name: Text, company: Text, progress: Progress }
+pub data Member { id: Text, name: Text, company: Text, is_guest: Bool, progress: Progress }
 
 // A long table's course is slow to work out, so that's done once for each company.
 pub fn members(table: Audit, learners: [Learner]) -> List<Member> {
@@ -47,6 +48,7 @@ pub fn members(table: Audit, learners: [Learner]) -> List<Member> {
       id: learner.id(),
       name: learner.name.text,
       company: learner.company.text,
+      is_guest: learner.is_guest(),
       progress: Progress(course, learner),
     })
   })
@@ -59,6 +61,7 @@ pub fn person(member: Member, cutover: Moment?, now: Moment) -> Person {
     id: member.id,
     name: member.name,
     company: member.company,
+    is_guest: member.is_guest,
     habits: progress.habits().size,
     unknowns: progress.unknowns().size,
     settled: progress.count(:settled),

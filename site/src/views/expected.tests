@@ -1,18 +1,12 @@
-import test_tabs { BrowserTab, css, open_tab }
+import test_tabs { css, open_tab }
 import ./helpers {
-  add_progress, copy_link, join, local, open_with, people_column, route_to, skip_to, start_shift,
-  text_of, work_one,
+  add_progress, copy_link, join, local, open_with, paste_list, people_column, route_to, skip_to,
+  start_shift, text_of, work_one,
 }
 
 with test_tabs
 
 const lines: List<Str> = ["Ash,Mail,Chat", "Elm,Post,Chat"]
-
-fn paste_list(tab: BrowserTab, list: Str) {
-  tab.click("Team")
-  tab.type("Team list", list)
-  tab.click("Add to the team")
-}
 
 test "a list adds those who aren't here, reports its bad lines, and is joined by their files" {
   set_time_limit(2m)

@@ -98,6 +98,12 @@ pub fn add_progress(tab: BrowserTab, name: Str, bytes: [u8]) {
   tab.type(css("input[type=file]"), name)
 }
 
+pub fn paste_list(tab: BrowserTab, list: Str) {
+  tab.click("Team")
+  tab.type("Team list", list)
+  tab.click("Add to the team")
+}
+
 const people_headings: List<Str> = [
   "Technician", "Formerly of", "Status", "Forecast", "Last answer", "Old habits", "Not learned yet",
   "Settled", "Clock-tested",

@@ -6,11 +6,13 @@ import uploads
 import extra/data_table
 import ../rules/names { Name }
 import ../rules/readiness { Status }
+import ../rules/spreadsheet
 import ../rules/team { Person, Trouble }
 import ../state/changeover
 import ../state/clock
 import ../state/people
 import ../state/progress_files
+import ../state/team_file
 import ./cutover { CutoverDate, StatusBadge }
 import ./expected { ExpectedPeople }
 import ./labels { NewName, OldName }
@@ -26,9 +28,14 @@ pub view Team() {
       <h1>"The team"</h1>
       <p>"A habit needs more drilling. A name that isn't learned needs explaining."</p>
     </hgroup>
-    <uploads.FileButton accept=".json" on.files={for file in value { progress_files.add(file) }}>
-      <Icon name={icons.file_up}/>"Add progress files"
-    </uploads.FileButton>
+    <div class="row">
+      <uploads.FileButton accept=".json" on.files={for file in value { progress_files.add(file) }}>
+        <Icon name={icons.file_up}/>"Add progress files"
+      </uploads.FileButton>
+      <button disabled={spreadsheet.reported(@rows).is_empty()} on.click={team_file.download(@rows)}>
+        <Icon name={icons.download}/>"Download as a spreadsheet"
+      </button>
+    </div>
   </header>
   <Overview rows={@rows} now={@timer.now}/>
   if @members.is_empty() {
@@ -95,6 +102,12 @@ view People(rows: List<Person>) {
 
   <section class="people stack">
     <h2>"People"</h2>
+    if rows.any(person => person.is_guest) {
+      <p class="muted">
+        "Guests are left out of the spreadsheet. "
+        "They can give a name at their desk, under “Download my progress”."
+      </p>
+    }
     <data_table.Table table={@table} label="People">
       view cell(person, field) {
         match field {
