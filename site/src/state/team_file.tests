@@ -1,7 +1,12 @@
 import clock { FakeClock }
 import json
+import random
 import test_tabs { BrowserTab, css, open_blank_tab, open_tab, wait }
-import ../rules/helpers as rule_helpers { march }
+import ../rules/helpers as rule_helpers { course_of, march }
+import ../rules/learner { Learner }
+import ../rules/names { Name }
+import ../rules/roster { Roster }
+import ../rules/verdict { Verdict }
 import ../views/helpers {
   give_name, join, local, open_in_new_york, open_with, paste_list, people_column, skip_to, text_of,
   work_one,
@@ -169,4 +174,65 @@ test "a Guest is left out of the file until they give a name, and Team says so" 
   tab.click("Team")
   expect text_of(tab, ".people > p") == ""
   expect download_lines(tab).map(line => line.cut(',').0) == ["Sam Roy", "Kim Lee"]
+}
+
+// Case, accents and digits sort differently for a reader than they do as bytes.
+const awkward_names: List<Text> = [
+  "Zoe", "desk 10", "Émile", "al", "Desk 9", "Emile", "Ødegaard", "Bo",
+]
+
+const eight_rows: List<Str> = [
+  "Both,A,B", "Both,C,D", "Both,E,F", "Ash,G,H", "Ash,I,J", "Ash,K,L", "Ash,M,N", "Elm,O,P",
+]
+
+// Each name is at both companies, and everyone drills daily for a while.
+fn drilled_roster(seed: Int) -> Roster {
+  var rng = random.new(seed), roster = Roster {}
+  for company in ["Elm", "Ash"] {
+    routes = course_of(company, eight_rows).routes
+    for name in awkward_names {
+      var learner = Learner { name: Name(name), company: Name(company) }
+      for day in 1..=max(0, rng.below(18) - 5) {
+        for route in routes {
+          verdict: Verdict = if rng.below(8) > 0 { :right } else { Verdict.all[rng.below(4)] }
+          learner.record(route, verdict, rng.below(3) > 0, local(day, "{10 + rng.below(14)}:07:59"))
+        }
+      }
+
+      roster.take_in(learner)
+    }
+  }
+
+  roster
+}
+
+// Turns "Mar 6, 2027, 1:05 PM" into "2027-03-06 13:05", and words such as "None yet" into nothing.
+fn as_in_file(shown: Str) -> Text {
+  ["Mar", day, year, clock, half] = shown.replace(",", "").words().list() else return ""
+  (hour, minute) = (clock.cut(':').0.to_int() else panic("it's an hour"), clock[clock.size - 2..])
+  hour_of_day = hour % 12 + (if half == "PM" { 12 } else { 0 })
+  "{year}-03-{day.pad_start(2, fill: '0')} {hour_of_day.zero_pad(2)}:{minute}"
+}
+
+test "each line is what Team shows for that person, on both sides of a change of clocks" {
+  set_time_limit(2m)
+  tab = open_team(table: eight_rows.join("\n"))
+  tab.resize(1280, 2400)
+  tab.store(:local, "cutover", `"2027-03-22"`)
+  skip_to(tab, local(13, "12:00"))
+  for seed in 0..4 {
+    tab.store(:local, "roster", json.encode(drilled_roster(seed)))
+    names = tab.texts(css(".people td b"))
+    expect names.size == 16
+    shown = List.filled_by(names.size, row => {
+      cells = tab.texts(css(".people tr:nth-child({row + 1} of :has(.person)) td"))
+      (settled, some(routes)) = cells[7].cut_text(" of ") else panic("it's a share")
+      Text(
+        "{names[row]},{cells[1]},{cells[2]},{as_in_file(cells[3])},{as_in_file(cells[4])},"
+          + "{cells[5]},{cells[6]},{settled},{cells[8].cut(' ').0},{routes}"
+      )
+    })
+
+    expect download_lines(tab) == shown
+  }
 }
