@@ -42,6 +42,10 @@ pub data Member { id: Text, name: Text, company: Text, is_guest: Bool, progress:
 
 // A long table's course is slow to work out, so that's done once for each company.
 pub fn members(table: Audit, learners: [Learner]) -> List<Member> {
+  claim every member in result {
+    learners.any(learner => learner.id() == member.id and learner.is_guest() == member.is_guest)
+  }
+
   without_repeats(learners.map(learner => learner.company)).flat_map(company => {
     course = Course(table, company)
     learners.filter(learner => learner.company.same_as(company)).map(learner => Member {
@@ -55,6 +59,8 @@ pub fn members(table: Audit, learners: [Learner]) -> List<Member> {
 }
 
 pub fn person(member: Member, cutover: Moment?, now: Moment) -> Person {
+  claim result.id == member.id and result.is_guest == member.is_guest
+
   progress = member.progress
   readiness = Readiness(progress, cutover, now)
   Person {

@@ -5,6 +5,9 @@ import ../rules/spreadsheet
 import ../rules/team { Person }
 
 pub fn download(people: [Person]) {
+  // It can't reach anyone's progress, which is all in storage.
+  claim never uses Storage
+
   today = locale.local_date(Clock.now()) else panic("the browser knows its own zone")
   save("Team {today}.csv", spreadsheet.write(in_starting_order(people), offset_at))
 }

@@ -32,7 +32,10 @@ pub view Team() {
       <uploads.FileButton accept=".json" on.files={for file in value { progress_files.add(file) }}>
         <Icon name={icons.file_up}/>"Add progress files"
       </uploads.FileButton>
-      <button disabled={spreadsheet.reported(@rows).is_empty()} on.click={team_file.download(@rows)}>
+      <button
+        disabled={spreadsheet.reported(@rows).is_empty()}
+        on.click={team_file.download(@rows)}
+      >
         <Icon name={icons.download}/>"Download as a spreadsheet"
       </button>
     </div>
