@@ -92,7 +92,7 @@ fn as_csv(lines: [List<Text>]) -> Text {
 
   var writer = csv.Writer.for_programs(',')
   for done, line in lines {
-    invariant not writer.escapes_formulas() and writer.separator_byte() == ','
+    // What's written so far reads back as the lines that are done.
     invariant csv.is_written_table(writer.pending_text(), lines[..done], ',', false)
 
     spec before = writer
