@@ -123,4 +123,9 @@ test "a team of three hundred can be pasted and followed, on a table of a thousa
   for _ in 0..2 { tab.click(css(".people th:first-child button")) }
   wait(3s)
   expect tab.texts(css(".people td b")).first() == "Person 299"
+
+  tab.click("Download as a spreadsheet")
+  lines = tab.downloads()[0].text().lines()
+  expect lines.size == 301 and lines[1].starts_with("Person 000,Elm,Not started,")
+  expect lines[1..].all(line => line.ends_with(",,0,0,0,0,500"))
 }
