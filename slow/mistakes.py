@@ -84,8 +84,27 @@ MISTAKES = [
      "_ = @join(person.name, person.company)",
      "@learners[Learner { name: person.name, company: person.company }.id()] = "
      "Learner { name: person.name, company: person.company }", "prove"),
+    ("the spreadsheet lists Guests", "rules/spreadsheet.stet",
+     "lines = reported(people).map", "lines = people.map", "prove"),
+    ("the spreadsheet takes a Guest for a named person", "rules/team.stet",
+     "is_guest: learner.is_guest()", 'is_guest: learner.name.text == "Guest"', "prove"),
+    ("the spreadsheet runs a name that begins with a minus", "rules/spreadsheet.stet",
+     "'+' | '-' |", "'+' |", "prove"),
+    ("the spreadsheet swaps two figures", "rules/spreadsheet.stet",
+     '"{person.habits}", "{person.unknowns}"', '"{person.unknowns}", "{person.habits}"', "prove"),
 
     # These are where the proofs stop.
+    ("the spreadsheet's times all have today's offset", "state/team_file.stet",
+     "utc_offset(moment)", "utc_offset(min(moment, Clock.now()))", "state/team_file.tests"),
+    ("the spreadsheet is named for the day in UTC", "state/team_file.stet",
+     "local_date(Clock.now())", 'local_date(Clock.now(), zone: "UTC")', "state/team_file.tests"),
+    ("the spreadsheet sorts names by their bytes", "state/team_file.stet",
+     "locale.sort_by(edit people, person", "people.sort_by(person", "state/team_file.tests"),
+    ("a spreadsheet of only Guests is offered", "views/team.stet",
+     "spreadsheet.reported(@rows).is_empty()", "@rows.is_empty()", "state/team_file.tests"),
+    ("Team's times break anywhere", "views/team.css",
+     ".when {\n  font-size: 0.85rem;\n}\n\n.when span {\n  white-space: nowrap;\n}\n", "",
+     "views/team_status.tests"),
     ("cutover is at midnight in UTC", "state/changeover.stet",
      "from_ms_since_midnight(0))", 'from_ms_since_midnight(0), zone: "UTC")', "views/cutover.tests"),
     ("Undo keeps the new date", "state/changeover.stet",
