@@ -123,6 +123,9 @@ On the screen, *Team* keeps each date on one line, and its time of day on one li
   as later than that year's mistakes elsewhere.
 - ***Team* knows only the files that it has been given.** Someone who drills elsewhere, and sends no
   new file, comes to look Stalled or Behind.
+- **The spreadsheet is for a program that parts cells at commas.** One that's set to semicolons
+  shows each line as one cell, unless a name has a semicolon, and could then run what follows that as
+  a formula.
 - **A name on the team list is taken in that browser,** so a Guest who drilled there can't adopt it
   until the listed person is removed.
 - **The drill is practice, and not assessment.** A retest's gap only counts answers to that row, at
@@ -176,7 +179,8 @@ These are proved for every table, once it has been read into rows.
 - **No file carries a Guest's progress,** whether it's downloaded or added. A Guest who gives a name
   keeps all of their progress and their clock setting, and nobody else's changes. The name is refused
   exactly if it's blank, is "Guest", or belongs to someone from that company in this browser, and then
-  nothing changes. That the desk and the file then go to the named person is only tested.
+  nothing changes. That the desk and the file then go to the named person is only tested, as is one
+  step in keeping Guests out of the spreadsheet, below.
 - **Nobody is Ready too soon.** Someone is Ready exactly when they have rows, and each is settled and
   has a clock test that's later than its latest slip and miss. Only a right, timed answer that leaves
   a name settled is such a test, and running out of time changes nothing of it. A mistake outdates
@@ -193,6 +197,12 @@ These are proved for every table, once it has been read into rows.
   added was on it and has no progress. None has a name that's blank, too long or "Guest", or a company
   that wasn't found in the table. That every good line is read, and every other reported, is only
   tested, as is that setting a date changes no progress.
+- **The spreadsheet reads back.** Whatever the names contain, it's the headings and then ten cells for
+  each person it's given who isn't a Guest, with their name, company, status and five figures. No name
+  or company begins as a formula does, and a time's cell is empty exactly when there's no such time.
+  Making and saving the file never touches the browser's storage, where all progress is. That it's
+  given the people whom *Team* shows, with its Guests still marked as such, is only tested. So are
+  their order, the local times, the file's name, its byte order mark and its line endings.
 
 The proofs stop here:
 
@@ -214,7 +224,8 @@ refiling progress that an earlier version saved, the wording of tickets and repo
 clock, saving, links, the map, the totals, the days left, Team's order, and all that's drawn.
 Generated tables are read back in each format, and followed from their text to their reports and
 tickets, against a plain model. What a ticket rules out is checked against truth tables of its
-conditions. Page tests read the screens back, including with two tabs at once, with files between
+conditions. The spreadsheet is compared with the screen for generated teams, across a change of
+clocks. Page tests read the screens back, including with two tabs at once, with files between
 browsers, in another time zone, on a phone's screen, and with 1,000 rows and 300 people.
 
 ## Decisions where the brief is silent
@@ -265,6 +276,8 @@ browsers, in another time zone, on a phone's screen, and with 1,000 rows and 300
   files added, and show under *Team*. With no rows they're Not started, and have no forecast or desk.
 - In a team list, empty lines and columns after the second are left out, and headings are reported
   like any other bad line. A quote that's never closed is reported, and then nobody is added.
+- The spreadsheet has the figures that are on the screen, which are worked out each second. Two people
+  with one name and status keep the order that they have there.
 - There are no accounts. Whoever uses a browser can see and change all that's in it.
 
 ## The code
@@ -276,6 +289,8 @@ The page uses Stet's look, icons, avatar, data_table, code_view, uploads, combob
 toasts. It leaves these:
 
 - data_table's grid, since a manager's table comes as text, and problems are reported by line.
+- csv's writer for people, which marks and quotes other cells than the spreadsheet's rules call for.
+  Its plain writer does the quoting.
 - shortcuts, since the only keys are the name field's and Enter, and any letter may begin a name.
 - tooltips and relative_time. Hints are written out, and a wait has to count down by the second and
   come due at the same moment as the buttons do. A forecast is given to the minute.
