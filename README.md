@@ -136,7 +136,8 @@ On the screen, *Team* keeps each date on one line, and its time of day on one li
 
 ## The rules, and what's proved
 
-These are proved for every table, once it has been read into rows.
+These are proved for every table, once it has been read into rows. Reading it is only tested, and a
+row that's misread is drilled as it was read, so check the rows that *Table* lists.
 
 - **A habit is recognized.** An answer is a habit exactly when it's the ticket's old name and that
   is no longer right. An answer that comes after the clock is too slow, whatever it was.
@@ -152,20 +153,22 @@ These are proved for every table, once it has been read into rows.
   which is never longer. An answer is recorded as timed exactly when its ticket had a clock. A habit
   moves on only for a right, timed answer that comes a whole gap after the last answer for that row.
 - **A shift deals what's waiting.** It goes on until it has had ten answers or nothing is ready, or
-  until someone ends it. An open ticket can't be skipped, though a timed one can be put back.
+  until someone ends it. An open ticket can't be skipped within a shift. Ending the shift puts it back
+  unscored, as does pausing a timed one.
 - **A missed name is retested too.** It moves on one step for a right answer that comes after the
-  step's whole gap, and extra practice doesn't put that off. A right first answer is checked a day
-  later, and no name is settled by a first answer or a wrong one. A wrong clock can't hold a retest
-  of either kind off for more than its gap and a minute.
+  step's whole gap. An early right answer doesn't put that off, but any other answer starts the wait
+  over, even running out of time in a rush. A right first answer is checked a day later, and no name
+  is settled by a first answer or a wrong one. A computer whose clock is wrong can't hold a retest of
+  either kind off for more than its gap and a minute.
 - **A name is read by the learner's own background.** They're drilled on all of their company's
   uncontradicted rows and the shared ones, and never on the other company's. The list of names to
   pick from always has the right answer and the old one.
 - **A ticket settles its split.** It carries its row's condition, and rules out that of each of the
-  name's branches that leads elsewhere, even a contradictory or unreadable one. It omits only its
-  own condition's opposite, and what its own implies. It never denies its own words, or a condition
-  that they imply. All of the company's drilled rows that match its subject and its detail, word for
-  word, lead to one place. Making out an unreadable line, and telling from the wording what's
-  implied or opposite, are only tested.
+  name's branches that leads elsewhere, even a contradictory or unreadable one. It leaves out only
+  a condition that its own implies, or is the opposite of. It never rules out its own condition, or
+  one that this implies. All of the company's drilled rows that match its subject and its detail, word
+  for word, lead to one place. Making out an unreadable line, and telling from the wording what's
+  implied or opposite, are only tested. Nothing checks that an example says what its ticket is about.
 - **Contradictory rows are kept out.** Every row that contradicts another, in the sense below, is
   reported by its line, as is every unreadable one, and no other row is kept out. A disputed row is
   never dealt. Branches that each have an alternative of their own, combined names and a name that
@@ -174,19 +177,20 @@ These are proved for every table, once it has been read into rows.
 - **Progress files keep to the same rules.** Every row in a file is taken in, and nobody else's
   progress changes. A mistake at either computer stands until retests that came after it are passed.
   An answer elsewhere moves a habit only if it was a slip or a passed retest there, and a missed
-  name likewise. The order of the files makes no difference. An old file undoes nothing, and a newer
-  one's retests count.
+  name likewise. The order of the files makes no difference to progress, and an old file undoes
+  nothing. Retests that were passed elsewhere count if that computer had all the progress that's
+  here. "Double every clock" is taken from a file only for someone who's new here.
 - **No file carries a Guest's progress,** whether it's downloaded or added. A Guest who gives a name
   keeps all of their progress and their clock setting, and nobody else's changes. The name is refused
   exactly if it's blank, is "Guest", or belongs to someone from that company in this browser, and then
   nothing changes. That the desk and the file then go to the named person is only tested, as is one
   step in keeping Guests out of the spreadsheet, below.
-- **Nobody is Ready too soon.** Someone is Ready exactly when they have rows, and each is settled and
-  has a clock test that's later than its latest slip and miss. Only a right, timed answer that leaves
-  a name settled is such a test, and running out of time changes nothing of it. A mistake outdates
-  every test that came before it or that its computer knew of, and neither calm answers nor files, in
-  any order, make up for that. A rush deals due retests, then due reviews, then names that need their
-  test, and then the rest.
+- **Nobody is Ready too soon.** Someone is Ready exactly when they have rows to drill, and each is
+  settled and has a clock test that's later than its latest slip and miss. Only a right, timed answer
+  that leaves a name settled is such a test, and running out of time neither earns nor loses one. A
+  mistake cancels every test that came before it or that its computer knew of. Only a new test makes
+  up for that, in whatever order files are added. A rush deals due retests, then due reviews, then
+  names that need their test, and then the rest.
 - **A forecast comes true.** A name's forecast doesn't move while someone waits for its next ticket,
   answers that rightly, or is right in a rush. Those tickets come to an end, and the name is settled
   just when the forecast is reached. A person's forecast is that of their slowest name. That whole
@@ -206,6 +210,9 @@ These are proved for every table, once it has been read into rows.
 
 The proofs stop here:
 
+- They're about the progress that the open page holds, and not about saving it. A browser has room
+  for about 5 MB, which was 265 people with 120 names each. Past that, a notice says that changes
+  couldn't be saved, and they're gone after a reload.
 - "Another person" means one with another name or company.
 - They take a learner's company as given. That the page offers the right companies, and passes on
   the one that was picked, is only tested.
@@ -221,12 +228,14 @@ The proofs stop here:
 
 Everything else is only tested: reading the pasted text, deciding that two spellings are one name,
 refiling progress that an earlier version saved, the wording of tickets and reports, the running
-clock, saving, links, the map, the totals, the days left, Team's order, and all that's drawn.
+clock, searching the list of names, saving, links, the map, the totals, the days left, Team's order,
+passing each person's status and figures to *Team*, and all that's drawn.
 Generated tables are read back in each format, and followed from their text to their reports and
 tickets, against a plain model. What a ticket rules out is checked against truth tables of its
 conditions. The spreadsheet is compared with the screen for generated teams, across a change of
 clocks. Page tests read the screens back, including with two tabs at once, with files between
-browsers, in another time zone, on a phone's screen, and with 1,000 rows and 300 people.
+browsers, in another time zone, on a phone's screen, and with 1,000 rows and 300 people who have no
+progress yet.
 
 ## Decisions where the brief is silent
 
