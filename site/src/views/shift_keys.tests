@@ -1,0 +1,84 @@
+import clock { FakeClock }
+import json
+import test_tabs { BrowserTab, css, wait }
+import ../rules/helpers as rule_helpers { course_of }
+import ../rules/learner { Learner }
+import ../rules/names { Name }
+import ../rules/roster { Roster }
+import ./helpers { local, open_in_new_york, people_column, route_to, skip_to, text_of }
+
+with test_tabs
+with Clock = FakeClock()
+
+const two_rows: List<Str> = ["Ash,Mail,Service Desk", "Ash,Help Desk,Support"]
+
+// Kim is Ready on 2 March, and has just been dealt Mail in a rush.
+fn start_rush() -> BrowserTab {
+  var kim = Learner { name: Name("Kim Lee"), company: Name("Ash") }, roster = Roster {}
+  for route in course_of("Ash", two_rows).routes {
+    for day in 1..=2 { kim.record(route, :right, true, local(day, "09:00")) }
+  }
+
+  roster.take_in(kim)
+  tab = open_in_new_york("/")
+  skip_to(tab, local(2, "10:00"))
+  tab.store(:local, "table", json.encode(two_rows.join("\n")))
+  tab.store(:local, "cutover", `"2027-03-08"`)
+  tab.store(:local, "roster", json.encode(roster))
+  tab.click("Carry on as Kim Lee from Ash")
+  tab.click("Start a rush")
+  while not shows(tab, "Mail", stamp: "") {
+    for step in ["End shift", "Start a rush"] { tab.click(step) }
+  }
+
+  tab
+}
+
+fn shows(tab: BrowserTab, old_name: Str, stamp: Str = "") -> Bool {
+  text_of(tab, ".ticket h2").ends_with(old_name) and text_of(tab, ".stamp") == stamp
+}
+
+// The keys go wherever the focus is.
+fn type_and_enter(tab: BrowserTab, text: Str, gap: Duration) {
+  for char in text.chars {
+    tab.press(if char == ' ' { "space" } else { "{char}" })
+    wait(gap)
+  }
+
+  tab.press("enter")
+}
+
+fn expect_no_mistake(tab: BrowserTab) {
+  for step in ["End shift", "Team"] { tab.click(step) }
+  expect ["Status", "Old habits", "Not learned yet"].flat_map(it => people_column(tab, it))
+    == ["Ready", "0", "0"]
+}
+
+test "an answer that's being typed as time runs out doesn't reach the next ticket" {
+  set_time_limit(2m)
+  tab = start_rush()
+  wait(7s)
+  type_and_enter(tab, "Service Desk", 200ms)
+  expect shows(tab, "Mail", stamp: "Out of time")
+  wait(2s)
+  tab.press("enter")
+  expect shows(tab, "Help Desk") and text_of(tab, ".countdown") == "8s"
+  expect tab.value("Where does it go now?") == ""
+  expect_no_mistake(tab)
+}
+
+test "when time has run out, neither Space nor a late Enter continues, but a click does" {
+  set_time_limit(2m)
+  tab = start_rush()
+  wait(8_200ms)
+  tab.press("enter")
+  expect shows(tab, "Mail", stamp: "Out of time")
+  wait(3s)
+  tab.press("space")
+  expect shows(tab, "Mail", stamp: "Out of time")
+  tab.click("Continue")
+  route_to(tab, "Support")
+  expect shows(tab, "Help Desk", stamp: "Routed")
+  tab.press("space")
+  expect text_of(tab, "h1") == "1 of 2 routed"
+}
