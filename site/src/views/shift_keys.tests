@@ -82,3 +82,56 @@ test "when time has run out, neither Space nor a late Enter continues, but a cli
   tab.press("space")
   expect text_of(tab, "h1") == "1 of 2 routed"
 }
+
+// Someone who's watching their fingers types on, and presses Enter again if nothing happens. The
+// last words of these would be a habit, a miss and the right answer for the next ticket.
+test "keys that were typed for one ticket never answer another, wherever the clock cuts them off" {
+  set_time_limit(2m)
+  text = each("Service Desk", "the new mail", "a b  sup")
+  (typed_in_time, gap) = (each(0..=text.size), each(110ms, 450ms))
+  tab = start_rush()
+  wait(8s - gap * typed_in_time + gap / 2)
+  type_and_enter(tab, text, gap)
+  wait(gap)
+  tab.press("enter")
+  expect shows(tab, "Mail", stamp: "Out of time")
+  expect_no_mistake(tab)
+}
+
+table Key   | pressed: Str  | is_character: Bool {
+  enter     | "enter"       | false
+  big_enter | "shift+enter" | false
+  space     | "space"       | true
+  big_space | "shift+space" | true
+  letter    | "é"           | true
+  capital   | "shift+d"     | true
+  arrow     | "down"        | false
+  shortcut  | "ctrl+b"      | false
+}
+
+table Gap | time: Duration {
+  quick   | 150ms
+  slow    | 700ms
+  pause   | 1_100ms
+}
+
+test "only an Enter that follows a quiet second leaves a ticket that ran out of time" (
+  presses: List<(Gap, Key)>,
+) {
+  set_time_limit(2m)
+  tab = start_rush()
+  wait(8s)
+  var quiet = 0s
+  for (gap, key) in presses {
+    wait(gap.time)
+    quiet += gap.time
+    tab.press(key.pressed)
+    if key is :enter | :big_enter and quiet >= 1s {
+      expect shows(tab, "Help Desk") and tab.value("Where does it go now?") == ""
+      return
+    }
+
+    expect shows(tab, "Mail", stamp: "Out of time")
+    if key.is_character { quiet = 0s }
+  }
+}
