@@ -47,6 +47,12 @@ who gives no name drills as a Guest, and is asked for a full name when they down
 | A miss, or "I don't know" | 30 seconds, 10 minutes, 1 day | none |
 | A right first answer | 1 day | none |
 
+When time runs out, the ticket stays on the screen as "Out of time". There, Space doesn't continue.
+Enter does, once a second has passed since both the timeout and the last character typed, and a click
+on Continue does at once. This must always hold:
+
+- Nobody gets a habit or a miss from keys that they typed for another ticket.
+
 ## Ready for cutover
 
 **The date.** The manager can set, change or clear a cutover date under *Table*. Cutover is the start

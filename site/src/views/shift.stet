@@ -58,6 +58,14 @@ view Countdown(limit: Duration) {
 }
 
 view Answered(outcome: Outcome, course: Course) {
+  // The button takes the focus from the name field, even in the middle of a word. Some browsers
+  // press it when Space is let go, however that went down.
+  fn hold_back(key: KeyEvent) {
+    if outcome.verdict != :too_slow { return }
+    if key.key == " " or (key.key == "Enter" and drill.may_be_typing()) { key.prevent_default() }
+    if is_character(key) { drill.note_typing() }
+  }
+
   route = outcome.ticket.route
 
   <div class="sides">
@@ -73,11 +81,23 @@ view Answered(outcome: Outcome, course: Course) {
           <p class="outlook muted">{outlook(learner.memory_of(route))}</p>
         }
       </div>
-      <button class="primary" autofocus aria-describedby="feedback" on.click={drill.go_on()}>
+      <button
+        class="primary"
+        autofocus
+        aria-describedby="feedback"
+        on.keydown={hold_back(event)}
+        on.keyup.space={hold_back(event)}
+        on.click={drill.go_on()}
+      >
         "Continue" <Icon name={icons.corner_down_left}/>
       </button>
     </div>
   </div>
+}
+
+// Windows reports AltGr, which types characters, as Ctrl and Alt together.
+fn is_character(key: KeyEvent) -> Bool {
+  key.key.char_count() == 1 and not key.meta and (key.alt or not key.ctrl)
 }
 
 fn headline(outcome: Outcome) -> Text {

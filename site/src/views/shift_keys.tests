@@ -27,7 +27,7 @@ fn start_rush() -> BrowserTab {
   tab.store(:local, "roster", json.encode(roster))
   tab.click("Carry on as Kim Lee from Ash")
   tab.click("Start a rush")
-  while not shows(tab, "Mail", stamp: "") {
+  while not shows(tab, "Mail") {
     for step in ["End shift", "Start a rush"] { tab.click(step) }
   }
 
@@ -48,12 +48,6 @@ fn type_and_enter(tab: BrowserTab, text: Str, gap: Duration) {
   tab.press("enter")
 }
 
-fn expect_no_mistake(tab: BrowserTab) {
-  for step in ["End shift", "Team"] { tab.click(step) }
-  expect ["Status", "Old habits", "Not learned yet"].flat_map(it => people_column(tab, it))
-    == ["Ready", "0", "0"]
-}
-
 test "an answer that's being typed as time runs out doesn't reach the next ticket" {
   set_time_limit(2m)
   tab = start_rush()
@@ -64,7 +58,9 @@ test "an answer that's being typed as time runs out doesn't reach the next ticke
   tab.press("enter")
   expect shows(tab, "Help Desk") and text_of(tab, ".countdown") == "8s"
   expect tab.value("Where does it go now?") == ""
-  expect_no_mistake(tab)
+  for step in ["End shift", "Team"] { tab.click(step) }
+  expect ["Status", "Old habits", "Not learned yet"].flat_map(it => people_column(tab, it))
+    == ["Ready", "0", "0"]
 }
 
 test "when time has run out, neither Space nor a late Enter continues, but a click does" {
@@ -95,7 +91,9 @@ test "keys that were typed for one ticket never answer another, wherever the clo
   wait(gap)
   tab.press("enter")
   expect shows(tab, "Mail", stamp: "Out of time")
-  expect_no_mistake(tab)
+  tab.click("End shift")
+  expect text_of(tab, ".summary dt, .summary dd")
+    == "Routed / 0 / Old habit / 0 / Not learned yet / 0 / Out of time / 1"
 }
 
 table Key   | pressed: Str  | is_character: Bool {
