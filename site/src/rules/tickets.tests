@@ -77,6 +77,20 @@ test "a placeholder is reported and never taught, but its branch is ruled out" {
     == ["Americas", "Desk", "NA", "PC"]
 }
 
+test "a placeholder among a row's examples is never its ticket" (seed: Int) {
+  course = course_of("Ash", ["Ash,Mail,Chat,N/A,TBD; My inbox is full", "Ash,Fax,Scan,--,N/A"])
+  expect course.routes.map(route => make(course, route, seed).cue)
+    == [:example(Name("My inbox is full")), :old_name(Name("Fax"))]
+}
+
+test "a placeholder is no condition, so it settles no split" {
+  blank = each("", "TBD", "If TBD.")
+  lines: List<Str> = ["Ash,PC,Macs,{blank}", "Ash,PC,Desk,a Mac", "Ash,Mail,Chat,TBC"]
+  expect Report(lines.join("\n")).problems.map(it => (it.line, it.is_contradiction))
+    == [(1, true), (2, true)]
+  expect shown(lines) == ["<Mail>||"]
+}
+
 test "an unreadable line that can't be another branch isn't ruled out" {
   for line in ["Elm,PC,,a Mac", "Ash,Tel,,a Mac", ",PC,Desk,a Mac", "Ash,PC", "Merger plan"] {
     expect shown([line, "Ash,PC,Desk,otherwise"]) == ["<PC>||"]

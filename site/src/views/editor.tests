@@ -47,6 +47,34 @@ test "a Jira table's overlaps and placeholders are reported, and never reach the
   expect text_of(tab, "[role=option]") == "Desk / PC"
 }
 
+test "a placeholder is never a company, a ticket's subject or its detail" {
+  set_time_limit(2m)
+  tab = open_tab("/")
+  paste_table(tab, [
+    "Company,Old,New,When,Examples",
+    "Ash,Mail,Chat,N/A,TBD; My inbox is full",
+    "Ash,Fax,Scan,--,N/A",
+    "TBD,Post,Wiki",
+  ])
+  expect text_of(tab, ".findings h2") == "2 rows to drill, for Ash"
+  expect text_of(tab, ".findings li button, .findings li span")
+    == "Line 4 / Unreadable. It has no company. “TBD” is only a placeholder."
+
+  for step in ["Use this table", "Drill"] { tab.click(step) }
+  expect text_of(tab, ".company strong") == "Ash"
+  join(tab, "Kim Lee", "Ash")
+  tab.click("Start a shift")
+  for _ in 0..2 {
+    subject = text_of(tab, ".ticket h2")
+    expect subject == "My inbox is full" or subject.ends_with(" Fax")
+    expect tab.count(css(".details")) == 0
+    route_to(tab, if subject.ends_with(" Fax") { "Scan" } else { "Chat" })
+    tab.click("Continue")
+  }
+
+  expect text_of(tab, "h1") == "2 of 2 routed"
+}
+
 test "contradictory rows are reported, and never reach the drill" {
   set_time_limit(2m)
   tab = open_tab("/")
