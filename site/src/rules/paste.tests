@@ -127,6 +127,9 @@ table Cell    | text: Str  | is_name: Bool {
   america     | "NA"       | true
   team        | "TBD Team" | true
   question    | "Why?"     | true
+  announced   | "TBA"      | true
+  error       | "#N/A"     | true
+  both        | "Both"     | true
   blank       | ""         | false
   undecided   | "TBD"      | false
   unconfirmed | "tbc"      | false
@@ -138,29 +141,46 @@ table Cell    | text: Str  | is_name: Bool {
 }
 
 fn Cell.or_blank(self) -> Str {
-  if @is_name { @text } else { "" }
+  if @is_name { @text } else { " " }
+}
+
+data Typed { company: Cell, from: Cell, to: Cell, when: Cell, examples: List<Cell>, notes: Cell }
+
+// The line's number keeps it from being empty.
+fn Typed.cells(self, line: Int, text_of: fn(Cell) -> Text) -> List<Text> {
+  names = [@company, @from, @to, @when].map(cell => text_of(cell))
+  names + [@examples.map(cell => text_of(cell)).join("; "), "{line}", text_of(@notes)]
 }
 
 test "a table reads as if its placeholders were blank, and each is quoted" (
   format: Format,
-  rows: List<(Owner, Cell, Cell)>,
+  has_notes_heading: Bool,
+  rows: List<Typed>,
 ) {
-  heading = format.heading(["Company", "Old", "New", "When"])
-  var typed = copy heading, blanked = copy heading
-  for (owner, from, to) in rows {
-    typed.add("\n" + format.line([owner.cell, from.text, to.text, "VIP"]))
-    blanked.add("\n" + format.line([owner.cell, from.or_blank(), to.or_blank(), "VIP"]))
+  var headings: List<Text> = ["Company", "Old", "New", "When", "Examples", "Line"]
+  if has_notes_heading { headings.push("Notes") }
+  var typed = format.heading(headings), blanked = format.heading(headings)
+  for i, row in rows {
+    typed.add("\n" + format.line(row.cells(i + 2, cell => Text(cell.text))))
+    blanked.add("\n" + format.line(row.cells(i + 2, cell => Text(cell.or_blank()))))
   }
 
   (found, usual) = (read(typed), read(blanked))
   expect found.rows == usual.rows
-  expect found.rows.size == rows.count(it => it.0 != :missing and it.1.is_name and it.2.is_name)
+  expect found.doubts.filter(it => it.line == 1) == usual.doubts.filter(it => it.line == 1)
+  expect found.rows.size == rows.count(row => {
+    row.company.is_name
+      and row.from.is_name
+      and row.to.is_name
+      and (has_notes_heading or not row.notes.is_name)
+  })
+
   expect found.unread.map(it => (it.line, it.scraps))
     == usual.unread.map(it => (it.line, it.scraps))
   for i, unread in found.unread {
     expect unread.reason.starts_with(usual.unread[i].reason)
-    (_, from, to) = rows[unread.line - 2]
-    for cell in [from, to] {
+    row = rows[unread.line - 2]
+    for cell in [row.company, row.from, row.to] {
       expect unread.reason.contains("“{cell.text}”") == (not cell.is_name and cell != :blank)
     }
   }
