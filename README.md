@@ -266,8 +266,11 @@ progress yet.
 - A list of things, such as "a Mac on loan or an iPad", implies a condition only if each thing does,
   though they may share an ending, as in "a Mac or an iPad on loan". Any other "or" may join just two
   words, as in "a laptop that's lost or stolen", so there one narrower alternative is enough.
-- An old or new name that's only "TBD", "TBC", "N/A", "?" or a dash (even "--") counts as blank, so
-  its line is reported as unreadable, with the placeholder quoted. "NA" and "TBD Team" are names.
+- A placeholder is "TBD", "TBC", "N/A", "?" or a dash (even "--"). It counts as blank in every column,
+  and as one example among several. A line with one for its company, or for either name, is reported
+  as unreadable, with the placeholder quoted. "NA" and "TBD Team" are names. A condition loses its
+  "if" and its full stop first, so "if TBD" is blank too. Progress that was saved under such a
+  condition stays with its row.
 - An unreadable line is taken for a branch of any name that its other cells allow. With no old name,
   that's any split. If it has too many cells, each way of rejoining one cut cell is ruled out.
 - The other company's old name is a miss and not a habit, since it was never right for this learner.

@@ -24,3 +24,12 @@ test "two spellings of a row that were filed apart keep both of their mistakes" 
   memory = learner.refiled().memory_of(course_of("Ash", ["Ash,Wi–Fi,Net"]).routes[0])
   expect memory.habit is not none and memory.is_unknown()
 }
+
+test "a habit that was saved when a placeholder was a condition stays with its row" {
+  when = each("TBD", "TBC", "?", "--", "if N/A", "TBD.", "TBA", "TBD Team")
+  key = Name(when.replace("if ", "").replace(".", "")).key
+  var learner = Learner { name: Name("Kim"), company: Name("Ash") }
+  learner.memories["if tbd\tif {key}\tchat"] = Memory {}.after(:habit, false, start)
+  route = course_of("Ash", ["Ash,If TBD,Chat,{when}"]).routes[0]
+  expect learner.refiled().memory_of(route).habit is not none
+}

@@ -34,6 +34,13 @@ pub fn Name.has_no_tab(self) -> Bool { not @key.has('\t') }
 
 pub fn Name.same_as(self, other: Name) -> Bool { @key == other.key }
 
+const placeholders: List<Text> = ["tbd", "tbc", "n/a", "?"]
+
+// A key has a hyphen for each kind of dash, and a dash may be typed as several.
+pub fn Name.is_placeholder(self) -> Bool {
+  placeholders.has(@key) or (@key != "" and @key.bytes.all(byte => byte == '-'))
+}
+
 // Keeps the first spelling of each name.
 pub fn without_repeats(names: [Name]) -> List<Name> {
   claim every name in names { result.any(kept => kept.key == name.key) }
@@ -52,7 +59,7 @@ pub fn without_repeats(names: [Name]) -> List<Name> {
 // When a row applies. `:otherwise` takes whatever the name's other rows leave.
 pub type Condition = always | otherwise | only_if(Name)
 
-const always_words: List<Text> = ["", "-", "n/a", "always", "all", "any"]
+const always_words: List<Text> = ["", "always", "all", "any"]
 
 const otherwise_words: List<Text> = [
   "otherwise", "else", "other", "default", "anything else", "everything else", "all others",
@@ -67,10 +74,12 @@ pub fn Condition.read(cell: Str) -> Condition {
   key = without_period(typed.key)
   if always_words.has(key) { return :always }
   if otherwise_words.has(key) { return :otherwise }
-  :only_if(Name {
+  phrase = Name {
     text: without_opening(without_period(typed.text), lead_ins),
     key: without_opening(key, lead_ins),
-  })
+  }
+
+  if phrase.is_placeholder() { :always } else { :only_if(phrase) }
 }
 
 fn without_period(phrase: Str) -> Text { (phrase.strip_suffix(".") else phrase).trim() }

@@ -21,8 +21,6 @@ pub data Line { number: Int, cells: List<Text>, has_double_bars: Bool, doubt: Te
 
 const both_words: List<Text> = ["both", "all", "everyone", "*"]
 
-const placeholders: List<Text> = ["tbd", "tbc", "n/a", "?"]
-
 const filler_words: List<Text> = [
   "name", "names", "system", "queue", "or", "only", "split", "ticket", "tickets",
 ]
@@ -218,7 +216,7 @@ fn column_for(heading: Str) -> Column? {
 fn doubts_about(line: Line, heading: Line?, columns: [Column?]) -> List<Doubt> {
   var doubts = List<Doubt>()
   if heading is some(above) {
-    for position, cell in line.cells[..min(line.cells.size, columns.size)] {
+    for position, cell in without_placeholders(line.cells[..min(line.cells.size, columns.size)]) {
       if cell != "" and why_left_out(position, above, columns) is some(message) {
         doubts.push(Doubt { line: above.number, message })
       }
@@ -250,33 +248,37 @@ fn why_left_out(position: Int, heading: Line, columns: [Column?]) -> Text? {
 }
 
 fn read_row(line: Line, columns: [Column?]) -> Row {
-  if line.cells.find_last_where(cell => cell != "") is some(last) and last >= columns.size {
+  cells = without_placeholders(line.cells)
+  if cells.find_last_where(cell => cell != "") is some(last) and last >= columns.size {
     reason =
       "It has more cells than there are columns. Put quotes round a cell that was cut in two."
-    scraps = ways_to_rejoin(line.cells[..last + 1], columns.size).map(it => read_scrap(it, columns))
-    fail Unread { line: line.number, reason, scraps }
+    scraps = ways_to_rejoin(cells[..last + 1], columns.size).map(it => read_scrap(it, columns))
+    fail unreadable(line, columns, reason, scraps)
   }
 
-  scrap = read_scrap(line.cells, columns)
-  if name_in(line.cells, columns, :company) is none { fail lacks(line, columns, "company") }
+  scrap = read_scrap(cells, columns)
+  if name_in(cells, columns, :company) is none {
+    fail unreadable(line, columns, "It has no company.", [scrap])
+  }
+
   Row {
     line: line.number,
     company: scrap.company,
-    old_name: scrap.old_name else fail lacks(line, columns, "old name"),
-    new_name: scrap.new_name else fail lacks(line, columns, "new name"),
+    old_name: scrap.old_name else fail unreadable(line, columns, "It has no old name.", [scrap]),
+    new_name: scrap.new_name else fail unreadable(line, columns, "It has no new name.", [scrap]),
     condition: scrap.condition,
     examples: scrap.examples,
   }
 }
 
-fn lacks(line: Line, columns: [Column?], label: Str) -> Unread {
-  var reason = "It has no {label}."
-  for column in [Column.old_name, Column.new_name] {
+fn unreadable(line: Line, columns: [Column?], fault: Str, scraps: [Scrap]) -> Unread {
+  var reason = Text(fault)
+  for column in [Column.company, Column.old_name, Column.new_name] {
     name = Name(cell_in(line.cells, columns, column))
-    if is_placeholder(name) { reason.add(" “{name.text}” is only a placeholder.") }
+    if name.is_placeholder() { reason.add(" “{name.text}” is only a placeholder.") }
   }
 
-  Unread { line: line.number, reason, scraps: [read_scrap(line.cells, columns)] }
+  Unread { line: line.number, reason, scraps }
 }
 
 // There's no telling which cell was cut, so each column in turn takes the extra ones.
@@ -306,14 +308,14 @@ fn cell_in(cells: [Text], columns: [Column?], column: Column) -> Text {
 
 fn name_in(cells: [Text], columns: [Column?], column: Column) -> Name? {
   name = Name(cell_in(cells, columns, column))
-  if name.key == "" or (column != :company and is_placeholder(name)) { none } else { name }
+  if name.key == "" { none } else { name }
 }
 
-// A key has a hyphen for each kind of dash, and a dash may be typed as several.
-fn is_placeholder(name: Name) -> Bool {
-  placeholders.has(name.key) or (name.key != "" and name.key.bytes.all(byte => byte == '-'))
+fn without_placeholders(cells: [Text]) -> List<Text> {
+  cells.map(cell => if Name(cell).is_placeholder() { Text("") } else { cell })
 }
 
 fn read_examples(cell: Str) -> List<Name> {
-  cell.split(';').list().map(part => Name(part)).filter(example => example.key != "")
+  examples = cell.split(';').list().map(part => Name(part))
+  examples.filter(example => example.key != "" and not example.is_placeholder())
 }

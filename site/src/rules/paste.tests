@@ -160,7 +160,10 @@ test "a table reads as if its placeholders were blank, and each is quoted" (
   var headings: List<Text> = ["Company", "Old", "New", "When", "Examples", "Line"]
   if has_notes_heading { headings.push("Notes") }
   var typed = format.heading(headings), blanked = format.heading(headings)
-  for i, row in rows {
+  for i, drawn in rows {
+    // With a cell too many, the examples may be read as a name or a condition, and so not parted.
+    var row = copy drawn
+    if row.notes.is_name and not has_notes_heading { row.examples.truncate(1) }
     typed.add("\n" + format.line(row.cells(i + 2, cell => Text(cell.text))))
     blanked.add("\n" + format.line(row.cells(i + 2, cell => Text(cell.or_blank()))))
   }
