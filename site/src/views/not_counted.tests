@@ -1,0 +1,81 @@
+import clock { FakeClock }
+import json
+import test_tabs { BrowserTab, css }
+import ../rules/helpers as rule_helpers { course_of }
+import ../rules/learner { Learner }
+import ../rules/names { Name }
+import ../rules/roster { Roster }
+import ./helpers { local, open_in_new_york, people_column, skip_to, text_of }
+
+with test_tabs
+with Clock = FakeClock()
+
+const two_rows: List<Str> = ["Ash,Mail,Chat", "Elm,Post,Chat"]
+
+fn someone(name: Str, company: Str) -> Learner {
+  Learner { name: Name(name), company: Name(company) }
+}
+
+// It's noon on 2 March, and cutover is on the 5th.
+fn open_team(learners: [Learner]) -> BrowserTab {
+  var roster = Roster {}
+  for learner in learners { roster.take_in(learner) }
+  tab = open_in_new_york("/?show=team")
+  skip_to(tab, local(2, "12:00"))
+  tab.store(:local, "table", json.encode(two_rows.join("\n")))
+  tab.store(:local, "cutover", `"2027-03-05"`)
+  tab.store(:local, "roster", json.encode(roster))
+  tab
+}
+
+// Returns the warnings that were given first, and leaves the tab under Team.
+fn use_table(tab: BrowserTab, text: Str) -> List<Text> {
+  tab.click(css("nav a", text: "Table"))
+  tab.type(css("textarea"), text)
+  warnings = tab.texts(css(".dropped p"))
+  tab.click("Use this table")
+  expect tab.count(css(".dropped p")) == 0
+  tab.click("Team")
+  warnings
+}
+
+fn not_counted(tab: BrowserTab) -> List<Text> { tab.texts(css(".not-counted li span")) }
+
+test "a respelled company's people are listed as not counted, until the old spelling is back" {
+  set_time_limit(2m)
+  var kim = someone("Kim Lee", "Ash"), sam = someone("Sam Roy", "Elm")
+  kim.record(course_of("Ash", two_rows).routes[0], :habit, false, local(2, "09:00"))
+  for day in 1..=2 {
+    sam.record(course_of("Elm", two_rows).routes[0], :right, true, local(day, "09:00"))
+  }
+
+  tab = open_team([kim, sam])
+  expect use_table(tab, "Ash Ltd,Mail,Chat\nElm,Post,Chat")
+    == ["Ash isn't in this table, so 1 person from Ash would no longer be counted."]
+  for _ in 0..2 {
+    expect text_of(tab, ".overview h2") == "1 of 1 is ready"
+    expect not_counted(tab) == ["Kim Lee from Ash"] and tab.is_visible("1 person is not counted")
+    expect tab.is_visible("No name is giving trouble just now.")
+    tab.reload()
+  }
+
+  tab.click("Download as a spreadsheet")
+  expect tab.downloads()[0].text().lines()[1..].map(line => line.cut(',').0) == ["Sam Roy"]
+
+  expect use_table(tab, two_rows.join("\n")).is_empty()
+  expect text_of(tab, ".overview h2") == "1 of 2 is ready" and tab.count(css(".not-counted")) == 0
+  expect text_of(tab, ".people td b") == "Kim Lee / Sam Roy"
+  expect people_column(tab, "Status") == ["Behind", "Ready"]
+  expect people_column(tab, "Old habits") == ["1", "0"]
+}
+
+test "someone who isn't counted is removed only after a yes, even if nobody is counted" {
+  set_time_limit(2m)
+  tab = open_team([someone("Kim", "Oak"), someone("Kim", "Yew")])
+  for (answer, left) in [("Cancel", "Kim from Oak / Kim from Yew"), ("Remove", "Kim from Yew")] {
+    tab.click("Remove Kim of Oak")
+    tab.click(answer)
+    tab.reload()
+    expect not_counted(tab).join(" / ") == left
+  }
+}
