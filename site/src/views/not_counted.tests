@@ -79,3 +79,42 @@ test "someone who isn't counted is removed only after a yes, even if nobody is c
     expect not_counted(tab).join(" / ") == left
   }
 }
+
+// What an edit may make of one company's line, which has $ for its name.
+table Edit   | line: Str                | keeps_company: Bool {
+  other_case | "$,Fax,Scan"             | true
+  unreadable | "$,Fax,TBD"              | true
+  disputed   | "$,Fax,Scan\n$,Fax,Post" | true
+  respelled  | "$ Ltd,Fax,Scan"         | false
+  shared     | "Both,Tel,Voice"         | false
+  deleted    | ""                       | false
+}
+
+test "after any edit, each named person is counted or listed, and whoever drops out was warned of" {
+  set_time_limit(2m)
+  (ash, elm) = (each(Edit.all), each(Edit.other_case, Edit.deleted))
+  tab = open_team([
+    someone("Sam", "Elm"), someone("Kim", "Ash"), someone("Guest", "Ash"), someone("Jo", "Oak"),
+    someone("Guest", "Oak"), someone("bo", "ASH"),
+  ])
+
+  warnings =
+    use_table(tab, "Yew,A,B\n{ash.line.replace("$", "ash")}\n{elm.line.replace("$", "ELM")}")
+  var counted = List<Text>(), listed: List<Text> = ["Jo from Oak"], warned = List<Text>()
+  if ash.keeps_company {
+    counted += ["bo", "Guest", "Kim"]
+  } else {
+    listed += ["bo from ASH", "Kim from Ash"]
+    warned.push("Ash isn't in this table, so 2 people from Ash would no longer be counted.")
+  }
+
+  if elm.keeps_company {
+    counted.push("Sam")
+  } else {
+    listed.push("Sam from Elm")
+    warned.push("Elm isn't in this table, so 1 person from Elm would no longer be counted.")
+  }
+
+  expect warnings == warned and tab.texts(css(".people td b")) == counted
+  expect not_counted(tab) == listed.sorted_by(line => line.lower_ascii())
+}
