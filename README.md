@@ -80,6 +80,12 @@ that fits, counting only their rows in the table in use.
 *Team* counts the people of each status and the lines that are kept out of the drill, and lists those
 to chase first. A desk shows its own status, and says when a rush is what's needed next.
 
+**Not counted.** Guests aside, *Team* lists everyone in this browser whose company isn't in the table
+in use, by name and company, as not counted. They can be removed like anyone else. They're in no figure
+and not in the spreadsheet, and they return with the old spelling, since the page never guesses at a
+renaming. Before an edit is used, *Table* warns of each company with people that it would drop, and
+says how many. That number leaves out Guests too, so it's the number who would be listed.
+
 **The team list.** Under *Team*, the manager can paste who's expected, with a name and a company on
 each line. Anyone who isn't here yet is added with no progress. A line whose name is blank, too long
 or "Guest", or whose company isn't in the table, is reported and skipped. The list stays out of the

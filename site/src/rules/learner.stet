@@ -29,6 +29,10 @@ pub proof fn ids_tell_people_apart(a: Learner, b: Learner) {
 // Such a name doesn't say who it is, so it can't be told from a Guest's at another computer.
 pub fn Learner.is_guest(self) -> Bool { @name.key is "guest" | "" }
 
+pub fn Learner.is_from(self, companies: [Name]) -> Bool {
+  companies.any(company => company.same_as(@company))
+}
+
 pub fn Learner.memory_of(self, route: Row) -> Memory { @memories.get(route.id()) else Memory {} }
 
 pub fn Learner.record(edit self, route: Row, verdict: Verdict, was_timed: Bool, now: Moment) {

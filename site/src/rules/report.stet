@@ -21,6 +21,7 @@ pub ReadRow is fields.Fields
 
 pub data Report {
   companies: List<Name>,
+  named_companies: List<Name>,
   drilled: List<ReadRow>,
   problems: List<Problem>,
   doubts: List<Doubt> = [],
@@ -52,6 +53,7 @@ fn Report.of(table: Audit) -> Report {
 
   Report {
     companies: table.companies(),
+    named_companies: table.named_companies(),
     drilled: table.agreed.map(as_read),
     problems: (unreadable + disputes).sorted_by(problem => problem.line),
   }

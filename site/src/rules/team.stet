@@ -3,7 +3,7 @@ import fields
 import ./audit { Audit }
 import ./course { Course }
 import ./learner { Learner }
-import ./names { without_repeats }
+import ./names { Name, without_repeats }
 import ./progress { Progress }
 import ./readiness { Readiness, Status }
 
@@ -77,6 +77,30 @@ pub fn person(member: Member, cutover: Moment?, now: Moment) -> Person {
     last_answer: readiness.last_answer,
     forecast: readiness.forecast,
   }
+}
+
+// A company that an edit would take out of the table, and how many people it has, Guests aside.
+pub data Dropped { company: Name, people: Int }
+
+pub fn dropped(counted: [Learner], in_use: [Name], edited: [Name]) -> List<Dropped> {
+  // Nobody with a name drops out unannounced, and no warning is a false alarm.
+  claim every learner in counted {
+    if not learner.is_guest() and learner.is_from(in_use) and not learner.is_from(edited) {
+      result.any(it => it.company.key == learner.company.key)
+    }
+  }
+
+  claim every warning in result {
+    warning.people > 0 and not edited.any(name => name.key == warning.company.key)
+  }
+
+  in_use
+    .filter(company => not edited.any(name => name.same_as(company)))
+    .map(company => Dropped {
+      company,
+      people: counted.count(learner => not learner.is_guest() and learner.company.same_as(company)),
+    })
+    .filter(warning => warning.people > 0)
 }
 
 // The routes that trouble the most people come first.

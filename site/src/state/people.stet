@@ -18,6 +18,7 @@ pub live current: Learner? = @everyone.first_where(learner => learner.id() == @c
 
 // Someone whose company has nothing to drill has no desk, but their manager still has to see them.
 pub live on_team = @roster.value.of_companies(changeover.named_companies)
+pub live not_counted = @roster.value.not_counted(changeover.named_companies)
 
 pub fn join(typed_name: Str, company: Name) {
   typed = Name(typed_name)

@@ -28,7 +28,7 @@ pub action add(file: File) {
   }
 
   (name, company) = (learner.name.text, learner.company.text)
-  if not changeover.named_companies.any(known => known.same_as(learner.company)) {
+  if not learner.is_from(changeover.named_companies) {
     return toasts.show("{name} is from {company}, which isn't in this table.", kind: :error)
   }
 

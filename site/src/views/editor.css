@@ -46,3 +46,7 @@
   gap: 0.6rem;
   white-space: nowrap;
 }
+
+.dropped {
+  overflow-wrap: anywhere;
+}

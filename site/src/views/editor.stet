@@ -7,7 +7,9 @@ import widgets/dialog
 import widgets/toasts
 import ../rules/plan { Plan }
 import ../rules/report { Report }
+import ../rules/team
 import ../state/changeover
+import ../state/people
 import ../state/sharing
 import ./findings { Findings, RowsAsRead }
 
@@ -120,6 +122,7 @@ view Editor() {
         </uploads.FileButton>
       </div>
     </div>
+    if @report.is_usable() { <DropWarnings report={@report}/> }
     <CodeField
       id="table"
       aria-label="Table"
@@ -144,6 +147,24 @@ view CutoverField(edit cutover: Date?) {
       "The old queues close as that day begins. “Use this table” puts it to use."
     </small>
   </div>
+}
+
+view DropWarnings(report: Report) {
+  live warnings = team.dropped(people.on_team, changeover.named_companies, report.named_companies)
+
+  if not @warnings.is_empty() {
+    <div class="dropped alert warning" role="status">
+      <div>
+        for warning in @warnings key warning.company.key {
+          company = warning.company.text
+          <p>
+            "{company} isn't in this table, so {warning.people.with_noun("person", "people")} "
+            "from {company} would no longer be counted."
+          </p>
+        }
+      </div>
+    </div>
+  }
 }
 
 fn marks_for(report: Report, text: Str) -> List<Mark> {

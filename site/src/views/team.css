@@ -48,3 +48,24 @@ h2 {
 .overview li {
   margin: 0;
 }
+
+.not-counted {
+  display: grid;
+  gap: 0.5rem;
+  padding: 0.8rem 1rem;
+  border-radius: 8px;
+  background: var(--warning-soft);
+  overflow-wrap: anywhere;
+}
+
+.not-counted ul {
+  gap: 0 1.5rem;
+  max-height: 12rem;
+  overflow-y: auto;
+}
+
+.not-counted li {
+  display: flex;
+  align-items: center;
+  gap: 0.25rem;
+}

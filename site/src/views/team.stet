@@ -4,6 +4,7 @@ import icons { Icon }
 import locale
 import uploads
 import extra/data_table
+import ../rules/learner { Learner }
 import ../rules/names { Name }
 import ../rules/readiness { Status }
 import ../rules/spreadsheet
@@ -84,7 +85,31 @@ view Overview(rows: List<Person>, now: Moment) {
         <a href="?show=table">"See why."</a>
       </p>
     }
+    if not people.not_counted.is_empty() { <NotCounted learners={by_name(people.not_counted)}/> }
   </section>
+}
+
+view NotCounted(learners: List<Learner>) {
+  <div class="not-counted">
+    <h3>"{learners.size.with_noun("person is", "people are")} not counted"</h3>
+    <p>
+      "Their company isn't in the table. Their progress is kept, and counts again once "
+      <a href="?show=table">"the table"</a> " has the company as it's spelled here."
+    </p>
+    <ul>
+      for learner in learners key learner.id() {
+        <li>
+          <span><b>{learner.name.text}</b>" from {learner.company.text}"</span>
+          <RemoveButton id={learner.id()} name={learner.name.text} company={learner.company.text}/>
+        </li>
+      }
+    </ul>
+  </div>
+}
+
+fn by_name(take learners: List<Learner>) -> List<Learner> {
+  locale.sort_by(edit learners, learner => learner.name.text)
+  learners
 }
 
 view People(rows: List<Person>) {
@@ -124,7 +149,7 @@ view People(rows: List<Person>) {
             otherwise={if person.routes == 0 { "Nothing to drill" } else { "" }}
           />
           "last_answer" => <When moment={person.last_answer} otherwise="None yet"/>
-          else => <RemoveButton person={person}/>
+          else => <RemoveButton id={person.id} name={person.name} company={person.company}/>
         }
       }
     </data_table.Table>
@@ -141,11 +166,11 @@ view When(moment: Moment?, otherwise: Str) {
   }
 }
 
-view RemoveButton(person: Person) {
+view RemoveButton(id: Text, name: Text, company: Text) {
   <button
     class="ghost icon"
-    aria-label="Remove {person.name} of {person.company}"
-    on.click={people.ask_to_remove(person.id, person.name)}
+    aria-label="Remove {name} of {company}"
+    on.click={people.ask_to_remove(id, name)}
   >
     <Icon name={icons.user_x}/>
   </button>
