@@ -110,6 +110,13 @@ spec fn is_disputed(row: Row, rows: [Row]) -> Bool { rows.any(other => contradic
 
 // The companies that have something to drill, in the table's order.
 pub fn Audit.companies(self) -> List<Name> {
+  // Nobody is expected to learn a row that they can't get to, or offered a desk with nothing to do.
+  claim every company in @named_companies() {
+    result.has(company) == @agreed.any(row => row.is_for(company))
+  }
+
+  claim every company in result { @named_companies().has(company) }
+
   named = @agreed.filter_map(row => row.company) + @disputes.filter_map(it => it.row.company)
   without_repeats(named).filter(company => @agreed.any(row => row.is_for(company)))
 }

@@ -71,3 +71,25 @@ test "a company is offered only if it has a row to drill" {
   expect audited(lines).companies().map(name => name.text) == ["Ash"]
   expect audited(lines + ["Both,E,F"]).companies().map(name => name.text) == ["Ash", "Elm"]
 }
+
+table Line  | text: Str                      | company: Str | is_drilled: Bool {
+  shared    | "Both,Mail,Chat"               | ""           | true
+  whole     | "Ash,Fax,Scan"                 | "Ash"        | true
+  disputed  | "Elm,PC,Macs\nElm,PC,Desk"     | "Elm"        | false
+  undecided | "Oak,Fax,TBD"                  | "Oak"        | false
+  unstarted | "Fir,TBD,TBD"                  | "Fir"        | false
+  cut       | "Yew,PC,North,Leeds,York,Slow" | "Yew"        | false
+  nobodys   | "TBD,Post,Wiki"                | ""           | false
+  everyones | "Both,Tel,"                    | ""           | false
+  title     | "Network services,,"           | ""           | false
+}
+
+test "the companies that are offered are the table's own that have a row" (lines: List<Line>) {
+  found = audited(["Company,Old,New,When,Examples"] + lines.map(line => line.text))
+  named = lines.filter(line => line.company != "")
+  offered = named.filter(line => line.is_drilled or lines.has(:shared))
+  expect Set.of(found.companies().map(name => name.text))
+    == Set.of(offered.map(line => Text(line.company)))
+  expect Set.of(found.named_companies().map(name => name.text))
+    == Set.of(named.map(line => Text(line.company)))
+}
