@@ -297,7 +297,10 @@ progress yet.
 - Running out of time counts as an answer, for "Not started", "Stalled" and the last answer.
 - A rush is what's needed next when no ticket is waiting, and a settled name isn't clock-tested.
 - A company is in the table even if all of its lines are kept out. Its people can be listed, have their
-  files added, and show under *Team*. With no rows they're Not started, and have no forecast or desk.
+  files added, and show under *Team*. It's offered in the drill whenever it has a row, even one that's
+  for both. With no rows its people are Not started, and have no forecast or desk.
+- A line with only one cell filled in is taken for a title, and names no company. One with a cell too
+  many names the company that it would if its condition had been cut, or else its old name.
 - In a team list, empty lines and columns after the second are left out, and headings are reported
   like any other bad line. A quote that's never closed is reported, and then nobody is added.
 - The spreadsheet has the figures that are on the screen, which are worked out each second. Two people

@@ -108,7 +108,7 @@ spec fn has_case_beyond(phrase: Name, other: Name) -> Bool {
 
 spec fn is_disputed(row: Row, rows: [Row]) -> Bool { rows.any(other => contradicts(row, other)) }
 
-// The companies that have something to drill, in the table's order.
+// The companies that have something to drill.
 pub fn Audit.companies(self) -> List<Name> {
   // Nobody is expected to learn a row that they can't get to, or offered a desk with nothing to do.
   claim every company in @named_companies() {
@@ -117,15 +117,13 @@ pub fn Audit.companies(self) -> List<Name> {
 
   claim every company in result { @named_companies().has(company) }
 
-  named = @agreed.filter_map(row => row.company) + @disputes.filter_map(it => it.row.company)
-  without_repeats(named).filter(company => @agreed.any(row => row.is_for(company)))
+  @named_companies().filter(company => @agreed.any(row => row.is_for(company)))
 }
 
 // Every company that the table names, even if all of its lines are kept out.
 pub fn Audit.named_companies(self) -> List<Name> {
   rows = @agreed + @disputes.map(it => it.row)
-  scraps = @unread.flat_map(line => line.scraps)
-  without_repeats(rows.filter_map(row => row.company) + scraps.filter_map(scrap => scrap.company))
+  without_repeats(rows.filter_map(row => row.company) + @unread.filter_map(line => line.company))
 }
 
 pub fn Audit.lines_kept_out(self) -> Int { @disputes.size + @unread.size }

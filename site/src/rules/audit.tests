@@ -72,6 +72,16 @@ test "a company is offered only if it has a row to drill" {
   expect audited(lines + ["Both,E,F"]).companies().map(name => name.text) == ["Ash", "Elm"]
 }
 
+test "a line with a cell too many names its company, wherever that column is" {
+  for lines in [
+    ["When,Company,Old,New", "in Leeds, York,Ash,PC,North"],
+    ["Old,New,Company", "PC, Laptop,Desk,Ash"],
+    ["Company,Old,New", "Ash,PC,Desk,VIP"],
+  ] {
+    expect audited(lines).named_companies() == [Name("Ash")]
+  }
+}
+
 table Line  | text: Str                      | company: Str | is_drilled: Bool {
   shared    | "Both,Mail,Chat"               | ""           | true
   whole     | "Ash,Fax,Scan"                 | "Ash"        | true

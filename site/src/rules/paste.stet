@@ -5,7 +5,7 @@ import ./names { Condition, Name }
 import ./rows { Row, Scrap }
 
 // A line that couldn't be read as a row, and why not.
-pub data Unread { key line: Int, reason: Text, scraps: List<Scrap> = [] }
+pub data Unread { key line: Int, reason: Text, company: Name? = none, scraps: List<Scrap> = [] }
 
 // Something that may not have been read as it was meant. It may well be fine, so it keeps no row
 // out.
@@ -182,9 +182,9 @@ fn top_heading(lines: [Line]) -> Line? {
 }
 
 // A title may come before it.
-fn first_row(lines: [Line]) -> Line? {
-  lines.first_where(line => line.cells.count(cell => cell != "") > 1)
-}
+fn first_row(lines: [Line]) -> Line? { lines.first_where(line => not is_title(line)) }
+
+fn is_title(line: Line) -> Bool { line.cells.count(cell => cell != "") <= 1 }
 
 fn is_heading(line: Line) -> Bool { has_headings(line, [:company, :old_name, :new_name]) }
 
@@ -278,7 +278,15 @@ fn unreadable(line: Line, columns: [Column?], fault: Str, scraps: [Scrap]) -> Un
     if name.is_placeholder() { reason.add(" “{name.text}” is only a placeholder.") }
   }
 
-  Unread { line: line.number, reason, scraps }
+  company = if is_title(line) { none } else { likeliest(scraps, columns).company }
+  Unread { line: line.number, reason, company, scraps }
+}
+
+// A line with a cell too many has a scrap for each column, and a condition is the likeliest to have
+// been cut.
+fn likeliest(scraps: [Scrap], columns: [Column?]) -> Scrap {
+  if scraps.size == 1 { return scraps[0] }
+  scraps[columns.find(:condition) else columns.find(:old_name) else panic("headings have “Old”")]
 }
 
 // There's no telling which cell was cut, so each column in turn takes the extra ones.
