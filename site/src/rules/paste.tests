@@ -54,6 +54,13 @@ test "a second table is read under its own headings" {
     == ["2 Ash: Mail > Chat", "5 Elm: Post > Wiki"]
 }
 
+test "rows with no headings above them are in the usual order, whatever comes below" {
+  expect summary("Ash,Mail,Chat\nCompany,New,Old\nElm,Wiki,Post")
+    == ["1 Ash: Mail > Chat", "3 Elm: Post > Wiki"]
+  expect summary("|Ash|Mail|Chat|\nCompany|New|Old\nElm|Wiki|Post")
+    == ["1 Ash: Mail > Chat", "3 Elm: Post > Wiki"]
+}
+
 test "a row whose names sound like headings is still a row" {
   expect summary("Ash,Mail,Chat\nAsh,Legacy Queue,New Tickets")
     == ["1 Ash: Mail > Chat", "2 Ash: Legacy Queue > New Tickets"]

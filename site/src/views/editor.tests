@@ -124,6 +124,27 @@ test "the manager is told of a column that's left out, and of a line that may be
   expect text_of(tab, ".findings h2") == "3 rows to drill, for Ash"
 }
 
+test "a table with no headings keeps its order and its conditions above one that has them" {
+  set_time_limit(2m)
+  tab = open_tab("/")
+  paste_table(tab, [
+    "Ash,Mail,Chat",
+    "Ash,PC,Macs,a Mac",
+    "Ash,PC,Desk,otherwise",
+    "",
+    "Company,New,Old,Examples",
+    "Elm,Wiki,Post,It's down",
+  ])
+  expect text_of(tab, ".findings h2") == "4 rows to drill, for Ash and Elm"
+  expect tab.count(css(".findings li")) == 0
+  expect tab.texts(css("tbody td:not(:empty)")).filter(cell => cell != "") == [
+    "1", "Ash", "Mail", "Chat", "0",
+    "2", "Ash", "PC", "Macs", "if a Mac", "0",
+    "3", "Ash", "PC", "Desk", "otherwise", "0",
+    "6", "Elm", "Post", "Wiki", "1",
+  ]
+}
+
 test "a table with nothing to drill can't be used" {
   tab = open_tab("/")
   for text in ["", "hello", "Both,Mail,Chat", "Ash,A,B\nAsh,A,C", "Ash,\"A,B"] {
