@@ -299,6 +299,49 @@ test "a table with no headings reads back as it was meant" (
   expect_to_read(rows.map(row => format.line(row.cells())), rows)
 }
 
+// These are read in one way or another according to what's above them.
+table Odd  | cells: Str {
+  row      | "Ash#Mail#Chat"
+  branch   | "Ash#PC#Macs#a Mac#Slow"
+  wide     | "Ash#PC#North#Leeds#York#Slow"
+  no_edges | "#PC#Macs#a Mac#"
+  title    | "Merger plan"
+  heady    | "Ash#Legacy Queue#New Tickets"
+  headings | "Old#Company#New"
+}
+
+test "headings never change how a line above them is read" (
+  format: Format,
+  above: List<(Odd, Format)>,
+  headings: Headings,
+  order: Int,
+  headings_style: Format,
+) {
+  var titles = headings.words.split('#').list().map(word => Text(word)), rng = random.new(order)
+  rng.shuffle(edit titles)
+
+  // Tables that are pasted together have one separator, but each may lay its bars out its own way.
+  top = format.line(["Elm", "Post", "Wiki", "VIP", "Slow"])
+  lines = above.map(
+    ((odd, style)) => format.or_bars(style)
+      .line(odd.cells.split('#').list().map(cell => Text(cell)))
+  )
+  rest = List.filled(above.size + 1, top)
+  for first in [lines + rest, lines] {
+    text = first.join("\n")
+    whole = "{text}\n{format.or_bars(headings_style).heading(titles)}\n{rest.join("\n")}"
+    if separator_of(text) != separator_of(whole) { continue }
+    (alone, found) = (read(text), read(whole))
+    expect found.rows.filter(it => it.line <= first.size) == alone.rows
+    expect found.unread.filter(it => it.line <= first.size) == alone.unread
+    expect found.doubts.filter(it => it.line <= first.size) == alone.doubts
+  }
+}
+
+fn Format.or_bars(self, other: Format) -> Format {
+  if @between.has('|') and other.between.has('|') { other } else { self }
+}
+
 test "a cell too many is reported in every format" (format: Format, row: Meant) {
   headings = Headings.plain.words.split('#').list().map(word => Text(word))
   pasted = read("{format.heading(headings)}\n{format.line(row.cells() + [Text("York")])}")
