@@ -252,7 +252,7 @@ progress yet.
 ## Decisions where the brief is silent
 
 - Each row is read under the nearest headings above it, so several tables can be pasted together if
-  they have one separator. With no headings, the columns are in the order shown above.
+  they have one separator. A row with no headings above it is in the order shown above.
 - The manager is asked to check a column that's left out, a quote that runs over other rows, and a
   cell that looks cut in two, but those rows are still drilled. An unquoted comma is only noticed if
   it makes a cell too many, or is spaced unlike the line's other commas.

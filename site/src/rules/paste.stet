@@ -34,7 +34,7 @@ pub fn read(text: Str) -> Pasted {
   }
 
   top = top_heading(lines)
-  var heading = copy top, columns = top.map(columns_of) else Column.all.map(column => some(column))
+  var heading: Line? = none, columns = Column.all.map(column => some(column))
   var pasted = Pasted {}
   for line in lines {
     // Each company may have sent a table of its own, with its columns in another order.
@@ -131,11 +131,12 @@ fn undouble_bars(edit lines: List<Line>) {
 }
 
 // A wiki's table has a bar at each end of its lines. A row whose first and last cells are blank
-// looks the same, so the headings decide, or else the first row.
+// looks the same, so the headings above it decide, or else the first row.
 fn remove_outer_bars(edit lines: List<Line>) {
-  var is_wiki = (top_heading(lines) else first_row(lines)) is some(top) and has_outer_bars(top)
+  top = first_row(lines)?.number
+  var is_wiki = true  // A title has only its own bars to go by.
   for edit line in lines {
-    if is_heading(line) { is_wiki = has_outer_bars(line) }
+    if is_heading(line) or line.number == top { is_wiki = has_outer_bars(line) }
     if is_wiki and has_outer_bars(line) { line.cells = line.cells[1..line.cells.size - 1].list() }
   }
 }
@@ -176,7 +177,6 @@ fn without_quoted_cells(text: Str) -> Text {
 // A row's names may sound like headings, as "Legacy Queue" and "New Tickets" do. So headings that
 // lack the company's are only believed at the top.
 fn top_heading(lines: [Line]) -> Line? {
-  if lines.first_where(is_heading) is some(heading) { return heading }
   first = try first_row(lines)
   if has_headings(first, [:old_name, :new_name]) { first } else { none }
 }

@@ -330,7 +330,9 @@ test "headings never change how a line above them is read" (
   for first in [lines + rest, lines] {
     text = first.join("\n")
     whole = "{text}\n{format.or_bars(headings_style).heading(titles)}\n{rest.join("\n")}"
-    if separator_of(text) != separator_of(whole) { continue }
+
+    // The separator is guessed from the whole text, and a line or two may be too little to go by.
+    if first.size == lines.size and separator_of(text) != separator_of(whole) { continue }
     (alone, found) = (read(text), read(whole))
     expect found.rows.filter(it => it.line <= first.size) == alone.rows
     expect found.unread.filter(it => it.line <= first.size) == alone.unread
