@@ -1,9 +1,10 @@
 import json
-import test_tabs { BrowserTab, css, wait }
+import random
+import test_tabs { BrowserTab, css, open_tab, wait }
 import ../rules/helpers as rule_helpers { course_of, march }
 import ../rules/learner { Learner }
 import ../rules/names { Name }
-import ../views/helpers { add_progress, open_with, text_of }
+import ../views/helpers { add_progress, open_with, paste_list, people_column, text_of }
 
 with test_tabs
 
@@ -64,4 +65,55 @@ test "files are refused by name once the browser is full, and fit when people ar
   tab.reload()
   expect tab.texts(css(".people td b")) == added[5..] + refused
   expect text_of(tab, ".overview h2") == "{added.size - 2} of {added.size - 2} are ready"
+}
+
+const four_rows: List<Str> = ["Ash,A,B", "Ash,C,D", "Ash,E,F", "Ash,G,H"]
+
+// A file has a slip on one row. With no slip, the person is pasted as a team list.
+fn offer(tab: BrowserTab, name: Str, slip: Int?) -> Bool {
+  row = slip else {
+    paste_list(tab, "{name},Ash")
+    return tab.is_visible("1 person is added.")
+  }
+
+  var learner = Learner { name: Name(name), company: Name("Ash") }
+  learner.record(course_of("Ash", four_rows).routes[row], :habit, false, march(1, "08:00"))
+  add_file_of(tab, learner)
+}
+
+fn expect_team(tab: BrowserTab, habits: Map<Text, Set<Int>>) {
+  names = habits.keys().sorted()
+  shown = tab.texts(css(".people td b"))
+  expect shown.sorted() == names
+  if names.is_empty() { return }
+  expect people_column(tab, "Old habits") == shown.map(name => Text("{habits[name].size}"))
+}
+
+test "Team has just what was said to be added, as room comes and goes under two tabs" {
+  set_time_limit(2m)
+  var rng = random.new(each(0..4)), habits = Map<Text, Set<Int>>()
+  tabs = [open_with(four_rows), open_tab("/")]
+  for tab in tabs { tab.click("Team") }
+  for _ in 0..12 {
+    (tab, name) = (tabs[rng.below(2)], ["Al", "Bo", "Cy", "Di"][rng.below(4)])
+    slip = if habits.has(name) or rng.below(2) == 0 { some(rng.below(4)) } else { none }
+    if slip is some(row) and habits.get(name)?.has(row) == true { continue }
+
+    is_full = rng.below(2) == 0
+    tab.set_storage_full(is_full)
+    expect offer(tab, name, slip) == not is_full
+    tab.set_storage_full(false)
+    if not is_full {
+      edit rows = habits.get_or_insert(name, Set())
+      if slip is some(row) { rows.add(row) }
+    }
+
+    // The notice has to go before the next is looked for.
+    wait(6s)
+    if rng.below(4) == 0 { tab.reload() }
+    for either in tabs { expect_team(either, habits) }
+  }
+
+  tabs[0].reload()
+  expect_team(tabs[0], habits)
 }
