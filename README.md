@@ -98,6 +98,17 @@ These must always hold:
 - Someone who does just what the forecast assumes is Ready exactly when it said.
 - Setting a date or pasting a list changes nobody's progress.
 
+## When the browser is full
+
+A browser has room for about 5 MB, which is some 70 people with 500 names each, or 265 with 120. A
+progress file that there's no room to save is refused, and changes nothing. *Team* names each such file
+and says why, until that's dismissed or the page is reloaded, even if the file is added later. A team
+list that doesn't fit adds nobody, and a notice says so. Removing people makes room. This must always
+hold:
+
+- Anyone whose progress was said to be added is on *Team* with it after a reload, counted or listed as
+  not counted, until they're removed.
+
 ## Team as a spreadsheet
 
 "Download as a spreadsheet" saves a CSV file that's named for the local day, such as
@@ -143,6 +154,11 @@ On the screen, *Team* keeps each date on one line, and its time of day on one li
 - **The drill is practice, and not assessment.** A retest's gap only counts answers to that row, at
   that computer. The map can be read just before a retest, feedback shows a split's other branches,
   and hiding the page puts a timed ticket back.
+- **An answer that's given in a full browser isn't saved,** and nor is a new table. A notice says so,
+  and they're gone after a reload. If another tab then saves progress, this one saves no more of it,
+  and refuses files as if it had no room, until it's reloaded.
+- **A browser has no lock on its storage.** If two tabs save within milliseconds, one save may be lost,
+  and a browser that's killed can lose its last minute.
 - **Edits that aren't in use go when the tab is closed,** and a table that's replaced can be had back
   for ten seconds.
 
@@ -219,12 +235,13 @@ row that's misread is drilled as it was read, so check the rows that *Table* lis
   Making and saving the file never touches the browser's storage, where all progress is. That it's
   given the people whom *Team* shows, with its Guests still marked as such, is only tested. So are
   their order, the local times, the file's name, its byte order mark and its line endings.
+- **A file is only said to be added after a save that the browser accepted.** That this save has the
+  file's progress and reads back, and that a refused file changes nothing, are only tested.
 
 The proofs stop here:
 
-- They're about the progress that the open page holds, and not about saving it. A browser has room
-  for about 5 MB, which was 265 people with 120 names each. Past that, a notice says that changes
-  couldn't be saved, and they're gone after a reload.
+- Apart from that last rule, they're about the progress that the open page holds, and not about
+  saving it.
 - "Another person" means one with another name or company.
 - They take a learner's company as given. That the page offers the right companies, and passes on
   the one that was picked, is only tested.

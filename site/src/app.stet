@@ -38,6 +38,9 @@ claim never uses Files.download except [progress_files.download, team_file.save]
 claim before people.take_in(learner) { not learner.is_guest() }
 claim never uses Roster.take_in except [people.take_in, Roster.read]
 
+// Progress is only said to be added once the browser has saved it.
+claim before progress_files.say_added(learner) { people.take_in(learner) returned true }
+
 table Screen | label: Str     | icon: icons.Drawing {
   drill      | "Drill"        | icons.ticket
   map        | "What changed" | icons.split

@@ -4,7 +4,9 @@ import test_tabs { BrowserTab, css, open_tab, wait }
 import ../rules/helpers as rule_helpers { course_of, march }
 import ../rules/learner { Learner }
 import ../rules/names { Name }
-import ../views/helpers { add_progress, open_with, paste_list, people_column, text_of }
+import ../views/helpers {
+  add_progress, join, open_with, paste_list, people_column, text_of, work_one,
+}
 
 with test_tabs
 
@@ -67,7 +69,76 @@ test "files are refused by name once the browser is full, and fit when people ar
   expect text_of(tab, ".overview h2") == "{added.size - 2} of {added.size - 2} are ready"
 }
 
+const unsaved_notice = "Your changes couldn't be saved on this device."
 const four_rows: List<Str> = ["Ash,A,B", "Ash,C,D", "Ash,E,F", "Ash,G,H"]
+
+test "a refused file stays named until that's dismissed, even on a phone" {
+  tab = open_with(four_rows)
+  tab.resize(320, 640)
+  tab.click("Team")
+  tab.set_storage_full(true)
+  for name in ["Al", "Bo".repeat(20), "Al"] { expect not offer(tab, name, 0) }
+  expect not tab.is_visible(unsaved_notice)
+  tab.set_storage_full(false)
+  expect offer(tab, "Cy", 0)
+  for screen in ["Drill", "Team"] { tab.click(screen) }
+  wait(1m)
+  expect text_of(tab, ".no-room li")
+    == "Al.json (Al from Ash) / {"Bo".repeat(20)}.json ({"Bo".repeat(20)} from Ash)"
+  expect tab.has_text(css(".no-room"), "no room to save them")
+  expect not tab.overflows_horizontally(css("html"))
+  tab.click("Dismiss")
+  expect tab.count(css(".no-room")) == 0
+}
+
+test "a refused file leaves alone the answers that couldn't be saved, and the next one saves them" {
+  set_time_limit(2m)
+  tab = open_with(["Ash,A,B"])
+  join(tab, "Kim", "Ash")
+  tab.set_storage_full(true)
+  work_one(tab, "Start a shift", "A")
+  expect tab.is_visible(unsaved_notice)
+  tab.click("Team")
+  expect not offer(tab, "Al", 0) and people_column(tab, "Old habits") == ["1"]
+  tab.set_storage_full(false)
+  expect offer(tab, "Al", 0)
+  tab.reload()
+  expect people_column(tab, "Old habits") == ["1", "1"]
+}
+
+test "a tab whose answer couldn't be saved doesn't erase a file that another tab has added since" {
+  set_time_limit(2m)
+  (drill, team) = (open_with(["Ash,A,B"]), open_tab("/?show=team"))
+  join(drill, "Kim", "Ash")
+  drill.set_storage_full(true)
+  work_one(drill, "Start a shift", "A")
+  drill.set_storage_full(false)
+  expect offer(team, "Al", 0)
+  if each(false, true) {
+    drill.click("Team")
+    is_added = offer(drill, "Bo", 0)
+    team.reload()
+    expect team.texts(css(".people td b")).has("Bo") == is_added
+  } else {
+    wait(1m)
+    work_one(drill, "Start a shift", "B")
+  }
+
+  team.reload()
+  expect team.texts(css(".people td b")).has("Al")
+}
+
+test "adding a file erases neither a save that this tab missed, nor one that it can't read" {
+  set_time_limit(2m)
+  tab = open_with(four_rows)
+  tab.click("Team")
+  tab.store(:local, "roster", "damaged")
+  expect offer(tab, "Al", 0) and tab.stored(:local, "roster.unread") == "damaged"
+
+  saved = tab.stored(:local, "roster") else panic("Al was saved")
+  tab.store(:local, "roster", saved.replace(`"Al"`, `"Bo"`), is_heard: false)
+  expect offer(tab, "Cy", 0) and text_of(tab, ".people td b") == "Bo / Cy"
+}
 
 // A file has a slip on one row. With no slip, the person is pasted as a team list.
 fn offer(tab: BrowserTab, name: Str, slip: Int?) -> Bool {

@@ -1,4 +1,5 @@
 // The technicians, and which of them is at this tab.
+import json
 import storage
 import widgets/dialog
 import ../rules/learner { Learner }
@@ -8,7 +9,9 @@ import ../rules/shift { Outcome }
 import ../rules/team_list { Expected }
 import ./changeover
 
-live roster = storage.slot("roster", Roster {}, from_text: Roster.read)
+const roster_key = "roster"
+
+live roster = storage.slot(roster_key, Roster {}, from_text: Roster.read)
 
 // A help desk's computers are often shared, so each visit begins by asking who's there.
 live chosen_id = storage.slot("learner", "", area: :session)
@@ -49,10 +52,43 @@ pub fn set_extra_time(learner_id: Str, has_extra_time: Bool) {
   })
 }
 
-pub fn take_in(learner: Learner) { @roster.change(roster => roster.take_in(learner)) }
+// Returns false, and changes nothing, if there's no room to save it.
+pub fn take_in(learner: Learner) -> Bool {
+  claim if result { Storage.set(key: roster_key) returned true }
 
-pub fn add_expected(listed: [Expected]) -> Int {
-  @roster.change(roster => roster.add_expected(listed))
+  var next = as_saved() else return false
+  next.take_in(learner)
+  save_if_room(next)
+}
+
+// Returns how many weren't here yet, or none if there's no room to save them.
+pub fn add_expected(listed: [Expected]) -> Int? {
+  var next = try as_saved()
+  added = next.add_expected(listed)
+  if added == 0 or save_if_room(next) { added } else { none }
+}
+
+// A slot that holds changes which it couldn't save misses what other tabs save. So it has to try
+// those again first.
+fn as_saved() -> Roster? {
+  if @roster.has_failed {
+    @roster.change(_ => {})
+  }
+
+  @roster.read_again()
+  if @roster.has_failed { none } else { @roster.value }
+}
+
+// This goes round the slot, which would go on showing a roster that it had failed to save. Text
+// that can't be read is set aside, as the slot would do.
+fn save_if_room(next: Roster) -> Bool {
+  if @roster.is_unreadable {
+    _ = Storage.set(:local, "{roster_key}.unread", Storage.get(:local, roster_key))
+  }
+
+  is_saved = Storage.set(:local, roster_key, json.encode(next))
+  @roster.read_again()
+  is_saved
 }
 
 pub action ask_to_remove(learner_id: Text, name: Text) {

@@ -6,6 +6,14 @@ import ../rules/learner { Learner }
 import ./changeover
 import ./people
 
+pub data Refused { file: Text, person: Text }
+
+// The files that there was no room to save. Many may be added at once, so a notice that goes by
+// itself wouldn't do.
+pub var refused = List<Refused>()
+
+pub fn dismiss_refused() { @refused.clear() }
+
 pub fn download(learner: Learner) {
   Files.download(
     File([json.encode(learner)], "{learner.name.text} from {learner.company.text}.json")
@@ -32,6 +40,11 @@ pub action add(file: File) {
     return toasts.show("{name} is from {company}, which isn't in this table.", kind: :error)
   }
 
-  people.take_in(learner)
-  toasts.show("{name}'s progress is added.", kind: :success)
+  if people.take_in(learner) { return say_added(learner) }
+  refusal = Refused { file: Files.name(file), person: "{name} from {company}" }
+  if not @refused.has(refusal) { @refused.push(refusal) }
+}
+
+pub fn say_added(learner: Learner) {
+  toasts.show("{learner.name.text}'s progress is added.", kind: :success)
 }

@@ -10,7 +10,10 @@ pub view ExpectedPeople() {
   live list = team_list.read(@text, changeover.named_companies)
 
   fn add() {
-    added = people.add_expected(@list.people)
+    added = people.add_expected(@list.people) else return toasts.show(
+      "Nobody is added, as this browser has no room to save them.",
+      kind: :error,
+    )
     if added == 0 { return toasts.show("They're all here already.") }
     toasts.show("{added.with_noun("person is", "people are")} added.", kind: :success)
   }

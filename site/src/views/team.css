@@ -69,3 +69,20 @@ h2 {
   align-items: center;
   gap: 0.25rem;
 }
+
+.no-room {
+  display: grid;
+  justify-items: start;
+  gap: 0.5rem;
+  padding: 0.8rem 1rem;
+  border-radius: 8px;
+  background: var(--destructive-soft);
+  overflow-wrap: anywhere;
+}
+
+.no-room ul {
+  justify-self: stretch;
+  max-height: 12rem;
+  margin: 0;
+  overflow-y: auto;
+}

@@ -41,6 +41,7 @@ pub view Team() {
       </button>
     </div>
   </header>
+  if not progress_files.refused.is_empty() { <NoRoom/> }
   <Overview rows={@rows} now={@timer.now}/>
   if @members.is_empty() {
     <div class="empty">
@@ -56,6 +57,23 @@ pub view Team() {
     <Troubles rows={@troubles}/>
   }
   <ExpectedPeople/>
+}
+
+view NoRoom() {
+  count = progress_files.refused.size
+
+  <section class="no-room" role="alert">
+    <h2>"{count.with_noun("file was", "files were")} refused"</h2>
+    <p>
+      "This browser had no room to save {if count == 1 { "it" } else { "them" }}, so nothing changed. Removing people makes room."
+    </p>
+    <ul>
+      for i, refused in progress_files.refused key i {
+        <li><b>{refused.file}</b>" ({refused.person})"</li>
+      }
+    </ul>
+    <button on.click={progress_files.dismiss_refused()}>"Dismiss"</button>
+  </section>
 }
 
 view Overview(rows: List<Person>, now: Moment) {
