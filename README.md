@@ -15,19 +15,13 @@ no server. It opens with a made-up merger, so there's something to try at once.
 slow/plant_mistakes.py plants the mistakes that slow/mistakes.py lists, one at a time, and checks
 that a test or a claim catches each. It takes several minutes, so the gate doesn't run it.
 
-## An open question
-
-**Should Team's spreadsheet list Guests?** Its ticket asks for the people on *Team*, and a Guest can
-be one. But no file may carry a Guest's progress, and the ticket doesn't lift that rule. So Guests are
-left out, and *Team* says so.
-
 ## Using it
 
 **A manager** pastes the old-to-new table under *Table*, from a spreadsheet, a CSV file or a wiki
-such as Jira or Confluence, and sends the team a link that holds it. *Team* shows who will be ready,
-who has which kind of trouble, and with which names. People at other computers download their
-progress as a file, which is added there. A Guest's file from an earlier version is refused, and has
-to be downloaded again with a name.
+such as Jira or Confluence, checks the rows as they were read, and sends the team a link that holds
+it. *Team* shows who will be ready, who has which kind of trouble, and with which names. People at
+other computers download their progress as a file, which is added there. A Guest's file from an
+earlier version is refused, and has to be downloaded again with a name.
 
     Company   | Old name | New name      | When                | Examples
     Larkspur  | Hardware | Apple Bench   | the laptop is a Mac | My laptop won't charge
@@ -112,8 +106,9 @@ hold:
 ## Team as a spreadsheet
 
 "Download as a spreadsheet" saves a CSV file that's named for the local day, such as
-`Team 2027-03-01.csv`. It has a line for each person on *Team* who isn't a Guest, by status and then
-by name, however the screen is sorted or scrolled. With nobody to report, the button is disabled.
+`Team 2027-03-01.csv`. It has a line for each person whom *Team* counts, apart from Guests, by status
+and then by name, however the screen is sorted or scrolled. With nobody to report, the button is
+disabled.
 
     Technician,Formerly of,Status,Forecast,Last answer,Old habits,Not learned yet,Settled,Clock-tested,Names
     Sam Roy,Elm,Not started,2027-03-02 09:00,,0,0,0,0,1
@@ -136,6 +131,19 @@ On the screen, *Team* keeps each date on one line, and its time of day on one li
 
 - **Two people with one full name and company become one** when their files are added, and one's
   retests can clear the other's habit.
+- **Wording can't always tell headings from rows.** `Ash,Legacy Queue,New Tickets` passes for headings
+  at the top, and `Source org,Current queue,Target queue` for a row.
+- **One separator is guessed for the whole text,** from all of its lines, headings included. Lines with
+  another separator are unreadable, wherever they are. The guess can be wrong, with nothing reported:
+  - A CSV table is cut at its bars if most lines have a name like "IT | Network".
+  - A table of bars that's lined up with tabs keeps the bars in its cells. A blank condition is then
+    "|", so rows that contradict each other are drilled.
+- **A link in a Jira table, such as `[Fax|https://…]`, is cut at its bar,** and may be drilled that way
+  with no warning.
+- **A wiki line that lacks its last bar is misread.** It's reported as having too many cells, and its
+  split's other tickets don't rule it out, so one for "otherwise" may have no detail.
+- **Examples that differ only in punctuation count as different.** "It's down" and "It's down." under
+  two old names make tickets that look alike, and have different right answers.
 - **Conditions overlap only by the one rule below, and other overlaps go unnoticed.** They can spoil
   a ticket: one for "a MacBook" rules out "a Mac", and two conditions with the same words in another
   order don't rule each other out. Branches are ruled out one by one, even if together they leave a
@@ -159,8 +167,10 @@ On the screen, *Team* keeps each date on one line, and its time of day on one li
   and refuses files as if it had no room, until it's reloaded.
 - **A browser has no lock on its storage.** If two tabs save within milliseconds, one save may be lost,
   and a browser that's killed can lose its last minute.
-- **Edits that aren't in use go when the tab is closed,** and a table that's replaced can be had back
-  for ten seconds.
+- **A mistyped cutover date, such as 31 April, clears the one in use** when "Use this table" is pressed.
+- **Edits that aren't in use go when the tab is closed.** Putting a table to use can be undone for ten
+  seconds. But if anything has been edited since, even the date, Undo loses the table that it takes
+  out of use.
 
 ## The rules, and what's proved
 
@@ -192,16 +202,17 @@ row that's misread is drilled as it was read, so check the rows that *Table* lis
   uncontradicted rows and the shared ones, and never on the other company's. The list of names to
   pick from always has the right answer and the old one.
 - **A ticket settles its split.** It carries its row's condition, and rules out that of each of the
-  name's branches that leads elsewhere, even a contradictory or unreadable one. It leaves out only
-  a condition that its own implies, or is the opposite of. It never rules out its own condition, or
-  one that this implies. All of the company's drilled rows that match its subject and its detail, word
-  for word, lead to one place. Making out an unreadable line, and telling from the wording what's
-  implied or opposite, are only tested. Nothing checks that an example says what its ticket is about.
-- **Contradictory rows are kept out.** Every row that contradicts another, in the sense below, is
-  reported by its line, as is every unreadable one, and no other row is kept out. A disputed row is
-  never dealt. Branches that each have an alternative of their own, combined names and a name that
-  each company used its own way never count as contradictions. Parting a condition into its
-  alternatives is only tested.
+  name's branches that leads elsewhere, even a contradictory one, or an unreadable one as far as it
+  could be made out. It leaves out only a condition that its own implies, or is the opposite of. It
+  never rules out its own condition, or one that this implies. All of the company's drilled rows that
+  match its subject and its detail, down to their punctuation, lead to one place. Making out an
+  unreadable line, and telling from the wording what's implied or opposite, are only tested. Nothing
+  checks that an example says what its ticket is about.
+- **Contradictory rows are kept out.** Every row that contradicts another as they were read, in the
+  sense below, is reported by its line, as is every unreadable one, and no other row is kept out. A
+  disputed row is never dealt. Branches that each have an alternative of their own, combined names and
+  a name that each company used its own way never count as contradictions. Parting a condition into
+  its alternatives is only tested.
 - **Progress files keep to the same rules.** Every row in a file is taken in, and nobody else's
   progress changes. A mistake at either computer stands until retests that came after it are passed.
   An answer elsewhere moves a habit only if it was a slip or a passed retest there, and a missed
@@ -225,10 +236,15 @@ row that's misread is drilled as it was read, so check the rows that *Table* lis
   shifts and rushes then make them Ready at that very moment is only tested, on generated histories.
 - **A status is the first that fits,** by the table above. Nobody is Stalled unless they had something
   to do 72 hours ago. Finding the moment at which the cutover day begins is only tested.
-- **A team list changes nobody's progress.** Everyone who's read from it is then here, and whoever is
-  added was on it and has no progress. None has a name that's blank, too long or "Guest", or a company
-  that wasn't found in the table. That every good line is read, and every other reported, is only
-  tested, as is that setting a date changes no progress.
+- **Nobody with a name drops out unannounced.** Whatever the table, each is either counted or listed as
+  not counted, and never both. An edit that would drop their company has a warning for it. The number
+  in the warning, and that *Team* and *Table* show all this, are only tested.
+- **A company in the table is offered exactly if it has a row to drill.** Which company an unreadable
+  line names is only tested.
+- **A team list changes nobody's progress.** If there's room, everyone who's read from it is then here,
+  and whoever is added was on it and has no progress. None has a name that's blank, too long or
+  "Guest", or a company that wasn't found in the table. That every good line is read, and every other
+  reported, is only tested, as is that setting a date changes no progress.
 - **The spreadsheet reads back.** Whatever the names contain, it's the headings and then ten cells for
   each person it's given who isn't a Guest, with their name, company, status and five figures. No name
   or company begins as a formula does, and a time's cell is empty exactly when there's no such time.
@@ -243,36 +259,40 @@ The proofs stop here:
 - Apart from that last rule, they're about the progress that the open page holds, and not about
   saving it.
 - "Another person" means one with another name or company.
-- They take a learner's company as given. That the page offers the right companies, and passes on
-  the one that was picked, is only tested.
+- They take a learner's company as given. That the page shows the companies that are offered, and
+  passes on the one that was picked, is only tested.
 - Those about files are for progress that the page wrote, and not for a file that was edited by
   hand. Which computer's mistake came after the other's is only as right as their clocks, and the
   proof about an old file is for a clock that hasn't been put back.
 - Whatever the page records as an answer has the row, verdict and timing that a shift gave it. That
-  rests on Stet's experimental model of pages, as does keeping Guests out of files. That every answer
-  does get recorded, for the person at the desk and with the right time, is only tested.
+  rests on Stet's experimental model of pages, as do keeping Guests out of files and saying that one is
+  added. That every answer does get recorded, for the person at the desk and with the right time, is
+  only tested.
 - A claim says nothing of a call that panics, as an answer would if its tally had reached 2³² − 1.
   Only a file that was edited by hand can bring that about. Nor can a clock test be earned after a
   mistake that's dated at the very end of time, some 18,000 years from now.
 
 Everything else is only tested: reading the pasted text, deciding that two spellings are one name,
 refiling progress that an earlier version saved, the wording of tickets and reports, the running
-clock, searching the list of names, saving, links, the map, the totals, the days left, Team's order,
-passing each person's status and figures to *Team*, and all that's drawn.
+clock, the keys that come after it runs out, searching the list of names, saving, links, the map, the
+totals, the days left, Team's order, passing each person's status and figures to *Team*, and all
+that's drawn.
 Generated tables are read back in each format, and followed from their text to their reports and
 tickets, against a plain model. What a ticket rules out is checked against truth tables of its
 conditions. The spreadsheet is compared with the screen for generated teams, across a change of
 clocks. Page tests read the screens back, including with two tabs at once, with files between
-browsers, in another time zone, on a phone's screen, and with 1,000 rows and 300 people who have no
-progress yet.
+browsers, in another time zone, on a phone's screen, with 1,000 rows and 300 people who have no
+progress yet, and with files of 500 names until the browser is full.
 
 ## Decisions where the brief is silent
 
 - Each row is read under the nearest headings above it, so several tables can be pasted together if
-  they have one separator. A row with no headings above it is in the order shown above.
-- The manager is asked to check a column that's left out, a quote that runs over other rows, and a
-  cell that looks cut in two, but those rows are still drilled. An unquoted comma is only noticed if
-  it makes a cell too many, or is spaced unlike the line's other commas.
+  they have one separator. A row with no headings above it is in the order shown above. It must always
+  hold that headings never change how a line above them is read, once the separator has been guessed.
+- The manager is asked to check a column that's left out, a quote that runs over other rows, and some
+  cells that look cut in two, but those rows are still drilled. An unquoted comma is only noticed if
+  it makes a cell too many, or is spaced unlike the line's other commas. A bar is only noticed if it
+  makes a cell too many, or has a backslash before it.
 - Two rows contradict each other if they send one company's old name to different places, and their
   conditions are the same, overlap, or one is blank. A blank means "always", so the rest of a split
   has to say "otherwise", or "else", "all other cases", "any other case" or the like. Both rows are
@@ -307,6 +327,7 @@ progress yet.
   dates count as older than the rest, and among themselves the larger tally counts as the later.
 - A person is a name of up to 40 characters and a company, and a browser has one Guest for each
   company. A name of one word is accepted, and one that can't be seen counts as blank.
+- A link's table brings no warning of the companies that it drops, but *Team* lists their people.
 - A date is an edit like any other until "Use this table" is pressed. A link replaces the sample
   without asking only while the sample has no date. Accepting a link that has no date clears one.
 - A forecast is compared with cutover exactly, and shown without its seconds. So one of 00:00:30 on
@@ -333,6 +354,8 @@ The page uses Stet's look, icons, avatar, data_table, code_view, uploads, combob
 toasts. It leaves these:
 
 - data_table's grid, since a manager's table comes as text, and problems are reported by line.
+- data_table for those who aren't counted and for refused files, which are plain lists of names.
+- uploads' list, since a refused file isn't being sent, and has no progress to show.
 - csv's writer for people, which marks and quotes other cells than the spreadsheet's rules call for.
   Its plain writer does the quoting.
 - shortcuts, since the only keys are the name field's and Enter, and any letter may begin a name.
