@@ -92,8 +92,23 @@ MISTAKES = [
      "'+' | '-' |", "'+' |", "prove"),
     ("the spreadsheet swaps two figures", "rules/spreadsheet.stet",
      '"{person.habits}", "{person.unknowns}"', '"{person.unknowns}", "{person.habits}"', "prove"),
+    ("only Guests are listed as not counted", "rules/roster.stet",
+     "=> not learner.is_guest() and not", "=> learner.is_guest() and not", "prove"),
+    ("a company of one is dropped with no warning", "rules/team.stet",
+     "warning => warning.people > 0", "warning => warning.people > 1", "prove"),
+    ("a file with no room is said to be added", "state/progress_files.stet",
+     "if people.take_in(learner) {", "if people.take_in(learner) or @refused.is_empty() {", "prove"),
 
     # These are where the proofs stop.
+    ("typing after a timeout doesn't hold Enter back", "views/shift.stet",
+     "if is_character(key) {", "if is_character(key) and key.shift {", "views/shift_keys.tests"),
+    ("every feedback holds Space back", "views/shift.stet",
+     "if outcome.verdict != :too_slow {", "if outcome.verdict == :habit {", "views/shift_keys.tests"),
+    ("a title is offered as a company", "rules/paste.stet",
+     "company = if is_title(line) {", "company = if line.cells.size == 1 {", "rules/audit.tests"),
+    ("a tab with unsaved changes erases another tab's file", "state/people.stet",
+     "if @roster.has_failed { none }", "if @roster.is_unreadable and @roster.has_failed { none }",
+     "state/no_room.tests"),
     ("the spreadsheet's times all have today's offset", "state/team_file.stet",
      "utc_offset(moment)", "utc_offset(min(moment, Clock.now()))", "state/team_file.tests"),
     ("the spreadsheet is named for the day in UTC", "state/team_file.stet",
@@ -122,15 +137,15 @@ MISTAKES = [
     ("a curly apostrophe makes another name", "rules/names.stet",
      "'‘' | '’' |", "'‘' |", "rules/tickets.tests"),
     ("an unreadable line leaves no scrap", "rules/paste.stet",
-     "[read_scrap(line.cells, columns)]", "[read_scrap(line.cells, columns)][..0].list()", "rules/tickets.tests"),
+     "reason, company, scraps }", "reason, company, scraps: scraps[..0] }", "rules/tickets.tests"),
     ("a denial is never an opposite", "rules/phrases.stet",
      "first[0].denials() != second[0].denials()", "first[0].denials() > 9", "rules/splits.tests"),
     ("one alternative is enough to imply a condition", "rules/phrases.stet",
      "if mine.all(case => theirs", "if mine.any(case => theirs", "rules/splits.tests"),
     ("an alternative keeps its “it is”", "rules/phrases.stet",
      ', "it is "]', "]", "rules/splits.tests"),
-    ("a name that begins with a placeholder is one", "rules/paste.stet",
-     "placeholders.has(name.key)", "placeholders.any(it => name.key.starts_with(it))",
+    ("a name that begins with a placeholder is one", "rules/names.stet",
+     "placeholders.has(@key)", "placeholders.any(it => @key.starts_with(it))",
      "rules/paste.tests"),
     ("a Jira row's blank cells are taken for double bars", "rules/paste.stet",
      "(is_headings or is_too_wide)", "(is_headings or is_too_wide or true)", "rules/paste.tests"),
