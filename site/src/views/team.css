@@ -58,9 +58,10 @@ h2 {
   overflow-wrap: anywhere;
 }
 
+/* Half a row shows, so that a long list can be seen to scroll. */
 .not-counted ul {
   gap: 0 1.5rem;
-  max-height: 12rem;
+  max-height: 13rem;
   overflow-y: auto;
 }
 
