@@ -1,9 +1,14 @@
 import random
+import ./report { Report }
 
 fn summary(text: Str) -> List<Text> {
   read(text).rows.map(row => {
     "{row.line} {row.company_text()}: {row.old_name.text} > {row.new_name.text} {row.condition.text()}".trim()
   })
+}
+
+fn problems(text: Str) -> List<Text> {
+  Report(text).problems.map(problem => "{problem.line} {problem.message}")
 }
 
 test "tabs, commas, semicolons and bars all separate cells" {
@@ -85,6 +90,29 @@ test "a Jira or Confluence table is read as any wiki's is" {
 
 test "a row may have two bars between its cells, as its headings do" {
   expect summary("||Company||Old||New||When||\n||Ash||Mail||Chat||") == ["2 Ash: Mail > Chat"]
+}
+
+test "a title and three tables, each with its own kind of bars, are read together" {
+  text = [
+    "| Merger plan |",
+    "| Company | Old | New |",
+    "|---|---|---|",
+    "| Ash | Mail | Chat |",
+    "||Company||New||Old||",
+    "|Elm|Wiki|Post|",
+    "When | Company | Old | New | Examples",
+    " | Elm | Fax | Scan |",
+  ].join("\n")
+  expect summary(text) == ["4 Ash: Mail > Chat", "6 Elm: Post > Wiki", "8 Elm: Fax > Scan"]
+  expect problems(text) == ["1 It has no old name."] and Report(text).doubts.is_empty()
+}
+
+test "headings under a title may lack the company, and a column of placeholders isn't queried" {
+  text = "Merger plan\nOld,New,Owner\nMail,Chat,Kim\nCompany,Old,New,Notes\nAsh,Fax,Scan,TBD"
+  expect summary(text) == ["5 Ash: Fax > Scan"]
+  expect problems(text) == ["1 It has no old name.", "3 It has no company."]
+  expect Report(text).doubts.map(doubt => Text("{doubt.line} {doubt.message}"))
+    == ["2 The column “Owner” is left out. If it's needed, give it one of the usual headings."]
 }
 
 test "a blank first cell isn't taken for a wiki's outer bar" {
