@@ -160,7 +160,8 @@ MISTAKES = [
     ("a late answer isn't timed from the deal", "state/drill.stet",
      "    @dealt_at = Clock.monotonic()\n", "", "views/shift.tests"),
     ("a second table keeps the first one's columns", "rules/paste.stet",
-     "      columns = columns_of(line)\n      continue", "      continue", "rules/paste.tests"),
+     "      headings = Headings(line.number, line.cells)\n",
+     "      if headings.line is none { headings = Headings(line.number, line.cells) }\n", "rules/paste.tests"),
     ("any line may have outer bars", "rules/paste.stet",
      "if is_wiki and has_outer", "if (is_wiki or true) and has_outer", "rules/paste.tests"),
     ("a doubt isn't shown", "rules/report.stet",

@@ -1,6 +1,6 @@
 // Reads a table as a manager would paste it: from a spreadsheet, a CSV file or a wiki page.
 import csv
-import unicode
+import ./headings { Column, Headings, has_headings }
 import ./names { Condition, Name }
 import ./rows { Row, Scrap }
 
@@ -13,17 +13,10 @@ pub data Doubt { line: Int, message: Text }
 
 pub data Pasted { rows: List<Row> = [], unread: List<Unread> = [], doubts: List<Doubt> = [] }
 
-// A table with no headings has its columns in this order.
-type Column = company | old_name | new_name | condition | examples
-
 // The cells of one line, which may run on over several if a quoted cell has line breaks.
 pub data Line { number: Int, cells: List<Text>, has_double_bars: Bool, doubt: Text? }
 
 const both_words: List<Text> = ["both", "all", "everyone", "*"]
-
-const filler_words: List<Text> = [
-  "name", "names", "system", "queue", "or", "only", "split", "ticket", "tickets",
-]
 
 pub fn read(text: Str) -> Pasted {
   // After a broken quote there's no telling where rows end. Half a table could hide a
@@ -34,21 +27,19 @@ pub fn read(text: Str) -> Pasted {
   }
 
   top = top_heading(lines)
-  var heading: Line? = none, columns = Column.all.map(column => some(column))
-  var pasted = Pasted {}
+  var headings = Headings.usual(), pasted = Pasted {}
   for line in lines {
     // Each company may have sent a table of its own, with its columns in another order.
     if is_heading(line) or line.number == top?.number {
-      heading = copy line
-      columns = columns_of(line)
+      headings = Headings(line.number, line.cells)
       continue
     }
 
-    for doubt in doubts_about(line, heading, columns) {
+    for doubt in doubts_about(line, headings) {
       if not pasted.doubts.has(doubt) { pasted.doubts.push(doubt) }
     }
 
-    row = read_row(line, columns) catch unread {
+    row = read_row(line, headings) catch unread {
       pasted.unread.push(unread)
       continue
     }
@@ -178,7 +169,7 @@ fn without_quoted_cells(text: Str) -> Text {
 // lack the company's are only believed at the top.
 fn top_heading(lines: [Line]) -> Line? {
   first = try first_row(lines)
-  if has_headings(first, [:old_name, :new_name]) { first } else { none }
+  if has_headings(first.cells, [:old_name, :new_name]) { first } else { none }
 }
 
 // A title may come before it.
@@ -186,44 +177,21 @@ fn first_row(lines: [Line]) -> Line? { lines.first_where(line => not is_title(li
 
 fn is_title(line: Line) -> Bool { line.cells.count(cell => cell != "") <= 1 }
 
-fn is_heading(line: Line) -> Bool { has_headings(line, [:company, :old_name, :new_name]) }
+fn is_heading(line: Line) -> Bool { has_headings(line.cells, [:company, :old_name, :new_name]) }
 
-fn has_headings(line: Line, wanted: [Column]) -> Bool {
-  columns = columns_of(line)
-  wanted.all(column => columns.has(column))
-}
-
-fn columns_of(heading: Line) -> List<Column?> { heading.cells.map(cell => column_for(cell)) }
-
-// Only a heading's telling word counts, so "Old system or queue name (if any)" is "old".
-fn column_for(heading: Str) -> Column? {
-  var plain = ""
-  for char in Name(heading.cut('(').0).key.chars {
-    plain.push_char(if unicode.is_word_char(char) { char } else { ' ' })
-  }
-
-  match plain.words().list().filter(word => not filler_words.has(word)).join(" ") {
-    "company" | "former company" | "old company" | "team" | "org" | "background" => :company
-    "old" | "former" | "legacy" | "previous" | "from" | "was" => :old_name
-    "new" | "merged" | "to" | "now" => :new_name
-    "when" | "if" | "applies when" | "applies if" | "condition" | "conditions" | "rule" =>
-      :condition
-    "example" | "examples" | "sample" | "samples" => :examples
-    else => none
-  }
-}
-
-fn doubts_about(line: Line, heading: Line?, columns: [Column?]) -> List<Doubt> {
+fn doubts_about(line: Line, headings: Headings) -> List<Doubt> {
   var doubts = List<Doubt>()
-  if heading is some(above) {
-    for position, cell in without_placeholders(line.cells[..min(line.cells.size, columns.size)]) {
-      if cell != "" and why_left_out(position, above, columns) is some(message) {
-        doubts.push(Doubt { line: above.number, message })
+  if headings.line is some(above) {
+    for position, cell in without_placeholders(
+      line.cells[..min(line.cells.size, headings.width())]
+    ) {
+      if cell != "" and headings.why_left_out(position) is some(message) {
+        doubts.push(Doubt { line: above, message })
       }
     }
   }
 
-  if has_headings(line, [:company]) {
+  if has_headings(line.cells, [:company]) {
     message = "It's read as a row. If it's headings, they need to include “Old” and “New”."
     doubts.push(Doubt { line: line.number, message })
   }
@@ -232,61 +200,50 @@ fn doubts_about(line: Line, heading: Line?, columns: [Column?]) -> List<Doubt> {
   doubts
 }
 
-fn why_left_out(position: Int, heading: Line, columns: [Column?]) -> Text? {
-  title = heading.cells[position]
-  if title == "" {
-    return "Column {position + 1} has no heading, so it's left out."
-  }
-
-  if columns[position] is none {
-    return "The column “{title}” is left out. If it's needed, give it one of the usual headings."
-  }
-
-  first = columns.find(columns[position]) else panic("it's one of them")
-  if first == position { return none }
-  "The column “{title}” is left out, since “{heading.cells[first]}” is read in its place."
-}
-
-fn read_row(line: Line, columns: [Column?]) -> Row {
+fn read_row(line: Line, headings: Headings) -> Row {
   cells = without_placeholders(line.cells)
-  if cells.find_last_where(cell => cell != "") is some(last) and last >= columns.size {
+  if cells.find_last_where(cell => cell != "") is some(last) and last >= headings.width() {
     reason =
       "It has more cells than there are columns. Put quotes round a cell that was cut in two."
-    scraps = ways_to_rejoin(cells[..last + 1], columns.size).map(it => read_scrap(it, columns))
-    fail unreadable(line, columns, reason, scraps)
+    scraps = ways_to_rejoin(cells[..last + 1], headings.width()).map(it => read_scrap(it, headings))
+    fail unreadable(line, headings, reason, scraps)
   }
 
-  scrap = read_scrap(cells, columns)
-  if name_in(cells, columns, :company) is none {
-    fail unreadable(line, columns, "It has no company.", [scrap])
+  scrap = read_scrap(cells, headings)
+  if name_in(cells, headings, :company) is none {
+    fail unreadable(line, headings, "It has no company.", [scrap])
   }
 
   Row {
     line: line.number,
     company: scrap.company,
-    old_name: scrap.old_name else fail unreadable(line, columns, "It has no old name.", [scrap]),
-    new_name: scrap.new_name else fail unreadable(line, columns, "It has no new name.", [scrap]),
+    old_name: scrap.old_name else fail unreadable(line, headings, "It has no old name.", [scrap]),
+    new_name: scrap.new_name else fail unreadable(line, headings, "It has no new name.", [scrap]),
     condition: scrap.condition,
     examples: scrap.examples,
   }
 }
 
-fn unreadable(line: Line, columns: [Column?], fault: Str, scraps: [Scrap]) -> Unread {
+fn unreadable(line: Line, headings: Headings, fault: Str, scraps: [Scrap]) -> Unread {
   var reason = Text(fault)
   for column in [Column.company, Column.old_name, Column.new_name] {
-    name = Name(cell_in(line.cells, columns, column))
+    name = Name(headings.cell_in(line.cells, column))
     if name.is_placeholder() { reason.add(" “{name.text}” is only a placeholder.") }
   }
 
-  company = if is_title(line) { none } else { likeliest(scraps, columns).company }
+  company = if is_title(line) { none } else { likeliest(scraps, headings).company }
   Unread { line: line.number, reason, company, scraps }
 }
 
 // A line with a cell too many has a scrap for each column, and a condition is the likeliest to have
 // been cut.
-fn likeliest(scraps: [Scrap], columns: [Column?]) -> Scrap {
+fn likeliest(scraps: [Scrap], headings: Headings) -> Scrap {
   if scraps.size == 1 { return scraps[0] }
-  scraps[columns.find(:condition) else columns.find(:old_name) else panic("headings have “Old”")]
+  scraps[
+    headings.position_of(:condition)
+      else headings.position_of(:old_name)
+      else panic("headings have “Old”")
+  ]
 }
 
 // There's no telling which cell was cut, so each column in turn takes the extra ones.
@@ -297,25 +254,19 @@ fn ways_to_rejoin(cells: [Text], width: Int) -> List<List<Text>> {
   })
 }
 
-fn read_scrap(cells: [Text], columns: [Column?]) -> Scrap {
-  company = name_in(cells, columns, :company)
+fn read_scrap(cells: [Text], headings: Headings) -> Scrap {
+  company = name_in(cells, headings, :company)
   Scrap {
     company: if company is some(name) and both_words.has(name.key) { none } else { company },
-    old_name: name_in(cells, columns, :old_name),
-    new_name: name_in(cells, columns, :new_name),
-    condition: Condition.read(cell_in(cells, columns, :condition)),
-    examples: read_examples(cell_in(cells, columns, :examples)),
+    old_name: name_in(cells, headings, :old_name),
+    new_name: name_in(cells, headings, :new_name),
+    condition: Condition.read(headings.cell_in(cells, :condition)),
+    examples: read_examples(headings.cell_in(cells, :examples)),
   }
 }
 
-// A row may leave off its last cells, and a table may leave out a column.
-fn cell_in(cells: [Text], columns: [Column?], column: Column) -> Text {
-  position = columns.find(column) else return ""
-  cells.get(position) else ""
-}
-
-fn name_in(cells: [Text], columns: [Column?], column: Column) -> Name? {
-  name = Name(cell_in(cells, columns, column))
+fn name_in(cells: [Text], headings: Headings, column: Column) -> Name? {
+  name = Name(headings.cell_in(cells, column))
   if name.key == "" { none } else { name }
 }
 

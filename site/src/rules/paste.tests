@@ -234,10 +234,10 @@ table Format | between: Str | edge: Str {
   jira       | "|"          | "|"
 }
 
-table Headings | words: Str {
-  plain        | "Company#Old#New#When#Examples"
-  wordy        | "Former company#Legacy system/queue#New queue name#Applies if#Sample tickets"
-  marked       | "**Company**#**Old name**#**New name**#When?#Examples:"
+table Wording | words: Str {
+  plain       | "Company#Old#New#When#Examples"
+  wordy       | "Former company#Legacy system/queue#New queue name#Applies if#Sample tickets"
+  marked      | "**Company**#**Old name**#**New name**#When?#Examples:"
 }
 
 table Owner | cell: Str {
@@ -263,7 +263,7 @@ data Meant {
   is_wrapped: Bool,  // Each example has a comma, and a line of its own.
 }
 
-data Block { headings: Headings, order: Int, rows: List<Meant> }
+data Block { headings: Wording, order: Int, rows: List<Meant> }
 
 fn Meant.cells(self) -> List<Text> {
   (ending, between) = if @is_wrapped { (", again", ";\n") } else { ("", "; ") }
@@ -341,7 +341,7 @@ table Odd  | cells: Str {
 test "headings never change how a line above them is read" (
   format: Format,
   above: List<(Odd, Format)>,
-  headings: Headings,
+  headings: Wording,
   order: Int,
   headings_style: Format,
 ) {
@@ -373,7 +373,7 @@ fn Format.or_bars(self, other: Format) -> Format {
 }
 
 test "a cell too many is reported in every format" (format: Format, row: Meant) {
-  headings = Headings.plain.words.split('#').list().map(word => Text(word))
+  headings = Wording.plain.words.split('#').list().map(word => Text(word))
   pasted = read("{format.heading(headings)}\n{format.line(row.cells() + [Text("York")])}")
   expect pasted.rows.is_empty()
   expect pasted.unread.map(unread => unread.reason.starts_with("It has more cells")) == [true]
