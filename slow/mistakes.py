@@ -105,7 +105,7 @@ MISTAKES = [
     ("every feedback holds Space back", "views/shift.stet",
      "if outcome.verdict != :too_slow {", "if outcome.verdict == :habit {", "views/shift_keys.tests"),
     ("a title is offered as a company", "rules/paste.stet",
-     "company = if is_title(line) {", "company = if line.cells.size == 1 {", "rules/audit.tests"),
+     "company = if line.is_title() {", "company = if line.cells.size == 1 {", "rules/audit.tests"),
     ("a tab with unsaved changes erases another tab's file", "state/people.stet",
      "if @roster.has_failed { none }", "if @roster.is_unreadable and @roster.has_failed { none }",
      "state/no_room.tests"),
@@ -147,8 +147,10 @@ MISTAKES = [
     ("a name that begins with a placeholder is one", "rules/names.stet",
      "placeholders.has(@key)", "placeholders.any(it => @key.starts_with(it))",
      "rules/paste.tests"),
-    ("a Jira row's blank cells are taken for double bars", "rules/paste.stet",
-     "(is_headings or is_too_wide)", "(is_headings or is_too_wide or true)", "rules/paste.tests"),
+    ("a Jira row's blank cells are taken for double bars", "rules/wiki_bars.stet",
+     "for edit line in table.lines {\n    if line.has_double_bars and line.cells.size > width {",
+     "for edit line in table.lines[1..] {\n    if line.has_double_bars and width > 0 {",
+     "rules/paste.tests"),
     ("a named Guest loses their desk", "state/people.stet",
      "  choose(named)\n", "", "views/download.tests"),
     ("saved progress isn't refiled", "state/people.stet",
@@ -160,10 +162,10 @@ MISTAKES = [
     ("a late answer isn't timed from the deal", "state/drill.stet",
      "    @dealt_at = Clock.monotonic()\n", "", "views/shift.tests"),
     ("a second table keeps the first one's columns", "rules/paste.stet",
-     "      headings = Headings(line.number, line.cells)\n",
-     "      if headings.line is none { headings = Headings(line.number, line.cells) }\n", "rules/paste.tests"),
-    ("any line may have outer bars", "rules/paste.stet",
-     "if is_wiki and has_outer", "if (is_wiki or true) and has_outer", "rules/paste.tests"),
+     "headings = table.headings()", "headings = into_tables(lines)[0].headings()",
+     "rules/paste.tests"),
+    ("any line may have outer bars", "rules/wiki_bars.stet",
+     "  if not has_outer_bars(table.lines[0]) { return }\n", "", "rules/paste.tests"),
     ("a doubt isn't shown", "rules/report.stet",
      "pasted.doubts.sorted_by", "pasted.doubts[..0].sorted_by", "views/editor.tests"),
     ("a habit's retest is promised before an earlier review", "rules/outlook.stet",

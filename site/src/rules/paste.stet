@@ -1,8 +1,10 @@
 // Reads a table as a manager would paste it: from a spreadsheet, a CSV file or a wiki page.
-import csv
+import ./cutting { cut_lines }
 import ./headings { Column, Headings, has_headings }
+import ./lines { Line, into_tables }
 import ./names { Condition, Name }
 import ./rows { Row, Scrap }
+import ./separator { separator_of }
 
 // A line that couldn't be read as a row, and why not.
 pub data Unread { key line: Int, reason: Text, company: Name? = none, scraps: List<Scrap> = [] }
@@ -13,171 +15,33 @@ pub data Doubt { line: Int, message: Text }
 
 pub data Pasted { rows: List<Row> = [], unread: List<Unread> = [], doubts: List<Doubt> = [] }
 
-// The cells of one line, which may run on over several if a quoted cell has line breaks.
-pub data Line { number: Int, cells: List<Text>, has_double_bars: Bool, doubt: Text? }
-
 const both_words: List<Text> = ["both", "all", "everyone", "*"]
 
 pub fn read(text: Str) -> Pasted {
   // After a broken quote there's no telling where rows end. Half a table could hide a
   // contradiction, so none of it is used.
-  lines = split_lines(text, separator_of(text)) catch e {
+  lines = cut_lines(text, separator_of(text)) catch e {
     reason = "The table can't be read past here, because {e.kind.message()}."
     return Pasted { unread: [Unread { line: e.line, reason }] }
   }
 
-  top = top_heading(lines)
-  var headings = Headings.usual(), pasted = Pasted {}
-  for line in lines {
-    // Each company may have sent a table of its own, with its columns in another order.
-    if is_heading(line) or line.number == top?.number {
-      headings = Headings(line.number, line.cells)
-      continue
-    }
-
-    for doubt in doubts_about(line, headings) {
-      if not pasted.doubts.has(doubt) { pasted.doubts.push(doubt) }
-    }
-
-    row = read_row(line, headings) catch unread {
-      pasted.unread.push(unread)
-      continue
-    }
-
-    pasted.rows.push(row)
+  var pasted = Pasted {}
+  for table in into_tables(lines) {
+    headings = table.headings()
+    for line in table.body() { pasted.add(line, headings) }
   }
 
   pasted
 }
 
-pub fn split_lines(text: Str, separator: csv.Separator) -> List<Line> {
-  leniency = csv.Leniency { quotes: :allow_stray, trim_around_quotes: true }
-  repaired = csv.repair(text, separator, leniency)
-  var reader = csv.reader(repaired, separator), lines = List<Line>()
-  while reader.next() {
-    cells = reader.row.map(cell => Name(cell).text)
-
-    // A wiki's table has a rule under its headings.
-    if cells.all(cell => cell.bytes.all(byte => byte is '-' | ':')) { continue }
-    lines.push(Line {
-      number: reader.line,
-      cells,
-      has_double_bars: cells[0] == ""
-        and reader.row.chunks(2).all(pair => (pair.get(1) else "") == ""),
-      doubt: doubt_about_cuts(reader.row, separator),
-    })
+fn Pasted.add(edit self, line: Line, headings: Headings) {
+  for doubt in doubts_about(line, headings) {
+    if not @doubts.has(doubt) { @doubts.push(doubt) }
   }
 
-  if separator == '|' {
-    undouble_bars(edit lines)
-    remove_outer_bars(edit lines)
-  }
-
-  lines
+  row = read_row(line, headings) catch unread { return @unread.push(unread) }
+  @rows.push(row)
 }
-
-// It takes the cells as they were written, since their spaces and line breaks are the only clues.
-fn doubt_about_cuts(cells: [Text], separator: csv.Separator) -> Text? {
-  holds_rows = cells.any(cell => {
-    cell.has('\n') and cell.lines().any(line => line.bytes.count(byte => byte == separator) >= 2)
-  })
-
-  if holds_rows {
-    return "A quote runs on into the lines below, so they aren't read as rows of their own."
-  }
-
-  // In "Ash,PC,North,in Leeds, York", only the comma that belongs to a cell has a space after it.
-  // A cell that had to be quoted has lost any space.
-  bare = cells[1..].filter(
-    cell => not cell.is_blank() and not cell.has(separator) and not cell.has('\n')
-  )
-  is_cut = match separator {
-    ',' | ';' => 0 < bare.count(cell => cell.starts_with(" ")) < bare.size
-    else => cells.any(cell => cell.ends_with("\\"))
-  }
-
-  if is_cut {
-    "A cell may have been cut in two. If so, put quotes round it."
-  } else {
-    none
-  }
-}
-
-// Jira and Confluence put two bars between headings, which looks like a blank cell. In a row it is
-// one, unless the row would then be wider than its headings.
-fn undouble_bars(edit lines: List<Line>) {
-  top = top_heading(lines)?.number
-  var width: Int? = none  // This is none unless the headings above had two bars.
-  for edit line in lines {
-    is_headings = is_heading(line) or line.number == top
-    is_too_wide = width is some(most) and line.cells.size > most
-    if line.has_double_bars and (is_headings or is_too_wide) {
-      line.cells = line.cells.chunks(2).list().map(pair => pair[0])
-    }
-
-    if is_headings {
-      width = if line.has_double_bars { line.cells.size } else { none }
-    }
-  }
-}
-
-// A wiki's table has a bar at each end of its lines. A row whose first and last cells are blank
-// looks the same, so the headings above it decide, or else the first row.
-fn remove_outer_bars(edit lines: List<Line>) {
-  top = first_row(lines)?.number
-  var is_wiki = true  // A title has only its own bars to go by.
-  for edit line in lines {
-    if is_heading(line) or line.number == top { is_wiki = has_outer_bars(line) }
-    if is_wiki and has_outer_bars(line) { line.cells = line.cells[1..line.cells.size - 1].list() }
-  }
-}
-
-fn has_outer_bars(line: Line) -> Bool {
-  line.cells.size > 2 and line.cells[0] == "" and line.cells.last() == ""
-}
-
-// Commas and semicolons turn up inside cells, so tabs and bars come first.
-pub fn separator_of(text: Str) -> csv.Separator {
-  outline = without_quoted_cells(text)
-  lines = outline.lines().filter(line => not line.is_blank())
-  if lines.count(line => line.trim().has('\t')) * 2 > lines.size { return '\t' }
-  if lines.count(line => line.has('|')) * 2 > lines.size { return '|' }
-
-  // With no headings to go by, the guess may be the semicolons between a fifth cell's examples.
-  guess = csv.guess_separator(outline)
-  lead = lines.first_where(line => line.has(';'))?.cut(';').0 else ""
-  if guess == ';' and lead.bytes.count(byte => byte == ',') >= 4 { ',' } else { guess }
-}
-
-// Leaves a placeholder for each. A quote only opens a cell at its start, so the one in 27" doesn't.
-fn without_quoted_cells(text: Str) -> Text {
-  var outline = "", is_quoted = false, is_cell_start = true
-  for char in text.chars {
-    if char == '"' and (is_quoted or is_cell_start) {
-      is_quoted = not is_quoted
-      if is_quoted { outline.add("_") }
-    } else if not is_quoted {
-      outline.push_char(char)
-      if char != ' ' { is_cell_start = char is '\n' | '\t' | '|' | ',' | ';' }
-    }
-  }
-
-  outline
-}
-
-// A row's names may sound like headings, as "Legacy Queue" and "New Tickets" do. So headings that
-// lack the company's are only believed at the top.
-fn top_heading(lines: [Line]) -> Line? {
-  first = try first_row(lines)
-  if has_headings(first.cells, [:old_name, :new_name]) { first } else { none }
-}
-
-// A title may come before it.
-fn first_row(lines: [Line]) -> Line? { lines.first_where(line => not is_title(line)) }
-
-fn is_title(line: Line) -> Bool { line.cells.count(cell => cell != "") <= 1 }
-
-fn is_heading(line: Line) -> Bool { has_headings(line.cells, [:company, :old_name, :new_name]) }
 
 fn doubts_about(line: Line, headings: Headings) -> List<Doubt> {
   var doubts = List<Doubt>()
@@ -231,7 +95,7 @@ fn unreadable(line: Line, headings: Headings, fault: Str, scraps: [Scrap]) -> Un
     if name.is_placeholder() { reason.add(" “{name.text}” is only a placeholder.") }
   }
 
-  company = if is_title(line) { none } else { likeliest(scraps, headings).company }
+  company = if line.is_title() { none } else { likeliest(scraps, headings).company }
   Unread { line: line.number, reason, company, scraps }
 }
 

@@ -1,8 +1,10 @@
 // Reads a manager's list of who's expected, which has a name and a company on each line.
 import csv
+import ./cutting { cut_lines }
 import ./learner { Learner, longest_name }
+import ./lines { Line }
 import ./names { Name }
-import ./paste { Line, separator_of, split_lines }
+import ./separator { separator_of }
 
 const separators: List<csv.Separator> = ['\t', ',', ';']
 
@@ -31,7 +33,7 @@ pub fn read(text: Str, companies: [Name]) -> TeamList {
 }
 
 fn read_with(separator: csv.Separator, text: Str, companies: [Name]) -> TeamList {
-  lines = split_lines(text, separator) catch e {
+  lines = cut_lines(text, separator) catch e {
     reason = "The list can't be read, because {e.kind.message()}."
     return TeamList { skipped: [Skipped { line: e.line, reason }] }
   }
