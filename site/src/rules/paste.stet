@@ -1,4 +1,6 @@
 // Reads a table as a manager would paste it: from a spreadsheet, a CSV file or a wiki page.
+// The text is cut into lines, those are grouped into tables, and here each line becomes a row or
+// is reported.
 import ./cutting { cut_lines }
 import ./headings { Column, Headings, has_headings }
 import ./lines { Line, into_tables }
@@ -35,20 +37,26 @@ pub fn read(text: Str) -> Pasted {
 }
 
 fn Pasted.add(edit self, line: Line, headings: Headings) {
-  for doubt in doubts_about(line, headings) {
+  // The line keeps its cells as they were typed, so that a report can quote a placeholder.
+  cells = line.cells.map(cell => as_meant(cell).text)
+  for doubt in doubts_about(line, cells, headings) {
     if not @doubts.has(doubt) { @doubts.push(doubt) }
   }
 
-  row = read_row(line, headings) catch unread { return @unread.push(unread) }
+  row = read_row(line, cells, headings) catch unread { return @unread.push(unread) }
   @rows.push(row)
 }
 
-fn doubts_about(line: Line, headings: Headings) -> List<Doubt> {
+// A placeholder counts as blank, as a whole cell or as one example among several.
+fn as_meant(typed: Str) -> Name {
+  name = Name(typed)
+  if name.is_placeholder() { Name("") } else { name }
+}
+
+fn doubts_about(line: Line, cells: [Text], headings: Headings) -> List<Doubt> {
   var doubts = List<Doubt>()
   if headings.line is some(above) {
-    for position, cell in without_placeholders(
-      line.cells[..min(line.cells.size, headings.width())]
-    ) {
+    for position, cell in cells[..min(cells.size, headings.width())] {
       if cell != "" and headings.why_left_out(position) is some(message) {
         doubts.push(Doubt { line: above, message })
       }
@@ -64,58 +72,54 @@ fn doubts_about(line: Line, headings: Headings) -> List<Doubt> {
   doubts
 }
 
-fn read_row(line: Line, headings: Headings) -> Row {
-  cells = without_placeholders(line.cells)
+fn read_row(line: Line, cells: [Text], headings: Headings) -> Row {
   if cells.find_last_where(cell => cell != "") is some(last) and last >= headings.width() {
-    reason =
-      "It has more cells than there are columns. Put quotes round a cell that was cut in two."
-    scraps = ways_to_rejoin(cells[..last + 1], headings.width()).map(it => read_scrap(it, headings))
-    fail unreadable(line, headings, reason, scraps)
+    fail too_wide(line, cells[..last + 1], headings)
   }
 
   scrap = read_scrap(cells, headings)
-  if name_in(cells, headings, :company) is none {
-    fail unreadable(line, headings, "It has no company.", [scrap])
-  }
-
+  if name_in(cells, headings, :company) is none { fail lacking("company", line, scrap, headings) }
   Row {
     line: line.number,
     company: scrap.company,
-    old_name: scrap.old_name else fail unreadable(line, headings, "It has no old name.", [scrap]),
-    new_name: scrap.new_name else fail unreadable(line, headings, "It has no new name.", [scrap]),
+    old_name: scrap.old_name else fail lacking("old name", line, scrap, headings),
+    new_name: scrap.new_name else fail lacking("new name", line, scrap, headings),
     condition: scrap.condition,
     examples: scrap.examples,
   }
 }
 
-fn unreadable(line: Line, headings: Headings, fault: Str, scraps: [Scrap]) -> Unread {
+fn lacking(what: Str, line: Line, scrap: Scrap, headings: Headings) -> Unread {
+  unreadable(line, headings, "It has no {what}.", scrap.company, [scrap])
+}
+
+// There's no telling which cell was cut, so there's a scrap for each. The line can name only one
+// company, and for that a condition is the likeliest to have been cut.
+fn too_wide(line: Line, cells: [Text], headings: Headings) -> Unread {
+  scraps = List.filled_by(headings.width(), cut => read_rejoined(cells, cut, headings))
+  likeliest_cut = headings.position_of(:condition)
+    else headings.position_of(:old_name)
+    else panic("headings have “Old”")
+  company = read_rejoined(cells, likeliest_cut, headings).company
+  fault = "It has more cells than there are columns. Put quotes round a cell that was cut in two."
+  unreadable(line, headings, fault, company, scraps)
+}
+
+// The column at `cut` takes the extra cells.
+fn read_rejoined(cells: [Text], cut: Int, headings: Headings) -> Scrap {
+  end = cut + cells.size - headings.width() + 1
+  read_scrap(cells[..cut].list() + [cells[cut..end].join(", ")] + cells[end..].list(), headings)
+}
+
+fn unreadable(line: Line, headings: Headings, fault: Str, named: Name?, scraps: [Scrap]) -> Unread {
   var reason = Text(fault)
   for column in [Column.company, Column.old_name, Column.new_name] {
     name = Name(headings.cell_in(line.cells, column))
     if name.is_placeholder() { reason.add(" “{name.text}” is only a placeholder.") }
   }
 
-  company = if line.is_title() { none } else { likeliest(scraps, headings).company }
+  company = if line.is_title() { none } else { named }
   Unread { line: line.number, reason, company, scraps }
-}
-
-// A line with a cell too many has a scrap for each column, and a condition is the likeliest to have
-// been cut.
-fn likeliest(scraps: [Scrap], headings: Headings) -> Scrap {
-  if scraps.size == 1 { return scraps[0] }
-  scraps[
-    headings.position_of(:condition)
-      else headings.position_of(:old_name)
-      else panic("headings have “Old”")
-  ]
-}
-
-// There's no telling which cell was cut, so each column in turn takes the extra ones.
-fn ways_to_rejoin(cells: [Text], width: Int) -> List<List<Text>> {
-  List.filled_by(width, cut => {
-    end = cut + cells.size - width + 1
-    cells[..cut].list() + [cells[cut..end].join(", ")] + cells[end..].list()
-  })
 }
 
 fn read_scrap(cells: [Text], headings: Headings) -> Scrap {
@@ -134,11 +138,6 @@ fn name_in(cells: [Text], headings: Headings, column: Column) -> Name? {
   if name.key == "" { none } else { name }
 }
 
-fn without_placeholders(cells: [Text]) -> List<Text> {
-  cells.map(cell => if Name(cell).is_placeholder() { Text("") } else { cell })
-}
-
 fn read_examples(cell: Str) -> List<Name> {
-  examples = cell.split(';').list().map(part => Name(part))
-  examples.filter(example => example.key != "" and not example.is_placeholder())
+  cell.split(';').list().map(part => as_meant(part)).filter(example => example.key != "")
 }
