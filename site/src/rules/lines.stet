@@ -13,11 +13,13 @@ pub fn Table.headings(self) -> Headings {
   if @is_headed { Headings(@lines[0].number, @lines[0].cells) } else { Headings.usual() }
 }
 
-pub fn Table.body(self) -> [Line] { @lines[(if @is_headed { 1 } else { 0 })..] }
+pub fn Table.body(self) -> [Line] {
+  @lines[(if @is_headed { 1 } else { 0 })..]
+}
 
 // Each company may have sent a table of its own, with its columns in another order. The first table
-// begins at the first line that isn't a title, whether or not that's headings, and each later one at
-// its headings. A title above the first says nothing of the lines below it, so it stands alone.
+// begins at the first line that isn't a title, whether or not that's headings, and each later one
+// at its headings. A title above the first says nothing of the lines below it, so it stands alone.
 //
 // Blank cells make no difference here, so the tables are the same with a wiki's bars as without.
 pub fn into_tables(take lines: List<Line>) -> List<Table> {

@@ -1,7 +1,8 @@
 // A wiki's table has more bars than it needs to part its cells, and each leaves a blank cell.
 import ./lines { Line, Table, into_tables }
 
-// Takes out those cells. Tables that are pasted together may each lay their bars out in their own way.
+// Takes out those cells. Tables that are pasted together may each lay their bars out in their own
+// way.
 pub fn strip(take lines: List<Line>) -> List<Line> {
   var stripped = List<Line>(), tables = into_tables(lines)
   for edit table in tables {
@@ -24,7 +25,9 @@ fn undouble_bars(edit table: Table) {
   }
 }
 
-fn undouble(edit line: Line) { line.cells = line.cells.chunks(2).list().map(pair => pair[0]) }
+fn undouble(edit line: Line) {
+  line.cells = line.cells.chunks(2).list().map(pair => pair[0])
+}
 
 // A wiki's table has a bar at each end of its lines. A row whose first and last cells are blank
 // looks the same, so the table's first line decides. Unlike double bars, these need no headings.
