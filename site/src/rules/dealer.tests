@@ -1,10 +1,7 @@
-import ./helpers { course_of }
+import ./helpers { course_of, someone, start }
 import ./memory { HabitStep }
-import ./names { Name }
 import ./progress { Progress }
 import ./verdict { Verdict }
-
-const start = Moment.from_seconds(1_800_000_000)
 
 fn course() -> Course {
   course_of("Ash", ["Ash,A,W", "Ash,B,X", "Ash,C,Y", "Ash,D,Z"])
@@ -12,7 +9,7 @@ fn course() -> Course {
 
 // Kim has a habit on line 1, missed line 2, got line 3 right, and hasn't met line 4.
 fn kim() -> Learner {
-  var learner = Learner { name: Name("Kim"), company: Name("Ash") }
+  var learner = someone("Kim")
   routes = course().routes
   learner.record(routes[0], :habit, false, start)
   learner.record(routes[1], :unknown, false, start)

@@ -1,8 +1,17 @@
 import time
 import ./audit { audit }
 import ./course { Course }
+import ./learner { Learner }
 import ./names { Name }
 import ./paste
+
+// For a test that cares only about the gaps between its times.
+pub const start = Moment.from_seconds(1_800_000_000)
+
+// They have no progress yet.
+pub fn someone(name: Str, company: Str = "Ash") -> Learner {
+  Learner { name: Name(name), company: Name(company) }
+}
 
 pub fn course_of(company: Str, lines: [Str]) -> Course {
   Course(audit(paste.read(lines.join("\n"))), Name(company))

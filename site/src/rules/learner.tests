@@ -1,6 +1,4 @@
-import ./helpers { course_of }
-
-const start = Moment.from_seconds(1_800_000_000)
+import ./helpers { course_of, someone, start }
 
 test "refiling leaves today's progress where it is" (old_name: Text, when: Text, new_name: Text) {
   route = Row {
@@ -18,7 +16,7 @@ test "refiling leaves today's progress where it is" (old_name: Text, when: Text,
 }
 
 test "two spellings of a row that were filed apart keep both of their mistakes" {
-  var learner = Learner { name: Name("Kim"), company: Name("Ash") }
+  var learner = someone("Kim")
   learner.memories["wi-fi\t\tnet"] = Memory {}.after(:habit, false, start)
   learner.memories["wi–fi\t\tnet"] = Memory {}.after(:unknown, false, start + 1h)
   memory = learner.refiled().memory_of(course_of("Ash", ["Ash,Wi–Fi,Net"]).routes[0])
@@ -28,7 +26,7 @@ test "two spellings of a row that were filed apart keep both of their mistakes" 
 test "a habit that was saved when a placeholder was a condition stays with its row" {
   when = each("TBD", "TBC", "?", "--", "if N/A", "TBD.", "TBA", "TBD Team")
   key = Name(when.replace("if ", "").replace(".", "")).key
-  var learner = Learner { name: Name("Kim"), company: Name("Ash") }
+  var learner = someone("Kim")
   learner.memories["if tbd\tif {key}\tchat"] = Memory {}.after(:habit, false, start)
   route = course_of("Ash", ["Ash,If TBD,Chat,{when}"]).routes[0]
   expect learner.refiled().memory_of(route).habit is not none

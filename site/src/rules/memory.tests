@@ -1,4 +1,4 @@
-const start = Moment.from_seconds(1_800_000_000)
+import ./helpers { start }
 
 fn slipped() -> Memory { Memory {}.after(:habit, false, start) }
 

@@ -1,7 +1,6 @@
 import json
+import ./helpers { start }
 import ./memory { Lesson }
-
-const start = Moment.from_seconds(1_800_000_000)
 
 fn slipped(at: Moment) -> Memory { Memory {}.after(:habit, false, at) }
 

@@ -1,7 +1,5 @@
 import ./dealer
-import ./helpers { course_of }
-import ./learner { Learner }
-import ./names { Name }
+import ./helpers { course_of, someone }
 import ./verdict { Verdict }
 import ./waits
 
@@ -19,7 +17,7 @@ test "the wait and the clock that are promised are those of the next ticket" (
   answers: List<(Verdict, Bool, Pause)>,
 ) {
   course = course_of("Ash", ["Ash,Mail,Chat"])
-  var learner = Learner { name: Name("Kim"), company: Name("Ash") }
+  var learner = someone("Kim")
   var now = Moment.from_seconds(1_800_000_000)
   for (verdict, was_timed, pause) in answers {
     now = now + pause.length

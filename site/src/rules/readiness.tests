@@ -1,18 +1,15 @@
 import ./course { Course }
 import ./dealer { Pace }
-import ./helpers { course_of, march }
+import ./helpers { course_of, march, someone }
 import ./learner { Learner }
 import ./memory { HabitStep }
-import ./names { Name }
 import ./shift { Shift }
 import ./verdict { Verdict }
 
 fn one_name() -> Course { course_of("Ash", ["Ash,Mail,Chat"]) }
 
-fn new_kim() -> Learner { Learner { name: Name("Kim Lee"), company: Name("Ash") } }
-
 fn kim_after(verdict: Verdict) -> Learner {
-  var kim = new_kim()
+  var kim = someone("Kim Lee")
   kim.record(one_name().routes[0], verdict, false, march(1, "09:00"))
   kim
 }
@@ -101,7 +98,7 @@ fn numbered(size: Int) -> Course {
 }
 
 test "three rushes test 25 names, and a new row is then a day's work" {
-  var kim = new_kim()
+  var kim = someone("Kim Lee")
   (course, now) = (numbered(25), march(2, "09:00"))
   for day in [1, 1, 1, 2, 2, 2] { work(edit kim, course, :steady, march(day, "09:00")) }
   expect Progress(course, kim).count(:settled) == 25
@@ -125,7 +122,7 @@ test "someone who does what the forecast assumes is Ready exactly when it said" 
   rushes_often: Bool,
 ) {
   course = numbered(3)
-  var kim = new_kim(), now = march(1, "09:00")
+  var kim = someone("Kim Lee"), now = march(1, "09:00")
   for (line, verdict, was_timed, wait) in history {
     kim.record(course.routes[line], verdict, was_timed, now)
     now = match wait {

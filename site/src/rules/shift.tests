@@ -1,11 +1,9 @@
-import ./helpers { course_of }
+import ./helpers { course_of, someone, start }
 import ./names { Name }
-
-const start = Moment.from_seconds(1_800_000_000)
 
 test "a shift ends after ten tickets, and a second answer to one is ignored" {
   course = course_of("Ash", ["Ash,A,B"])
-  learner = Learner { name: Name("Kim"), company: Name("Ash") }
+  learner = someone("Kim")
   var shift = Shift(:steady)
   for seed in 0..12 {
     shift.go_on(course, learner, start, seed)
@@ -18,7 +16,7 @@ test "a shift ends after ten tickets, and a second answer to one is ignored" {
 
 test "a right answer that comes after the limit is too slow" {
   course = course_of("Ash", ["Ash,A,B"])
-  var learner = Learner { name: Name("Kim"), company: Name("Ash") }
+  var learner = someone("Kim")
   learner.record(course.routes[0], :right, false, start)
   for (elapsed, verdict) in [(8s, Verdict.right), (8001ms, Verdict.too_slow)] {
     var shift = Shift(:rush)
