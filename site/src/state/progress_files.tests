@@ -2,10 +2,13 @@ import json
 import test_tabs { BrowserTab, css, open_tab, wait }
 import ../rules/names { Name }
 import ../views/helpers {
-  add_progress, ask_as_guest, give_name, join, open_with, route_to, start_shift, text_of,
+  World, add_progress, ask_as_guest, give_name, join, open_with, route_to, start_shift, store_table,
+  text_of,
 }
 
 with test_tabs
+
+const mail = World { table: ["Ash,Mail,Chat"] }
 
 fn download_progress(tab: BrowserTab) -> List<u8> {
   tab.click("End shift")
@@ -26,7 +29,7 @@ test "a file brings progress to a manager, and an older one doesn't undo it" {
   manager = open_tab("/?show=team", browser: "manager")
   add_progress(manager, "early.json", earlier)
   expect manager.is_visible("Kim is from Ash, which isn't in this table.")
-  manager.store(:local, "table", `"Ash,Mail,Chat"`)
+  store_table(manager, "Ash,Mail,Chat")
   for (name, bytes, habits) in [
     ("a.json", earlier, "0"),
     ("b.json", later, "1"),
@@ -37,19 +40,13 @@ test "a file brings progress to a manager, and an older one doesn't undo it" {
   }
 }
 
-fn open_elsewhere(browser: Str) -> BrowserTab {
-  tab = open_tab("/", browser: browser)
-  tab.store(:local, "table", `"Ash,Mail,Chat"`)
-  tab
-}
-
 test "a calm answer at another computer doesn't clear a habit, whichever file is added first" {
   set_time_limit(2m)
   first = start_shift(["Ash,Mail,Chat"])
   route_to(first, "Mail")
   slip = download_progress(first)
   wait(4s)
-  second = open_elsewhere("second")
+  second = mail.open(browser: "second")
   join(second, "Kim", "Ash")
   second.click("Start a shift")
   route_to(second, "Chat")
@@ -59,8 +56,7 @@ test "a calm answer at another computer doesn't clear a habit, whichever file is
     ("ann", [slip, calm], ["1", "1"]),
     ("bo", [calm, slip], ["0", "1"]),
   ] {
-    manager = open_elsewhere(browser)
-    manager.click("Team")
+    manager = mail.open_team(browser: browser)
     for i, bytes in files {
       add_progress(manager, "{i}.json", bytes)
       expect text_of(manager, ".people td:nth-child(6)") == counts[i]
@@ -74,8 +70,7 @@ test "a habit carries on at another computer, and its passed retest can be broug
   route_to(first, "Mail")
   slip = download_progress(first)
   wait(1m)
-  second = open_elsewhere("second")
-  second.click("Team")
+  second = mail.open_team(browser: "second")
   add_progress(second, "slip.json", slip)
   second.click("Drill")
   second.click("Carry on as Kim from Ash")
@@ -94,10 +89,9 @@ test "a habit carries on at another computer, and its passed retest can be broug
 
 test "two Guests from one company reach their manager as two people" {
   set_time_limit(2m)
-  manager = open_elsewhere("manager")
-  manager.click("Team")
+  manager = mail.open_team(browser: "manager")
   for (name, answer) in [("Kim Lee", "Mail"), ("Bo Ray", "Chat")] {
-    tab = open_elsewhere(name)
+    tab = mail.open(browser: name)
     ask_as_guest(tab, answer)
     expect tab.downloads().is_empty()
     give_name(tab, name)

@@ -1,32 +1,23 @@
 import clock { FakeClock }
-import json
 import random
-import test_tabs { BrowserTab, css, open_blank_tab, open_tab, wait }
-import ../rules/helpers as rule_helpers { course_of, march }
+import test_tabs { BrowserTab, css, open_tab, wait }
+import ../rules/helpers as rule_helpers { course_of, march, someone }
 import ../rules/learner { Learner }
-import ../rules/names { Name }
-import ../rules/roster { Roster }
 import ../rules/verdict { Verdict }
 import ../views/helpers {
-  give_name, join, local, open_in_new_york, open_with, paste_list, people_column, skip_to, text_of,
-  work_one,
+  World, give_name, local, new_york, open_with, paste_list, people_column, skip_to, store_people,
+  text_of, work_one,
 }
 
 with test_tabs
 with Clock = FakeClock()
 
 const button = "Download as a spreadsheet"
-const two_rows = "Ash,Mail,Chat\nElm,Post,Chat"
 
-fn set_up(tab: BrowserTab, table: Str) {
-  tab.store(:local, "table", json.encode(table))
-  tab.store(:local, "cutover", `"2027-03-11"`)
-}
-
-fn open_team(table: Str = two_rows) -> BrowserTab {
-  tab = open_in_new_york("/?show=team")
-  set_up(tab, table)
-  tab
+const two_rows = World {
+  table: ["Ash,Mail,Chat", "Elm,Post,Chat"],
+  cutover: "2027-03-11",
+  zone: new_york,
 }
 
 // Downloads the file, and returns its lines after the headings.
@@ -53,16 +44,9 @@ fn answer_at_nine(tab: BrowserTab, day: Int, start: Str, answer: Str) {
   tab.click("Team")
 }
 
-fn open_with_kim() -> BrowserTab {
-  tab = open_team()
-  tab.click("Drill")
-  join(tab, "Kim Lee", "Ash")
-  tab
-}
-
 test "the file keeps up with the time, in Team's starting order however the screen is sorted" {
   set_time_limit(2m)
-  tab = open_with_kim()
+  tab = two_rows.open_desk()
   paste_list(tab, "Sam Roy,Elm")
   answer_at_nine(tab, 1, "Start a shift", "Mail")
   expect download_lines(tab) == [
@@ -93,13 +77,13 @@ test "the file keeps up with the time, in Team's starting order however the scre
 
 test "the file counts the table that's in use, and not one that's being typed" {
   set_time_limit(2m)
-  tab = open_with_kim()
+  tab = two_rows.open_desk()
   answer_at_nine(tab, 1, "Start a shift", "Chat")
   answer_at_nine(tab, 2, "Start a rush", "Chat")
   expect download_lines(tab) == ["Kim Lee,Ash,Ready,,2027-03-02 09:00,0,0,1,1,1"]
 
   tab.click("Table")
-  tab.type(css("textarea"), "{two_rows}\nAsh,Fax,Scan")
+  tab.type(css("textarea"), (two_rows.table + ["Ash,Fax,Scan"]).join("\n"))
   tab.click("Team")
   expect download_lines(tab) == ["Kim Lee,Ash,Ready,,2027-03-02 09:00,0,0,1,1,1"]
 
@@ -112,11 +96,7 @@ test "the file counts the table that's in use, and not one that's being typed" {
 test "in Tokyo, the file's name and times are Tokyo's, with the seconds dropped"
     with Clock = FakeClock { ms: (march(1, "08:00:44") - 9h).ms() } {
   set_time_limit(2m)
-  tab = open_blank_tab()
-  tab.set_time_zone("Asia/Tokyo")
-  tab.visit("/")
-  set_up(tab, two_rows)
-  join(tab, "Kim Lee", "Ash")
+  tab = World { ..two_rows, zone: "Asia/Tokyo" }.open_desk()
   tab.click("Start a shift")
   wait(1s)
   for step in ["I don't know", "End shift", "Team"] { tab.click(step) }
@@ -127,7 +107,7 @@ test "in Tokyo, the file's name and times are Tokyo's, with the seconds dropped"
 
 test "odd names are made safe in the file, and stay as they are on the screen" {
   set_time_limit(2m)
-  tab = open_team()
+  tab = two_rows.open_team()
   paste_list(tab, "Roy, Sam\tAsh\nJo \"JP\" Park\tAsh\n=SUM(1,2)\tAsh\nTomás Reyes\tAsh")
   expect download_lines(tab)
     == [`"'=SUM(1,2)"`, `"Jo ""JP"" Park"`, `"Roy, Sam"`, "Tomás Reyes"].map(
@@ -138,7 +118,7 @@ test "odd names are made safe in the file, and stay as they are on the screen" {
 
 test "someone with nothing to drill has no times, and no names" {
   set_time_limit(2m)
-  tab = open_team(table: "{two_rows}\nElm,Post,Wiki")
+  tab = World { ..two_rows, table: two_rows.table + ["Elm,Post,Wiki"] }.open_team()
   paste_list(tab, "Sam Roy,Elm")
   expect download_lines(tab) == ["Sam Roy,Elm,Not started,,,0,0,0,0,0"]
 }
@@ -181,17 +161,17 @@ const awkward_names: List<Text> = [
   "Zoe", "desk 10", "Émile", "al", "Desk 9", "Emile", "Ødegaard", "Bo",
 ]
 
-const eight_rows: List<Str> = [
+const eight_rows: List<Text> = [
   "Both,A,B", "Both,C,D", "Both,E,F", "Ash,G,H", "Ash,I,J", "Ash,K,L", "Ash,M,N", "Elm,O,P",
 ]
 
 // Each name is at both companies, and everyone drills daily for a while.
-fn drilled_roster(seed: Int) -> Roster {
-  var rng = random.new(seed), roster = Roster {}
+fn drilled_people(seed: Int) -> List<Learner> {
+  var rng = random.new(seed), people = List<Learner>()
   for company in ["Elm", "Ash"] {
     routes = course_of(company, eight_rows).routes
     for name in awkward_names {
-      var learner = Learner { name: Name(name), company: Name(company) }
+      var learner = someone(name, company: company)
       for day in 1..=max(0, rng.below(18) - 5) {
         for route in routes {
           verdict: Verdict = if rng.below(8) > 0 { :right } else { Verdict.all[rng.below(4)] }
@@ -199,11 +179,11 @@ fn drilled_roster(seed: Int) -> Roster {
         }
       }
 
-      roster.take_in(learner)
+      people.push(learner)
     }
   }
 
-  roster
+  people
 }
 
 // Turns "Mar 6, 2027, 1:05 PM" into "2027-03-06 13:05", and words such as "None yet" into nothing.
@@ -216,12 +196,16 @@ fn as_in_file(shown: Str) -> Text {
 
 test "each line is what Team shows for that person, on both sides of a change of clocks" {
   set_time_limit(2m)
-  tab = open_team(table: eight_rows.join("\n"))
+  tab = World {
+    table: eight_rows,
+    cutover: "2027-03-22",
+    zone: new_york,
+    now: local(13, "12:00"),
+  }.open_team()
+
   tab.resize(1280, 2400)
-  tab.store(:local, "cutover", `"2027-03-22"`)
-  skip_to(tab, local(13, "12:00"))
   for seed in 0..4 {
-    tab.store(:local, "roster", json.encode(drilled_roster(seed)))
+    store_people(tab, drilled_people(seed))
     names = tab.texts(css(".people td b"))
     expect names.size == 16
     shown = List.filled_by(names.size, row => {

@@ -1,8 +1,8 @@
 import clock { FakeClock }
 import test_tabs { BrowserTab, css, wait }
 import ./helpers {
-  copy_link, join, local, open_desk, open_in_new_york, open_with, set_cutover, skip_to, text_of,
-  work_one,
+  World, copy_link, join, local, new_york, one_name, open_with, set_cutover, skip_to, store_cutover,
+  store_table, text_of, work_one,
 }
 
 with test_tabs
@@ -14,7 +14,7 @@ fn readiness_in(tab: BrowserTab) -> Text { text_of(tab, ".readiness dd") }
 
 test "a name that's settled calmly needs a rush, and only a mistake undoes that" {
   set_time_limit(2m)
-  tab = open_desk("2027-03-11")
+  tab = World { ..one_name, cutover: "2027-03-11" }.open_desk()
   skip_to(tab, local(1, "08:59:59"))
   expect readiness_in(tab) == "Not started / 0 of 1 / Mar 2, 2027, 8:59 AM"
   work_one(tab, "Start a shift", "Chat")
@@ -44,11 +44,11 @@ test "a name that's settled calmly needs a rush, and only a mistake undoes that"
 
 test "a rush isn't next while a ticket is waiting, but is during another name's gap" {
   set_time_limit(2m)
-  tab = open_desk(none)
+  tab = one_name.open_desk()
   work_one(tab, "Start a shift", "Chat")
   skip_to(tab, local(2, "09:00"))
   work_one(tab, "Start a shift", "Chat")
-  tab.store(:local, "table", `"Ash,Mail,Chat\nAsh,PC,Desk"`)
+  store_table(tab, "Ash,Mail,Chat\nAsh,PC,Desk")
   expect tab.count(css(".rush-next")) == 0 and tab.count(css(".rush .primary")) == 0
   work_one(tab, "Start a shift", "PC")
   expect tab.count(css(".rush-next")) == 1 and tab.count(css(".rush .primary")) == 1
@@ -56,7 +56,7 @@ test "a rush isn't next while a ticket is waiting, but is during another name's 
 
 test "someone who stays away falls Behind as local midnight passes their forecast" {
   set_time_limit(2m)
-  tab = open_desk("2027-03-11")
+  tab = World { ..one_name, cutover: "2027-03-11" }.open_desk()
   skip_to(tab, local(1, "08:59:59"))
   work_one(tab, "Start a shift", "Mail")
   expect readiness_in(tab) == "On course / 0 of 1 / Mar 10, 2027, 10:01 AM"
@@ -68,7 +68,7 @@ test "someone who stays away falls Behind as local midnight passes their forecas
 
 test "a desk counts calendar days to cutover, in local time, and then those gone by" {
   set_time_limit(2m)
-  tab = open_desk("2027-03-03")
+  tab = World { ..one_name, cutover: "2027-03-03" }.open_desk()
   skip_to(tab, local(1, "23:59:59"))
   expect text_of(tab, ".cutover") == "Cutover: March 3, 2027 · 2 days left"
   wait(1s)
@@ -78,13 +78,16 @@ test "a desk counts calendar days to cutover, in local time, and then those gone
     expect text_of(tab, ".cutover") == "Cutover: March 3, 2027 · {words}"
   }
 
-  tab.store(:local, "cutover", none)
+  store_cutover(tab, none)
   expect tab.count(css(".cutover")) == 0
 }
 
 test "the first and last dates that a link can hold are shown" {
   for (date, status) in [("0000-01-01", "Behind"), ("9999-12-31", "On course")] {
-    tab = open_in_new_york("/#table={date}.13.QXNoLE1haWwsQ2hhdA", browser: date)
+    tab = World { zone: new_york }.open(
+      address: "/#table={date}.13.QXNoLE1haWwsQ2hhdA",
+      browser: date,
+    )
     join(tab, "Kim Lee", "Ash")
     work_one(tab, "Start a shift", "Chat")
     expect text_of(tab, ".readiness .badge") == status and tab.count(css(".cutover")) == 1
@@ -95,7 +98,7 @@ test "a link brings its date to a desk, and a later one keeps all of the progres
   set_time_limit(2m)
   manager = open_with(["Ash,Mail,Chat"])
   set_cutover(manager, "2027-03-11")
-  tab = open_in_new_york(copy_link(manager), browser: "Kim's")
+  tab = World { zone: new_york }.open(address: copy_link(manager), browser: "Kim's")
   join(tab, "Kim Lee", "Ash")
   expect text_of(tab, ".cutover") == "Cutover: March 11, 2027 · 10 days left"
   work_one(tab, "Start a shift", "Mail")

@@ -1,6 +1,6 @@
 import json
 import test_tabs { BrowserTab, css, open_tab, wait }
-import ./helpers { ask_as_guest, give_name, join, open_with, route_to, text_of }
+import ./helpers { ask_as_guest, give_name, join, open_with, text_of }
 
 with test_tabs
 

@@ -1,12 +1,61 @@
 import json
-import test_tabs { BrowserTab, css, open_blank_tab, open_tab, wait }
+import test_tabs { BrowserTab, css, open_blank_tab, wait }
 import ../rules/helpers as rule_helpers
+import ../rules/learner { Learner }
+import ../rules/roster { Roster }
 
-// Opens the page as if a manager had already pasted these lines.
-pub fn open_with(lines: [Str]) -> BrowserTab {
-  tab = open_tab("/")
-  tab.store(:local, "table", json.encode(lines.join("\n")))
+// What's so when a test opens the page. Whatever is left out stays as the browser has it.
+pub data World {
+  table: List<Text> = [],
+  cutover: Text? = none,  // This is written as 2027-03-11.
+  people: List<Learner> = [],
+  zone: Text? = none,
+  now: Moment? = none,
+}
+
+// There a test begins at 04:00 on 1 March, and a day's start isn't the same as in UTC.
+pub const new_york = "America/New_York"
+
+pub const one_name = World { table: ["Ash,Mail,Chat"], zone: new_york }
+
+pub fn World.open(self, address: Str = "/", browser: Str = "tab") -> BrowserTab {
+  tab = open_blank_tab(browser: browser)
+  if @zone is some(zone) { tab.set_time_zone(zone) }
+  if @now is some(now) { wait(now - Clock.now()) }
+  if not @table.is_empty() { store_table(tab, @table.join("\n")) }
+  if @cutover is some(date) { store_cutover(tab, date) }
+  if not @people.is_empty() { store_people(tab, @people) }
+  tab.visit(address)
   tab
+}
+
+pub fn World.open_team(self, browser: Str = "tab") -> BrowserTab {
+  @open(address: "/?show=team", browser: browser)
+}
+
+// Kim Lee from Ash sits at her desk.
+pub fn World.open_desk(self, browser: Str = "tab") -> BrowserTab {
+  tab = @open(browser: browser)
+  join(tab, "Kim Lee", "Ash")
+  tab
+}
+
+// This is short for a world that has only a table.
+pub fn open_with(lines: [Str]) -> BrowserTab {
+  World { table: lines.map(line => Text(line)) }.open()
+}
+
+// An open page takes each of these three for another tab's save.
+pub fn store_table(tab: BrowserTab, text: Str) { tab.store(:local, "table", json.encode(text)) }
+
+pub fn store_cutover(tab: BrowserTab, date: Str?) {
+  tab.store(:local, "cutover", date.map(it => json.encode(it)))
+}
+
+pub fn store_people(tab: BrowserTab, people: [Learner]) {
+  var roster = Roster {}
+  for learner in people { roster.take_in(learner) }
+  tab.store(:local, "roster", json.encode(roster))
 }
 
 pub fn join(tab: BrowserTab, name: Str, company: Str) {
@@ -57,14 +106,6 @@ pub fn copy_link(tab: BrowserTab) -> Text {
   "/#{tab.copied()?.cut('#').1 else panic("a link was copied")}"
 }
 
-// There a test begins at 04:00 on 1 March, and a day's start isn't the same as in UTC.
-pub fn open_in_new_york(address: Str, browser: Str = "tab") -> BrowserTab {
-  tab = open_blank_tab(browser: browser)
-  tab.set_time_zone("America/New_York")
-  tab.visit(address)
-  tab
-}
-
 // A time in New York, before its clocks change on 14 March.
 pub fn local(day: Int, clock: Str) -> Moment { rule_helpers.march(day, clock) + 5h }
 
@@ -82,15 +123,6 @@ pub fn work_one(tab: BrowserTab, start: Str, answer: Str?) {
   if answer is some(name) { route_to(tab, name) } else { wait(17s) }
   tab.click("End shift")
   tab.click("Back to my desk")
-}
-
-// Kim Lee sits at her desk, with one name to learn.
-pub fn open_desk(cutover: Str?, browser: Str = "tab") -> BrowserTab {
-  tab = open_in_new_york("/", browser: browser)
-  tab.store(:local, "table", `"Ash,Mail,Chat"`)
-  tab.store(:local, "cutover", cutover.map(date => Text("\"{date}\"")))
-  join(tab, "Kim Lee", "Ash")
-  tab
 }
 
 pub fn add_progress(tab: BrowserTab, name: Str, bytes: [u8]) {

@@ -1,31 +1,17 @@
 import clock { FakeClock }
-import json
 import test_tabs { BrowserTab, css }
-import ../rules/helpers as rule_helpers { course_of }
+import ../rules/helpers as rule_helpers { course_of, someone }
 import ../rules/learner { Learner }
-import ../rules/names { Name }
-import ../rules/roster { Roster }
-import ./helpers { local, open_in_new_york, people_column, skip_to, text_of }
+import ./helpers { World, local, new_york, people_column, text_of }
 
 with test_tabs
 with Clock = FakeClock()
 
-const two_rows: List<Str> = ["Ash,Mail,Chat", "Elm,Post,Chat"]
-
-fn someone(name: Str, company: Str) -> Learner {
-  Learner { name: Name(name), company: Name(company) }
-}
+const two_rows: List<Text> = ["Ash,Mail,Chat", "Elm,Post,Chat"]
 
 // It's noon on 2 March, and cutover is on the 5th.
-fn open_team(learners: [Learner]) -> BrowserTab {
-  var roster = Roster {}
-  for learner in learners { roster.take_in(learner) }
-  tab = open_in_new_york("/?show=team")
-  skip_to(tab, local(2, "12:00"))
-  tab.store(:local, "table", json.encode(two_rows.join("\n")))
-  tab.store(:local, "cutover", `"2027-03-05"`)
-  tab.store(:local, "roster", json.encode(roster))
-  tab
+fn with_people(people: [Learner]) -> World {
+  World { table: two_rows, cutover: "2027-03-05", people, zone: new_york, now: local(2, "12:00") }
 }
 
 // Returns the warnings that were given first, and leaves the tab under Team.
@@ -43,13 +29,13 @@ fn not_counted(tab: BrowserTab) -> List<Text> { tab.texts(css(".not-counted li s
 
 test "a respelled company's people are listed as not counted, until the old spelling is back" {
   set_time_limit(2m)
-  var kim = someone("Kim Lee", "Ash"), sam = someone("Sam Roy", "Elm")
+  var kim = someone("Kim Lee"), sam = someone("Sam Roy", company: "Elm")
   kim.record(course_of("Ash", two_rows).routes[0], :habit, false, local(2, "09:00"))
   for day in 1..=2 {
     sam.record(course_of("Elm", two_rows).routes[0], :right, true, local(day, "09:00"))
   }
 
-  tab = open_team([kim, sam])
+  tab = with_people([kim, sam]).open_team()
   expect use_table(tab, "Ash Ltd,Mail,Chat\nElm,Post,Chat")
     == ["Ash isn't in this table, so 1 person from Ash would no longer be counted."]
   for _ in 0..2 {
@@ -71,7 +57,7 @@ test "a respelled company's people are listed as not counted, until the old spel
 
 test "someone who isn't counted is removed only after a yes, even if nobody is counted" {
   set_time_limit(2m)
-  tab = open_team([someone("Kim", "Oak"), someone("Kim", "Yew")])
+  tab = with_people([someone("Kim", company: "Oak"), someone("Kim", company: "Yew")]).open_team()
   for (answer, left) in [("Cancel", "Kim from Oak / Kim from Yew"), ("Remove", "Kim from Yew")] {
     tab.click("Remove Kim of Oak")
     tab.click(answer)
@@ -93,10 +79,10 @@ table Edit   | line: Str                | keeps_company: Bool {
 test "after any edit, each named person is counted or listed, and whoever drops out was warned of" {
   set_time_limit(2m)
   (ash, elm) = (each(Edit.all), each(Edit.other_case, Edit.deleted))
-  tab = open_team([
-    someone("Sam", "Elm"), someone("Kim", "Ash"), someone("Guest", "Ash"), someone("Jo", "Oak"),
-    someone("Guest", "Oak"), someone("bo", "ASH"),
-  ])
+  tab = with_people([
+    someone("Sam", company: "Elm"), someone("Kim"), someone("Guest"), someone("Jo", company: "Oak"),
+    someone("Guest", company: "Oak"), someone("bo", company: "ASH"),
+  ]).open_team()
 
   warnings =
     use_table(tab, "Yew,A,B\n{ash.line.replace("$", "ash")}\n{elm.line.replace("$", "ELM")}")

@@ -1,5 +1,5 @@
 import test_tabs { BrowserTab, css, wait }
-import ./helpers { join, open_with, route_to, start_shift, text_of }
+import ./helpers { join, open_with, route_to, start_shift, store_table, text_of }
 
 with test_tabs
 
@@ -153,7 +153,7 @@ test "the second half of a double click isn't an answer" {
 
 test "a shift ends if another tab changes the table" {
   tab = start_retest()
-  tab.store(:local, "table", `"Ash,Mail,Inbox"`)
+  store_table(tab, "Ash,Mail,Inbox")
   wait(1m)
   expect tab.count(css(".ticket")) == 0 and tab.is_visible("Start a shift")
 }

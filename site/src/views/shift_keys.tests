@@ -1,30 +1,28 @@
 import clock { FakeClock }
-import json
-import test_tabs { BrowserTab, css, wait }
-import ../rules/helpers as rule_helpers { course_of }
-import ../rules/learner { Learner }
-import ../rules/names { Name }
-import ../rules/roster { Roster }
-import ./helpers { local, open_in_new_york, people_column, route_to, skip_to, text_of }
+import test_tabs { BrowserTab, wait }
+import ../rules/helpers as rule_helpers { course_of, someone }
+import ./helpers { World, local, new_york, people_column, route_to, text_of }
 
 with test_tabs
 with Clock = FakeClock()
 
-const two_rows: List<Str> = ["Ash,Mail,Service Desk", "Ash,Help Desk,Support"]
+const two_rows: List<Text> = ["Ash,Mail,Service Desk", "Ash,Help Desk,Support"]
 
 // Kim is Ready on 2 March, and has just been dealt Mail in a rush.
 fn start_rush() -> BrowserTab {
-  var kim = Learner { name: Name("Kim Lee"), company: Name("Ash") }, roster = Roster {}
+  var kim = someone("Kim Lee")
   for route in course_of("Ash", two_rows).routes {
     for day in 1..=2 { kim.record(route, :right, true, local(day, "09:00")) }
   }
 
-  roster.take_in(kim)
-  tab = open_in_new_york("/")
-  skip_to(tab, local(2, "10:00"))
-  tab.store(:local, "table", json.encode(two_rows.join("\n")))
-  tab.store(:local, "cutover", `"2027-03-08"`)
-  tab.store(:local, "roster", json.encode(roster))
+  tab = World {
+    table: two_rows,
+    cutover: "2027-03-08",
+    people: [kim],
+    zone: new_york,
+    now: local(2, "10:00"),
+  }.open()
+
   tab.click("Carry on as Kim Lee from Ash")
   tab.click("Start a rush")
   while not shows(tab, "Mail") {

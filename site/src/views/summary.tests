@@ -1,5 +1,5 @@
 import test_tabs { css, wait }
-import ./helpers { route_to, start_shift, text_of }
+import ./helpers { route_to, start_shift, store_people, text_of }
 
 with test_tabs
 
@@ -30,7 +30,7 @@ test "the advice follows the kind of mistake" {
     route_to(tab, name)
     tab.click("Continue")
     expect tab.has_text(css(".summary > p"), words)
-    tab.store(:local, "roster", "\{}")
+    store_people(tab, [])
     tab.close()
   }
 }

@@ -1,58 +1,42 @@
 import clock { FakeClock }
 import json
 import test_tabs { BrowserTab, css, wait }
-import ../rules/helpers as rule_helpers { course_of }
+import ../rules/helpers as rule_helpers { course_of, someone }
 import ../rules/learner { Learner }
-import ../rules/names { Name }
-import ../rules/roster { Roster }
 import ../rules/verdict { Verdict }
 import ./helpers {
-  add_progress, join, local, open_desk, open_in_new_york, people_column, skip_to, text_of, work_one,
+  World, add_progress, join, local, new_york, one_name, people_column, skip_to, store_cutover,
+  store_table, text_of, work_one,
 }
 
 with test_tabs
 with Clock = FakeClock()
 
 // Each answer is against the clock, at 09:00 on its day.
-fn someone(name: Str, answers: [(Int, Verdict)]) -> Learner {
-  var learner = Learner { name: Name(name), company: Name("Ash") }
-  for (day, verdict) in answers {
-    learner.record(
-      course_of("Ash", ["Ash,Mail,Chat"]).routes[0],
-      verdict,
-      true,
-      local(day, "09:00"),
-    )
-  }
-
+fn drilled(name: Str, answers: [(Int, Verdict)]) -> Learner {
+  var learner = someone(name)
+  route = course_of("Ash", one_name.table).routes[0]
+  for (day, verdict) in answers { learner.record(route, verdict, true, local(day, "09:00")) }
   learner
 }
 
-// It's noon on 6 March, and cutover is on the 11th.
-fn open_mixed_team() -> BrowserTab {
-  var roster = Roster {}
-  for learner in [
-    someone("Al", [(1, :right), (2, :right)]),
-    someone("Bea", [(6, :right)]),
-    someone("Flo", []),
-    someone("cy", []),
-    someone("Di", [(1, :right)]),
-    someone("Ed", [(6, :habit)]),
-  ] {
-    roster.take_in(learner)
-  }
-
-  tab = open_in_new_york("/?show=team")
-  skip_to(tab, local(6, "12:00"))
-  tab.store(:local, "table", `"Ash,Mail,Chat"`)
-  tab.store(:local, "cutover", `"2027-03-11"`)
-  tab.store(:local, "roster", json.encode(roster))
-  tab
+const mixed_team = World {
+  ..one_name,
+  cutover: "2027-03-11",
+  now: local(6, "12:00"),
+  people: [
+    drilled("Al", [(1, :right), (2, :right)]),
+    drilled("Bea", [(6, :right)]),
+    someone("Flo"),
+    someone("cy"),
+    drilled("Di", [(1, :right)]),
+    drilled("Ed", [(6, :habit)]),
+  ],
 }
 
 test "Team counts each status, and lists those to chase first" {
   set_time_limit(2m)
-  tab = open_mixed_team()
+  tab = mixed_team.open_team()
   expect text_of(tab, ".overview h2, .overview li")
     == "1 of 6 is ready / 1 Behind / 1 Stalled / 2 Not started / 1 On course"
   expect text_of(tab, ".cutover") == "Cutover: March 11, 2027 · 5 days left"
@@ -71,14 +55,14 @@ test "Team counts each status, and lists those to chase first" {
     "Mar 7, 2027, 12:00 PM", "Mar 7, 2027, 9:00 AM",
   ]
 
-  tab.store(:local, "cutover", none)
+  store_cutover(tab, none)
   expect text_of(tab, ".overview li") == "0 Behind / 1 Stalled / 2 Not started / 2 On course"
   expect text_of(tab, ".people td b") == "Di / cy / Flo / Bea / Ed / Al"
 }
 
 test "none of Team's figures is cut off, on a phone or a laptop" {
   set_time_limit(2m)
-  tab = open_mixed_team()
+  tab = mixed_team.open_team()
   for width in [320, 390, 1280] {
     tab.resize(width, 800)
     expect not tab.overflows_horizontally(css("html"))
@@ -91,11 +75,11 @@ test "none of Team's figures is cut off, on a phone or a laptop" {
 
 test "each of Team's dates is on one line and inside its cell, and so is each time of day" {
   set_time_limit(2m)
-  tab = open_mixed_team()
+  tab = mixed_team.open_team()
 
   // Both columns then have days of two digits, which are the widest.
   skip_to(tab, local(28, "12:00"))
-  add_progress(tab, "gus.json", json.encode(someone("Gus", [(28, :right)])).bytes)
+  add_progress(tab, "gus.json", json.encode(drilled("Gus", [(28, :right)])).bytes)
   for width in [320, 390, 900, 1280] {
     tab.resize(width, 2400)
     for (column, times) in [(4, 6), (5, 5)] {
@@ -114,7 +98,7 @@ test "each of Team's dates is on one line and inside its cell, and so is each ti
 
 test "someone who stays away becomes Stalled without a reload" {
   set_time_limit(2m)
-  tab = open_desk(none)
+  tab = one_name.open_desk()
   skip_to(tab, local(1, "08:59:59"))
   work_one(tab, "Start a shift", "Chat")
   tab.click("Team")
@@ -129,19 +113,14 @@ test "someone who stays away becomes Stalled without a reload" {
 
 test "someone whose company has only lines that are kept out is Not started" {
   set_time_limit(2m)
-  tab = open_in_new_york("/")
-  tab.store(:local, "table", `"Ash,Mail,Chat\nElm,Post,Chat\nOak,Fax,Scan"`)
+  tab = World { table: ["Ash,Mail,Chat", "Elm,Post,Chat", "Oak,Fax,Scan"], zone: new_york }.open()
   join(tab, "Sam Roy", "Elm")
   work_one(tab, "Start a shift", "Chat")
   tab.click("Team")
   expect people_column(tab, "Status") == ["On course"] and tab.count(css(".kept-out")) == 0
 
-  tab.store(:local, "table", `"Ash,Mail,Chat\nElm,Post,Chat\nElm,Post,Wiki\nOak,Fax,TBD"`)
-  add_progress(
-    tab,
-    "jo.json",
-    json.encode(Learner { name: Name("Jo"), company: Name("Oak") }).bytes,
-  )
+  store_table(tab, "Ash,Mail,Chat\nElm,Post,Chat\nElm,Post,Wiki\nOak,Fax,TBD")
+  add_progress(tab, "jo.json", json.encode(someone("Jo", company: "Oak")).bytes)
   expect text_of(tab, ".overview h2") == "0 of 2 are ready"
   expect people_column(tab, "Status") == ["Not started", "Not started"]
   expect people_column(tab, "Forecast") == ["Nothing to drill", "Nothing to drill"]
@@ -154,26 +133,20 @@ fn download(tab: BrowserTab) -> List<u8> {
   tab.downloads().last()?.body else panic("a file was downloaded")
 }
 
-fn open_team(browser: Str) -> BrowserTab {
-  tab = open_in_new_york("/?show=team", browser: browser)
-  tab.store(:local, "table", `"Ash,Mail,Chat"`)
-  tab
-}
-
 fn figures_in(tab: BrowserTab) -> Text {
   ["Status", "Settled", "Clock-tested"].flat_map(heading => people_column(tab, heading)).join(" / ")
 }
 
 test "a miss at another computer calls for a new clock test, whichever file is added first" {
   set_time_limit(2m)
-  first = open_desk(none)
+  first = one_name.open_desk()
   work_one(first, "Start a shift", "Chat")
   skip_to(first, local(2, "09:00"))
   for start in ["Start a shift", "Start a rush"] { work_one(first, start, "Chat") }
   ready = download(first)
   first.close()
 
-  second = open_desk(none, browser: "second")
+  second = one_name.open_desk(browser: "second")
   skip_to(second, local(3, "09:00"))
   second.click("Start a shift")
   wait(1s)
@@ -189,7 +162,7 @@ test "a miss at another computer calls for a new clock test, whichever file is a
     ("ann", [ready, missed], "Ready / 1 of 1 / 1 of 1"),
     ("bo", [missed, ready], "On course / 0 of 1 / 0 of 1"),
   ] {
-    manager = open_team(browser)
+    manager = one_name.open_team(browser: browser)
     add_progress(manager, "0.json", files[0])
     expect figures_in(manager) == at_first
     add_progress(manager, "1.json", files[1])
@@ -210,9 +183,9 @@ const earlier_file = """
 
 test "progress from before there were clock tests is settled, and not clock-tested" {
   set_time_limit(2m)
-  from_file = open_team("ann")
+  from_file = one_name.open_team(browser: "ann")
   add_progress(from_file, "kim.json", earlier_file.bytes)
-  in_browser = open_team("bo")
+  in_browser = one_name.open_team(browser: "bo")
   in_browser.store(:local, "roster", `{"learners":{"kim lee\tash":` + earlier_file + "}}")
   for tab in [from_file, in_browser] { expect figures_in(tab) == "On course / 1 of 1 / 0 of 1" }
 }
