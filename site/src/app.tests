@@ -1,5 +1,5 @@
 import test_tabs { css, open_tab, wait }
-import ./views/helpers { join, open_with, route_to, start_shift, text_of }
+import ./views/helpers { join, open_with, people_names, route_to, start_shift, text_of }
 
 with test_tabs
 
@@ -122,7 +122,7 @@ test "a team of three hundred can be pasted and followed, on a table of a thousa
   // An order that the manager has chosen outlasts the figures' keeping up.
   for _ in 0..2 { tab.click(css(".people th:first-child button")) }
   wait(3s)
-  expect tab.texts(css(".people td b")).first() == "Person 299"
+  expect people_names(tab).first() == "Person 299"
 
   tab.click("Download as a spreadsheet")
   lines = tab.downloads()[0].text().lines()

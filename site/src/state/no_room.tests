@@ -1,18 +1,18 @@
 import json
 import random
 import test_tabs { BrowserTab, css, open_tab, wait }
-import ../rules/helpers as rule_helpers { course_of, march }
+import ../rules/helpers as rule_helpers { course_of, march, someone }
 import ../rules/learner { Learner }
 import ../rules/names { Name }
 import ../views/helpers {
-  add_progress, join, open_with, paste_list, people_column, text_of, work_one,
+  add_progress, join, open_with, paste_list, people_column, people_names, text_of, work_one,
 }
 
 with test_tabs
 
 // Every name is clock-tested.
 fn ready_for(lines: [Str]) -> Learner {
-  var learner = Learner { name: Name("Kim Lee"), company: Name("Ash") }
+  var learner = someone("Kim Lee")
   for route in course_of("Ash", lines).routes {
     for days in [2, 1] {
       learner.record(route, :right, true, march(1, "08:00") - 24h * days)
@@ -53,7 +53,7 @@ test "files are refused by name once the browser is full, and fit when people ar
 
   wait(1m)
   expect refused.size == 3 and refused_files(tab) == refused.map(name => Text("{name}.json"))
-  expect tab.texts(css(".people td b")) == added
+  expect people_names(tab) == added
   expect text_of(tab, ".overview h2") == "{added.size} of {added.size} are ready"
   before = figures(tab)
   tab.reload()
@@ -65,22 +65,35 @@ test "files are refused by name once the browser is full, and fit when people ar
 
   for name in refused { expect add_file_of(tab, Learner { ..kim, name: Name(name) }) }
   tab.reload()
-  expect tab.texts(css(".people td b")) == added[5..] + refused
+  expect people_names(tab) == added[5..] + refused
   expect text_of(tab, ".overview h2") == "{added.size - 2} of {added.size - 2} are ready"
 }
 
 const unsaved_notice = "Your changes couldn't be saved on this device."
 const four_rows: List<Str> = ["Ash,A,B", "Ash,C,D", "Ash,E,F", "Ash,G,H"]
 
+// Their file has a slip on that one of the four rows.
+fn add_slip(tab: BrowserTab, name: Str, row: Int) -> Bool {
+  var learner = someone(name)
+  learner.record(course_of("Ash", four_rows).routes[row], :habit, false, march(1, "08:00"))
+  add_file_of(tab, learner)
+}
+
+// Returns whether they were said to be added.
+fn add_by_list(tab: BrowserTab, name: Str) -> Bool {
+  paste_list(tab, "{name},Ash")
+  tab.is_visible("1 person is added.")
+}
+
 test "a refused file stays named until that's dismissed, even on a phone" {
   tab = open_with(four_rows)
   tab.resize(320, 640)
   tab.click("Team")
   tab.set_storage_full(true)
-  for name in ["Al", "Bo".repeat(20), "Al"] { expect not offer(tab, name, 0) }
+  for name in ["Al", "Bo".repeat(20), "Al"] { expect not add_slip(tab, name, 0) }
   expect not tab.is_visible(unsaved_notice)
   tab.set_storage_full(false)
-  expect offer(tab, "Cy", 0)
+  expect add_slip(tab, "Cy", 0)
   for screen in ["Drill", "Team"] { tab.click(screen) }
   wait(1m)
   expect text_of(tab, ".no-room li")
@@ -99,9 +112,9 @@ test "a refused file leaves alone the answers that couldn't be saved, and the ne
   work_one(tab, "Start a shift", "A")
   expect tab.is_visible(unsaved_notice)
   tab.click("Team")
-  expect not offer(tab, "Al", 0) and people_column(tab, "Old habits") == ["1"]
+  expect not add_slip(tab, "Al", 0) and people_column(tab, "Old habits") == ["1"]
   tab.set_storage_full(false)
-  expect offer(tab, "Al", 0)
+  expect add_slip(tab, "Al", 0)
   tab.reload()
   expect people_column(tab, "Old habits") == ["1", "1"]
 }
@@ -113,19 +126,19 @@ test "a tab whose answer couldn't be saved doesn't erase a file that another tab
   drill.set_storage_full(true)
   work_one(drill, "Start a shift", "A")
   drill.set_storage_full(false)
-  expect offer(team, "Al", 0)
+  expect add_slip(team, "Al", 0)
   if each(false, true) {
     drill.click("Team")
-    is_added = offer(drill, "Bo", 0)
+    is_added = add_slip(drill, "Bo", 0)
     team.reload()
-    expect team.texts(css(".people td b")).has("Bo") == is_added
+    expect people_names(team).has("Bo") == is_added
   } else {
     wait(1m)
     work_one(drill, "Start a shift", "B")
   }
 
   team.reload()
-  expect team.texts(css(".people td b")).has("Al")
+  expect people_names(team).has("Al")
 }
 
 test "adding a file erases neither a save that this tab missed, nor one that it can't read" {
@@ -133,28 +146,16 @@ test "adding a file erases neither a save that this tab missed, nor one that it 
   tab = open_with(four_rows)
   tab.click("Team")
   tab.store(:local, "roster", "damaged")
-  expect offer(tab, "Al", 0) and tab.stored(:local, "roster.unread") == "damaged"
+  expect add_slip(tab, "Al", 0) and tab.stored(:local, "roster.unread") == "damaged"
 
   saved = tab.stored(:local, "roster") else panic("Al was saved")
   tab.store(:local, "roster", saved.replace(`"Al"`, `"Bo"`), is_heard: false)
-  expect offer(tab, "Cy", 0) and text_of(tab, ".people td b") == "Bo / Cy"
-}
-
-// A file has a slip on one row. With no slip, the person is pasted as a team list.
-fn offer(tab: BrowserTab, name: Str, slip: Int?) -> Bool {
-  row = slip else {
-    paste_list(tab, "{name},Ash")
-    return tab.is_visible("1 person is added.")
-  }
-
-  var learner = Learner { name: Name(name), company: Name("Ash") }
-  learner.record(course_of("Ash", four_rows).routes[row], :habit, false, march(1, "08:00"))
-  add_file_of(tab, learner)
+  expect add_slip(tab, "Cy", 0) and people_names(tab) == ["Bo", "Cy"]
 }
 
 fn expect_team(tab: BrowserTab, habits: Map<Text, Set<Int>>) {
   names = habits.keys().sorted()
-  shown = tab.texts(css(".people td b"))
+  shown = people_names(tab)
   expect shown.sorted() == names
   if names.is_empty() { return }
   expect people_column(tab, "Old habits") == shown.map(name => Text("{habits[name].size}"))
@@ -172,7 +173,8 @@ test "Team has just what was said to be added, as room comes and goes under two 
 
     is_full = rng.below(2) == 0
     tab.set_storage_full(is_full)
-    expect offer(tab, name, slip) == not is_full
+    is_added = if slip is some(row) { add_slip(tab, name, row) } else { add_by_list(tab, name) }
+    expect is_added == not is_full
     tab.set_storage_full(false)
     if not is_full {
       edit rows = habits.get_or_insert(name, Set())

@@ -1,29 +1,24 @@
 import json
-import test_tabs { BrowserTab, css, open_tab, wait }
+import test_tabs { css, open_tab, wait }
 import ../rules/names { Name }
 import ../views/helpers {
-  World, add_progress, ask_as_guest, give_name, join, open_with, route_to, start_shift, store_table,
-  text_of,
+  World, add_progress, ask_as_guest, download_progress, give_name, join, leave_shift, open_with,
+  people_column, people_names, route_to, start_shift, store_table, text_of,
 }
 
 with test_tabs
 
 const mail = World { table: ["Ash,Mail,Chat"] }
 
-fn download_progress(tab: BrowserTab) -> List<u8> {
-  tab.click("End shift")
-  tab.click("Back to my desk")
-  tab.click("Download my progress")
-  tab.downloads().last()?.body else panic("a file was downloaded")
-}
-
 test "a file brings progress to a manager, and an older one doesn't undo it" {
   set_time_limit(2m)
   kim = start_shift(["Ash,Mail,Chat"])
   route_to(kim, "Chat")
+  leave_shift(kim)
   earlier = download_progress(kim)
   kim.click("Start a rush")
   route_to(kim, "Mail")
+  leave_shift(kim)
   later = download_progress(kim)
 
   manager = open_tab("/?show=team", browser: "manager")
@@ -36,7 +31,7 @@ test "a file brings progress to a manager, and an older one doesn't undo it" {
     ("c.json", earlier, "1"),
   ] {
     add_progress(manager, name, bytes)
-    expect text_of(manager, ".people td b, .people td:nth-child(6)") == "Kim / {habits}"
+    expect people_names(manager) == ["Kim"] and people_column(manager, "Old habits") == [habits]
   }
 }
 
@@ -44,12 +39,14 @@ test "a calm answer at another computer doesn't clear a habit, whichever file is
   set_time_limit(2m)
   first = start_shift(["Ash,Mail,Chat"])
   route_to(first, "Mail")
+  leave_shift(first)
   slip = download_progress(first)
   wait(4s)
   second = mail.open(browser: "second")
   join(second, "Kim", "Ash")
   second.click("Start a shift")
   route_to(second, "Chat")
+  leave_shift(second)
   calm = download_progress(second)
 
   for (browser, files, counts) in [
@@ -59,7 +56,7 @@ test "a calm answer at another computer doesn't clear a habit, whichever file is
     manager = mail.open_team(browser: browser)
     for i, bytes in files {
       add_progress(manager, "{i}.json", bytes)
-      expect text_of(manager, ".people td:nth-child(6)") == counts[i]
+      expect people_column(manager, "Old habits") == [counts[i]]
     }
   }
 }
@@ -68,6 +65,7 @@ test "a habit carries on at another computer, and its passed retest can be broug
   set_time_limit(2m)
   first = start_shift(["Ash,Mail,Chat"])
   route_to(first, "Mail")
+  leave_shift(first)
   slip = download_progress(first)
   wait(1m)
   second = mail.open_team(browser: "second")
@@ -77,6 +75,7 @@ test "a habit carries on at another computer, and its passed retest can be broug
   second.click("Start a shift")
   expect text_of(second, ".countdown") == "15s"
   route_to(second, "Chat")
+  leave_shift(second)
   retest = download_progress(second)
 
   for (name, bytes) in [("retest.json", retest), ("slip.json", slip)] {
@@ -98,7 +97,8 @@ test "two Guests from one company reach their manager as two people" {
     add_progress(manager, "{name}.json", tab.downloads()[0].body)
   }
 
-  expect text_of(manager, ".people td b, .people td:nth-child(6)") == "Bo Ray / 0 / Kim Lee / 1"
+  expect people_names(manager) == ["Bo Ray", "Kim Lee"]
+  expect people_column(manager, "Old habits") == ["0", "1"]
 }
 
 test "a Guest's file from an earlier version is turned down, and changes no figure" {
@@ -130,7 +130,8 @@ test "a file from the first version still finds its rows" {
   tab = open_with(early_table)
   tab.click("Team")
   add_progress(tab, "early.json", early_file.bytes)
-  expect text_of(tab, ".people td:nth-child(6), .people td:nth-child(7)") == "1 / 1"
+  expect people_column(tab, "Old habits") == ["1"]
+    and people_column(tab, "Not learned yet") == ["1"]
 }
 
 test "progress that the first version saved in the browser still finds its rows" {

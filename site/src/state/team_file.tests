@@ -5,8 +5,8 @@ import ../rules/helpers as rule_helpers { course_of, march, someone }
 import ../rules/learner { Learner }
 import ../rules/verdict { Verdict }
 import ../views/helpers {
-  World, give_name, local, new_york, open_with, paste_list, people_column, skip_to, store_people,
-  text_of, work_one,
+  World, cells_under, give_name, local, new_york, open_with, paste_list, people_column,
+  people_headings, people_names, skip_to, store_people, text_of, work_one,
 }
 
 with test_tabs
@@ -60,7 +60,7 @@ test "the file keeps up with the time, in Team's starting order however the scre
   expect people_column(tab, "Status") == ["Not started", "On course"]
   wait(3m)
   for _ in 0..2 { tab.click(css(".people th:first-child button")) }
-  expect text_of(tab, ".people td b") == "Sam Roy / Kim Lee"
+  expect people_names(tab) == ["Sam Roy", "Kim Lee"]
   expect download_lines(tab) == [
     "Kim Lee,Ash,Behind,2027-03-11 00:01,2027-03-01 09:00,1,0,0,0,1",
     "Sam Roy,Elm,Not started,2027-03-02 23:01,,0,0,0,0,1",
@@ -113,7 +113,7 @@ test "odd names are made safe in the file, and stay as they are on the screen" {
     == [`"'=SUM(1,2)"`, `"Jo ""JP"" Park"`, `"Roy, Sam"`, "Tomás Reyes"].map(
       name => Text("{name},Ash,Not started,2027-03-02 04:00,,0,0,0,0,1")
     )
-  expect text_of(tab, ".people td b") == `=SUM(1,2) / Jo "JP" Park / Roy, Sam / Tomás Reyes`
+  expect people_names(tab) == ["=SUM(1,2)", `Jo "JP" Park`, "Roy, Sam", "Tomás Reyes"]
 }
 
 test "someone with nothing to drill has no times, and no names" {
@@ -145,7 +145,7 @@ test "a Guest is left out of the file until they give a name, and Team says so" 
   tab.click("Team")
   expect tab.is_disabled(button)
   paste_list(tab, "Sam Roy,Ash")
-  expect text_of(tab, ".people td b") == "Sam Roy / Guest"
+  expect people_names(tab) == ["Sam Roy", "Guest"]
   expect text_of(tab, ".people > p").starts_with("Guests are left out of the spreadsheet.")
   expect download_lines(tab).map(line => line.cut(',').0) == ["Sam Roy"]
 
@@ -206,15 +206,17 @@ test "each line is what Team shows for that person, on both sides of a change of
   tab.resize(1280, 2400)
   for seed in 0..4 {
     store_people(tab, drilled_people(seed))
-    names = tab.texts(css(".people td b"))
+    names = people_names(tab)
     expect names.size == 16
+    columns = Map.of(people_headings, it => (Text(it), tab.texts(css(cells_under(it)))))
     shown = List.filled_by(names.size, row => {
-      cells = tab.texts(css(".people tr:nth-child({row + 1} of :has(.person)) td"))
-      (settled, some(routes)) = cells[7].cut_text(" of ") else panic("it's a share")
-      Text(
-        "{names[row]},{cells[1]},{cells[2]},{as_in_file(cells[3])},{as_in_file(cells[4])},"
-          + "{cells[5]},{cells[6]},{settled},{cells[8].cut(' ').0},{routes}"
-      )
+      cell = Map.of(people_headings, it => (Text(it), columns[it][row]))
+      (settled, some(routes)) = cell["Settled"].cut_text(" of ") else panic("it's a share")
+      [
+        names[row], cell["Formerly of"], cell["Status"], as_in_file(cell["Forecast"]),
+        as_in_file(cell["Last answer"]), cell["Old habits"], cell["Not learned yet"], Text(settled),
+        Text(cell["Clock-tested"].cut(' ').0), Text(routes),
+      ].join(",")
     })
 
     expect download_lines(tab) == shown

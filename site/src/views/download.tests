@@ -1,6 +1,6 @@
 import json
 import test_tabs { BrowserTab, css, open_tab, wait }
-import ./helpers { ask_as_guest, give_name, join, open_with, text_of }
+import ./helpers { ask_as_guest, give_name, join, open_with, people_column, people_names, text_of }
 
 with test_tabs
 
@@ -35,7 +35,7 @@ test "a Guest who downloads becomes the person they name, with the same habit" {
   tab.click("Download my progress")
   expect tab.count(css("dialog")) == 0 and tab.downloads().size == 2 and last_file(tab) == file
   tab.click("Team")
-  expect text_of(tab, ".people td b, .people td:nth-child(6)") == "Kim Lee / 1"
+  expect people_names(tab) == ["Kim Lee"] and people_column(tab, "Old habits") == ["1"]
 }
 
 test "the next Guest starts afresh, can't take that name, and may cancel" {

@@ -1,7 +1,7 @@
 import test_tabs { css, open_tab }
 import ./helpers {
-  add_progress, copy_link, join, local, open_with, paste_list, people_column, route_to, skip_to,
-  start_shift, text_of, work_one,
+  add_progress, copy_link, download_progress, join, local, open_with, paste_list, people_column,
+  people_names, route_to, skip_to, start_shift, text_of, work_one,
 }
 
 with test_tabs
@@ -39,9 +39,8 @@ test "a list adds those who aren't here, reports its bad lines, and is joined by
   sam.click("Drill")
   join(sam, "Sam Roy", "Elm")
   work_one(sam, "Start a shift", "Chat")
-  sam.click("Download my progress")
   tab.click("Team")
-  add_progress(tab, "sam.json", sam.downloads()[0].body)
+  add_progress(tab, "sam.json", download_progress(sam))
   expect text_of(tab, ".overview h2, .people td b") == "1 of 2 is ready / Sam Roy / Kim Lee"
   expect people_column(tab, "Status") == ["On course", "Ready"]
 }
@@ -60,7 +59,7 @@ test "a list that's pasted while someone drills in another tab loses none of the
   manager.type("Team list", "Kim,Ash\nSam Roy,Elm")
   route_to(kim, "Mail")
   manager.click("Add to the team")
-  expect text_of(manager, ".people td b") == "Sam Roy / Kim"
+  expect people_names(manager) == ["Sam Roy", "Kim"]
   expect people_column(manager, "Old habits") == ["0", "1"]
     and text_of(kim, ".stamp") == "Old habit"
 }

@@ -81,10 +81,7 @@ pub fn text_of(tab: BrowserTab, selector: Str) -> Text { tab.texts(css(selector)
 // A Guest answers their one ticket, and asks for their file.
 pub fn ask_as_guest(tab: BrowserTab, answer: Str) {
   tab.click("I worked at Ash")
-  tab.click("Start a shift")
-  route_to(tab, answer)
-  tab.click("End shift")
-  tab.click("Back to my desk")
+  work_one(tab, "Start a shift", answer)
   tab.click("Download my progress")
 }
 
@@ -121,8 +118,18 @@ pub fn skip_to(tab: BrowserTab, moment: Moment) {
 pub fn work_one(tab: BrowserTab, start: Str, answer: Str?) {
   tab.click(start)
   if answer is some(name) { route_to(tab, name) } else { wait(17s) }
+  leave_shift(tab)
+}
+
+pub fn leave_shift(tab: BrowserTab) {
   tab.click("End shift")
   tab.click("Back to my desk")
+}
+
+// The tab has to be at the desk of someone who has a name.
+pub fn download_progress(tab: BrowserTab) -> List<u8> {
+  tab.click("Download my progress")
+  tab.downloads().last()?.body else panic("a file was downloaded")
 }
 
 pub fn add_progress(tab: BrowserTab, name: Str, bytes: [u8]) {
@@ -136,14 +143,25 @@ pub fn paste_list(tab: BrowserTab, list: Str) {
   tab.click("Add to the team")
 }
 
-const people_headings: List<Str> = [
+pub const people_headings: List<Str> = [
   "Technician", "Formerly of", "Status", "Forecast", "Last answer", "Old habits", "Not learned yet",
   "Settled", "Clock-tested",
 ]
 
+fn column_number(heading: Str) -> Int {
+  (people_headings.find(heading) else panic("it's a heading")) + 1
+}
+
+// A selector for the cells under one of Team's headings, which a phone doesn't show.
+pub fn cells_under(heading: Str) -> Text {
+  ".people tr:has(.person) td:nth-child({column_number(heading)})"
+}
+
 // The cells that aren't blank, under one of Team's headings.
 pub fn people_column(tab: BrowserTab, heading: Str) -> List<Text> {
-  column = (people_headings.find(heading) else panic("it's a heading")) + 1
-  expect tab.has_text(css(".people th:nth-child({column})"), heading)
-  tab.texts(css(".people td:nth-child({column})")).filter(text => text != "")
+  expect tab.has_text(css(".people th:nth-child({column_number(heading)})"), heading)
+  tab.texts(css(cells_under(heading))).filter(text => text != "")
 }
+
+// The Technician column has each person's initials too.
+pub fn people_names(tab: BrowserTab) -> List<Text> { tab.texts(css(".people td b")) }

@@ -2,7 +2,7 @@ import clock { FakeClock }
 import test_tabs { BrowserTab, css }
 import ../rules/helpers as rule_helpers { course_of, someone }
 import ../rules/learner { Learner }
-import ./helpers { World, local, new_york, people_column, text_of }
+import ./helpers { World, local, new_york, people_column, people_names, text_of }
 
 with test_tabs
 with Clock = FakeClock()
@@ -50,7 +50,7 @@ test "a respelled company's people are listed as not counted, until the old spel
 
   expect use_table(tab, two_rows.join("\n")).is_empty()
   expect text_of(tab, ".overview h2") == "1 of 2 is ready" and tab.count(css(".not-counted")) == 0
-  expect text_of(tab, ".people td b") == "Kim Lee / Sam Roy"
+  expect people_names(tab) == ["Kim Lee", "Sam Roy"]
   expect people_column(tab, "Status") == ["Behind", "Ready"]
   expect people_column(tab, "Old habits") == ["1", "0"]
 }
@@ -101,6 +101,6 @@ test "after any edit, each named person is counted or listed, and whoever drops 
     warned.push("Elm isn't in this table, so 1 person from Elm would no longer be counted.")
   }
 
-  expect warnings == warned and tab.texts(css(".people td b")) == counted
+  expect warnings == warned and people_names(tab) == counted
   expect not_counted(tab) == listed.sorted_by(line => line.lower_ascii())
 }

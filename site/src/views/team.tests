@@ -1,5 +1,5 @@
 import test_tabs { BrowserTab, css, wait }
-import ./helpers { join, open_with, route_to, text_of }
+import ./helpers { join, open_with, people_column, people_names, route_to, text_of }
 
 with test_tabs
 
@@ -25,10 +25,10 @@ test "the team's habits and unknown names are counted apart, by person and by co
   drill(tab, "Bo", "Ash", "Chat", "PC")
   drill(tab, "Lee", "Elm", "Chat", "Desk")
   tab.click("Team")
-  expect text_of(tab, ".people td b") == "Bo / Kim / Lee"
-  expect text_of(tab, ".people td:nth-child(6)") == "1 / 2 / 0"
-  expect text_of(tab, ".people td:nth-child(7)") == "0 / 0 / 1"
-  expect text_of(tab, ".people td:nth-child(8)") == "0 of 2 / 0 of 2 / 0 of 2"
+  expect people_names(tab) == ["Bo", "Kim", "Lee"]
+  expect people_column(tab, "Old habits") == ["1", "2", "0"]
+  expect people_column(tab, "Not learned yet") == ["0", "0", "1"]
+  expect people_column(tab, "Settled") == ["0 of 2", "0 of 2", "0 of 2"]
   expect tab.texts(css(".troubles td:not(:empty)")) == [
     "PC → Desk", "Ash", "2", "0",
     "Mail → Chat", "Ash", "1", "0",
@@ -50,7 +50,7 @@ test "a name that holds for a day counts as settled" {
   wait(24h)
   drill(tab, "Kim", "Ash", "Chat", "PC")
   tab.click("Team")
-  expect text_of(tab, ".people td:nth-child(8)") == "1 of 2"
+  expect people_column(tab, "Settled") == ["1 of 2"]
 }
 
 test "someone is removed only after a yes" {
@@ -60,7 +60,7 @@ test "someone is removed only after a yes" {
   expect tab.is_visible("No name is giving trouble just now.")
   tab.click("Remove Kim of Ash")
   tab.click("Cancel")
-  expect text_of(tab, ".people td b") == "Kim"
+  expect people_names(tab) == ["Kim"]
   tab.click("Remove Kim of Ash")
   tab.click("Remove")
   expect tab.is_visible("Nobody has drilled this table here yet")

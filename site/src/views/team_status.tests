@@ -5,8 +5,9 @@ import ../rules/helpers as rule_helpers { course_of, someone }
 import ../rules/learner { Learner }
 import ../rules/verdict { Verdict }
 import ./helpers {
-  World, add_progress, join, local, new_york, one_name, people_column, skip_to, store_cutover,
-  store_table, text_of, work_one,
+  World, add_progress, cells_under, download_progress, join, leave_shift, local, new_york, one_name,
+  people_column, people_headings, people_names, skip_to, store_cutover, store_table, text_of,
+  work_one,
 }
 
 with test_tabs
@@ -40,7 +41,7 @@ test "Team counts each status, and lists those to chase first" {
   expect text_of(tab, ".overview h2, .overview li")
     == "1 of 6 is ready / 1 Behind / 1 Stalled / 2 Not started / 1 On course"
   expect text_of(tab, ".cutover") == "Cutover: March 11, 2027 · 5 days left"
-  expect text_of(tab, ".people td b") == "Ed / Di / cy / Flo / Bea / Al"
+  expect people_names(tab) == ["Ed", "Di", "cy", "Flo", "Bea", "Al"]
   expect people_column(tab, "Status")
     == ["Behind", "Stalled", "Not started", "Not started", "On course", "Ready"]
   expect people_column(tab, "Clock-tested")[4..] == ["0 of 1", "1 of 1"]
@@ -57,7 +58,7 @@ test "Team counts each status, and lists those to chase first" {
 
   store_cutover(tab, none)
   expect text_of(tab, ".overview li") == "0 Behind / 1 Stalled / 2 Not started / 2 On course"
-  expect text_of(tab, ".people td b") == "Di / cy / Flo / Bea / Ed / Al"
+  expect people_names(tab) == ["Di", "cy", "Flo", "Bea", "Ed", "Al"]
 }
 
 test "none of Team's figures is cut off, on a phone or a laptop" {
@@ -67,8 +68,8 @@ test "none of Team's figures is cut off, on a phone or a laptop" {
     tab.resize(width, 800)
     expect not tab.overflows_horizontally(css("html"))
     expect tab.bounding_boxes(css(".people td")).all(cell => cell.x + cell.width <= F64(width))
-    for column in 1..=9 {
-      expect not tab.overflows_horizontally(css(".people tr:has(.danger) td:nth-child({column})"))
+    for heading in people_headings {
+      expect not tab.overflows_horizontally(css("{cells_under(heading)}:is(tr:has(.danger) *)"))
     }
   }
 }
@@ -82,11 +83,12 @@ test "each of Team's dates is on one line and inside its cell, and so is each ti
   add_progress(tab, "gus.json", json.encode(drilled("Gus", [(28, :right)])).bytes)
   for width in [320, 390, 900, 1280] {
     tab.resize(width, 2400)
-    for (column, times) in [(4, 6), (5, 5)] {
-      cells = tab.bounding_boxes(css(".people td:nth-child({column}):has(.when)"))
+    for (heading, times) in [("Forecast", 6), ("Last answer", 5)] {
+      column = cells_under(heading)
+      cells = tab.bounding_boxes(css("{column}:has(.when)"))
       expect cells.size == times
       for part in ["first", "last"] {
-        boxes = tab.bounding_boxes(css(".people td:nth-child({column}) .when > :{part}-child"))
+        boxes = tab.bounding_boxes(css("{column} .when > :{part}-child"))
         expect boxes.size == times
         for i, box in boxes {
           expect box.height < 20.0 and box.x + box.width <= cells[i].x + cells[i].width
@@ -128,11 +130,6 @@ test "someone whose company has only lines that are kept out is Not started" {
     == "3 lines are kept out of the drill, and not counted here. See why."
 }
 
-fn download(tab: BrowserTab) -> List<u8> {
-  tab.click("Download my progress")
-  tab.downloads().last()?.body else panic("a file was downloaded")
-}
-
 fn figures_in(tab: BrowserTab) -> Text {
   ["Status", "Settled", "Clock-tested"].flat_map(heading => people_column(tab, heading)).join(" / ")
 }
@@ -143,21 +140,22 @@ test "a miss at another computer calls for a new clock test, whichever file is a
   work_one(first, "Start a shift", "Chat")
   skip_to(first, local(2, "09:00"))
   for start in ["Start a shift", "Start a rush"] { work_one(first, start, "Chat") }
-  ready = download(first)
+  ready = download_progress(first)
   first.close()
 
   second = one_name.open_desk(browser: "second")
   skip_to(second, local(3, "09:00"))
   second.click("Start a shift")
   wait(1s)
-  for step in ["I don't know", "End shift", "Back to my desk"] { second.click(step) }
-  missed = download(second)
+  second.click("I don't know")
+  leave_shift(second)
+  missed = download_progress(second)
   for (day, clock) in [(3, "09:01"), (3, "09:12"), (4, "09:13")] {
     skip_to(second, local(day, clock))
     work_one(second, "Start a shift", "Chat")
   }
 
-  reviewed = download(second)
+  reviewed = download_progress(second)
   for (browser, files, at_first) in [
     ("ann", [ready, missed], "Ready / 1 of 1 / 1 of 1"),
     ("bo", [missed, ready], "On course / 0 of 1 / 0 of 1"),
