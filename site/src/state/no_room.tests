@@ -104,6 +104,31 @@ test "a refused file stays named until that's dismissed, even on a phone" {
   expect tab.count(css(".no-room")) == 0
 }
 
+test "a full browser refuses a list only if it adds someone, and a file until there's room" {
+  set_time_limit(2m)
+  tab = open_with(["Ash,Mail,Chat"])
+  expect add_by_list(tab, "Kim Lee")
+  tab.set_storage_full(true)
+  for (list, notice) in [
+    ("Kim Lee,Ash", "They're all here already."),
+    ("Kim Lee,Ash\nSam Roy,Ash", "Nobody is added, as this browser has no room to save them."),
+  ] {
+    paste_list(tab, list)
+    expect tab.is_visible(notice) and people_names(tab) == ["Kim Lee"]
+  }
+
+  var kim = someone("Kim Lee")
+  kim.record(course_of("Ash", ["Ash,Mail,Chat"]).routes[0], :habit, false, Clock.now() - 1m)
+  expect not add_file_of(tab, kim) and tab.is_visible("1 file was refused")
+  expect people_column(tab, "Status") == ["Not started"]
+
+  tab.set_storage_full(false)
+  expect add_file_of(tab, kim) and tab.is_visible("1 file was refused")
+  expect people_column(tab, "Status") == ["On course"] and people_column(tab, "Old habits") == ["1"]
+  tab.reload()
+  expect not tab.is_visible("1 file was refused") and people_column(tab, "Old habits") == ["1"]
+}
+
 test "a refused file leaves alone the answers that couldn't be saved, and the next one saves them" {
   set_time_limit(2m)
   tab = open_with(["Ash,A,B"])

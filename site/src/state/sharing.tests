@@ -1,9 +1,7 @@
 import test_tabs { BrowserTab, css, open_tab }
-import ../views/helpers { copy_link, open_with, set_cutover, text_of }
+import ../views/helpers { copy_link, link_to, open_with, set_cutover, text_of }
 
 with test_tabs
-
-fn link_to(table: Str) -> Text { "/#{links.to_fragment(Plan { table })}" }
 
 test "a link that's copied brings the table to another browser" {
   manager = open_with(["Ash,Café,Chat", "Elm,Post,Wiki"])

@@ -1,6 +1,8 @@
 import json
 import test_tabs { BrowserTab, css, open_tab, wait }
-import ./helpers { ask_as_guest, give_name, join, open_with, people_column, people_names, text_of }
+import ./helpers {
+  ask_as_guest, give_name, join, open_with, people_column, people_names, text_of, work_one,
+}
 
 with test_tabs
 
@@ -57,6 +59,20 @@ test "the next Guest starts afresh, can't take that name, and may cancel" {
   tab.click("Switch person")
   tab.click("Carry on as Kim Lee from Ash")
   expect text_of(tab, ".habits .tape") == "Mail"
+}
+
+test "someone who types “Guest” for their name is the company's one Guest" {
+  set_time_limit(2m)
+  tab = open_with(mail)
+  tab.click("I worked at Ash")
+  work_one(tab, "Start a shift", "Mail")
+  tab.click("Switch person")
+  join(tab, " GUEST ", "Ash")
+  expect tab.is_visible("Guest's desk") and text_of(tab, ".habits .tape") == "Mail"
+  tab.click("Download my progress")
+  expect tab.is_visible("Whose progress is this?") and tab.downloads().is_empty()
+  for step in ["Cancel", "Team"] { tab.click(step) }
+  expect people_names(tab) == ["Guest"] and tab.is_disabled("Download as a spreadsheet")
 }
 
 test "a Guest keeps their clock setting, and may share a name with the other company's people" {

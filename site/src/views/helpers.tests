@@ -2,6 +2,8 @@ import json
 import test_tabs { BrowserTab, css, open_blank_tab, wait }
 import ../rules/helpers as rule_helpers
 import ../rules/learner { Learner }
+import ../rules/links
+import ../rules/plan { Plan }
 import ../rules/roster { Roster }
 
 // What's so when a test opens the page. Whatever is left out stays as the browser has it.
@@ -96,6 +98,8 @@ pub fn set_cutover(tab: BrowserTab, date: Str) {
   tab.type("Cutover date", date)
   tab.click("Use this table")
 }
+
+pub fn link_to(table: Str) -> Text { "/#{links.to_fragment(Plan { table })}" }
 
 // Returns an address that another browser can open. The tab has to be under Table.
 pub fn copy_link(tab: BrowserTab) -> Text {

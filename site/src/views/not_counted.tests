@@ -1,8 +1,12 @@
 import clock { FakeClock }
+import json
 import test_tabs { BrowserTab, css }
 import ../rules/helpers as rule_helpers { course_of, someone }
 import ../rules/learner { Learner }
-import ./helpers { World, local, new_york, people_column, people_names, text_of }
+import ./helpers {
+  World, add_progress, link_to, local, new_york, paste_list, people_column, people_names, text_of,
+  work_one,
+}
 
 with test_tabs
 with Clock = FakeClock()
@@ -64,6 +68,48 @@ test "someone who isn't counted is removed only after a yes, even if nobody is c
     tab.reload()
     expect not_counted(tab).join(" / ") == left
   }
+}
+
+test "someone whose company has nothing to drill is counted, and has no desk until it has" {
+  set_time_limit(2m)
+  tab = World { table: two_rows }.open_desk()
+  work_one(tab, "Start a shift", "Mail")
+  expect use_table(tab, "Ash,Mail,TBD\nElm,Post,Chat").is_empty()
+  expect text_of(tab, ".overview h2") == "0 of 1 are ready" and people_names(tab) == ["Kim Lee"]
+  expect ["Status", "Forecast", "Old habits"].flat_map(it => people_column(tab, it))
+    == ["Not started", "Nothing to drill", "0"]
+  expect not_counted(tab).is_empty() and tab.is_visible("No name is giving trouble just now.")
+  tab.click("Drill")
+  expect text_of(tab, ".company strong") == "Elm" and tab.count(css(".returning")) == 0
+
+  expect use_table(tab, two_rows.join("\n")).is_empty()
+  tab.click("Drill")
+  expect tab.is_visible("Kim Lee's desk") and text_of(tab, ".habits .tape") == "Mail"
+}
+
+test "a link drops a company with no warning, and its people's files are then turned down" {
+  set_time_limit(2m)
+  tab = World { table: two_rows }.open()
+  paste_list(tab, "Kim Lee,Ash")
+  tab.visit(link_to("Elm,Post,Chat"))
+  question = text_of(tab, "dialog")
+  expect question.starts_with("Use the table from this link?") and not question.contains("Ash")
+  for step in ["Use the link's table", "Team"] { tab.click(step) }
+  expect not_counted(tab) == ["Kim Lee from Ash"]
+
+  for (name, refusal) in [
+    ("Kim Lee", "Kim Lee is from Ash, which isn't in this table."),
+    ("Guest", "Guest.json is a Guest's file. Ask them to download it again with a name."),
+  ] {
+    var learner = someone(name)
+    learner.record(course_of("Ash", two_rows).routes[0], :habit, false, Clock.now())
+    add_progress(tab, "{name}.json", json.encode(learner).bytes)
+    expect tab.is_visible(refusal)
+  }
+
+  expect use_table(tab, two_rows.join("\n")).is_empty() and people_names(tab) == ["Kim Lee"]
+  expect people_column(tab, "Status") == ["Not started"]
+  expect people_column(tab, "Old habits") == ["0"]
 }
 
 // What an edit may make of one company's line, which has $ for its name.

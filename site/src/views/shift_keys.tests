@@ -1,7 +1,8 @@
 import clock { FakeClock }
-import test_tabs { BrowserTab, wait }
+import test_tabs { BrowserTab, css, wait }
 import ../rules/helpers as rule_helpers { course_of, someone }
-import ./helpers { World, local, new_york, people_column, route_to, text_of }
+import ../rules/learner { Learner }
+import ./helpers { World, local, new_york, one_name, people_column, route_to, text_of }
 
 with test_tabs
 with Clock = FakeClock()
@@ -75,6 +76,23 @@ test "when time has run out, neither Space nor a late Enter continues, but a cli
   expect shows(tab, "Help Desk", stamp: "Routed")
   tab.press("space")
   expect text_of(tab, "h1") == "1 of 2 routed"
+}
+
+test "a retest that runs out on a doubled clock holds Enter back too, and is no mistake" {
+  set_time_limit(2m)
+  var kim = Learner { ..someone("Kim Lee"), has_extra_time: true }
+  kim.record(course_of("Ash", one_name.table).routes[0], :habit, false, Clock.now() - 1m)
+  tab = World { ..one_name, people: [kim] }.open_desk()
+  tab.click("Start a shift")
+  expect text_of(tab, ".countdown") == "30s"
+  wait(32s)
+  type_and_enter(tab, "t", 500ms)
+  expect shows(tab, "Mail", stamp: "Out of time")
+  wait(600ms)
+  tab.press("enter")
+  expect text_of(tab, "h1") == "0 of 1 routed"
+  tab.click("Back to my desk")
+  expect text_of(tab, ".tally") == "1 slip" and tab.count(css(".unknowns .rung, .passed")) == 0
 }
 
 // Someone who's watching their fingers types on, and presses Enter again if nothing happens. The

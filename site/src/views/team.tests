@@ -43,6 +43,42 @@ test "the team's habits and unknown names are counted apart, by person and by co
   expect widths == [96.0, 48.0]
 }
 
+test "a shared row gives trouble once for each company, and is shown with its condition" {
+  set_time_limit(2m)
+  tab = open_with(["Both,PC,Macs,a Mac", "Ash,Mail,Mail", "Elm,Mail,Mail"])
+  for (name, company, for_pc) in [("Kim Lee", "Ash", none), ("Sam Roy", "Elm", some("PC"))] {
+    join(tab, name, company)
+    tab.click("Start a shift")
+    for _ in 0..2 {
+      answer = if text_of(tab, ".ticket h2").ends_with("Mail") { some("Mail") } else { for_pc }
+      wait(1s)
+      if answer is some(queue) { route_to(tab, queue) } else { tab.click("I don't know") }
+      tab.click("Continue")
+    }
+
+    for step in ["Back to my desk", "Switch person"] { tab.click(step) }
+  }
+
+  tab.click("Team")
+  expect tab.texts(css(".troubles td:not(:empty)")) == [
+    "PC → Macs if a Mac", "Elm", "1", "0",
+    "PC → Macs if a Mac", "Ash", "0", "1",
+  ]
+}
+
+test "the names that give trouble can be sorted by their old name, or by company" {
+  set_time_limit(2m)
+  tab = open_with(["Both,mail,Wiki,,1", "Ash,Fax,Scan,,2", "Elm,PC,Bench,,2"])
+  drill(tab, "Kim", "Ash", "mail", "Wiki")
+  drill(tab, "Lee", "Elm", "Wiki", "PC")
+  tab.click("Team")
+  expect text_of(tab, ".troubles .tape") == "mail / PC / Fax"
+  for (heading, names) in [("Name", "Fax / mail / PC"), ("For people from", "mail / Fax / PC")] {
+    tab.click(heading)
+    expect text_of(tab, ".troubles .tape") == names
+  }
+}
+
 test "a name that holds for a day counts as settled" {
   set_time_limit(2m)
   tab = open_with(lines)
