@@ -35,9 +35,9 @@ MISTAKES = [
      "asked = @outcomes.map(", "asked = @outcomes[..0].map(", "prove"),
     ("only a rush's answers are timed", "rules/shift.stet",
      "was_timed: question.time_limit is not none", "was_timed: @pace == :rush", "prove"),
-    ("the page changes an answer before saving it", "state/people.stet",
-     "roster.record(learner_id, outcome, now)",
-     "roster.record(learner_id, Outcome { ..outcome, was_timed: true }, now)", "prove"),
+    ("the page changes an answer before saving it", "state/saved_roster.stet",
+     "it.record(learner_id, outcome, now)",
+     "it.record(learner_id, Outcome { ..outcome, was_timed: true }, now)", "prove"),
     ("every retest has the first step's clock", "rules/dealer.stet",
      "{ memory.habit?.step.time_limit }", "{ some(15s) }", "prove"),
     ("a new name is never ready", "rules/memory.stet",
@@ -97,7 +97,7 @@ MISTAKES = [
     ("a company of one is dropped with no warning", "rules/team.stet",
      "warning => warning.people > 0", "warning => warning.people > 1", "prove"),
     ("a file with no room is said to be added", "state/progress_files.stet",
-     "if people.take_in(learner) {", "if people.take_in(learner) or @refused.is_empty() {", "prove"),
+     "    return\n  }\n", "    if @refused.size > 1 { return }\n  }\n", "prove"),
 
     # These are where the proofs stop.
     ("typing after a timeout doesn't hold Enter back", "views/shift.stet",
@@ -106,8 +106,8 @@ MISTAKES = [
      "if outcome.verdict != :too_slow {", "if outcome.verdict == :habit {", "views/shift_keys.tests"),
     ("a title is offered as a company", "rules/paste.stet",
      "company = if line.is_title() {", "company = if line.cells.size == 1 {", "rules/audit.tests"),
-    ("a tab with unsaved changes erases another tab's file", "state/people.stet",
-     "if @roster.has_failed { none }", "if @roster.is_unreadable and @roster.has_failed { none }",
+    ("a tab with unsaved changes erases another tab's file", "state/saved_roster.stet",
+     "if @slot.has_failed { fail", "if @slot.is_unreadable and @slot.has_failed { fail",
      "state/no_room.tests"),
     ("the spreadsheet's times all have today's offset", "state/team_file.stet",
      "utc_offset(moment)", "utc_offset(min(moment, Clock.now()))", "state/team_file.tests"),
@@ -153,7 +153,7 @@ MISTAKES = [
      "rules/paste.tests"),
     ("a named Guest loses their desk", "state/people.stet",
      "  choose(named)\n", "", "views/download.tests"),
-    ("saved progress isn't refiled", "state/people.stet",
+    ("saved progress isn't refiled", "state/saved_roster.stet",
      ", from_text: Roster.read", "", "state/progress_files.tests"),
     ("a file's progress isn't refiled", "state/progress_files.stet",
      "saved.refiled()", "saved", "state/progress_files.tests"),

@@ -13,6 +13,7 @@ import ./state/changeover
 import ./state/drill
 import ./state/people
 import ./state/progress_files
+import ./state/saved_roster
 import ./state/sharing
 import ./state/team_file
 import ./views/desk { Desk }
@@ -35,11 +36,11 @@ claim before Learner.record(_, route, verdict, was_timed, _) {
 claim before progress_files.download(learner) { not learner.is_guest() }
 claim before team_file.save(_, text) { spreadsheet.write returned text }
 claim never uses Files.download except [progress_files.download, team_file.save]
-claim before people.take_in(learner) { not learner.is_guest() }
-claim never uses Roster.take_in except [people.take_in, Roster.read]
+claim before saved_roster.take_in(learner) { not learner.is_guest() }
+claim never uses Roster.take_in except [saved_roster.take_in, Roster.read]
 
 // Progress is only said to be added once the browser has saved it.
-claim before progress_files.say_added(learner) { people.take_in(learner) returned true }
+claim before progress_files.say_added(learner) { saved_roster.take_in(learner) returned _ }
 
 table Screen | label: Str     | icon: icons.Drawing {
   drill      | "Drill"        | icons.ticket

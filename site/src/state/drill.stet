@@ -6,6 +6,7 @@ import ../rules/shift { Shift }
 import ../rules/verdict { Answer }
 import ./changeover
 import ./people
+import ./saved_roster
 
 // An answer that's quicker than this is the second half of a double click on "Continue".
 const least_reading_time = 300ms
@@ -51,7 +52,7 @@ pub fn answer(given: Answer) {
   if elapsed < least_reading_time { return }
   id = @learner_id else return
   if edit @shift is some(current) and current.answer(given, elapsed) is some(outcome) {
-    people.record(id, outcome, Clock.now())
+    saved_roster.record(id, outcome, Clock.now())
     @quiet_since = Clock.monotonic()
   }
 }

@@ -4,7 +4,7 @@ import json
 import widgets/toasts
 import ../rules/learner { Learner }
 import ./changeover
-import ./people
+import ./saved_roster { NoRoom }
 
 pub data Refused { file: Text, person: Text }
 
@@ -40,9 +40,13 @@ pub action add(file: File) {
     return toasts.show("{name} is from {company}, which isn't in this table.", kind: :error)
   }
 
-  if people.take_in(learner) { return say_added(learner) }
-  refusal = Refused { file: Files.name(file), person: "{name} from {company}" }
-  if not @refused.has(refusal) { @refused.push(refusal) }
+  saved_roster.take_in(learner) catch NoRoom(_) {
+    refusal = Refused { file: Files.name(file), person: "{name} from {company}" }
+    if not @refused.has(refusal) { @refused.push(refusal) }
+    return
+  }
+
+  say_added(learner)
 }
 
 pub fn say_added(learner: Learner) {

@@ -10,6 +10,7 @@ import ../state/changeover
 import ../state/clock
 import ../state/drill
 import ../state/people
+import ../state/saved_roster
 import ./cutover { OwnReadiness }
 import ./download { DownloadButton }
 import ./ladders { Ladders }
@@ -110,7 +111,7 @@ view Rush(learner: Learner, ready: Int, is_next: Bool) {
           type="checkbox"
           role="switch"
           checked={learner.has_extra_time}
-          on.change={people.set_extra_time(learner.id(), checked)}
+          on.change={saved_roster.set_extra_time(learner.id(), checked)}
         />
         "Double every clock"
       </label>

@@ -3,17 +3,17 @@ import extra/code_view { CodeField }
 import widgets/toasts
 import ../rules/team_list
 import ../state/changeover
-import ../state/people
+import ../state/saved_roster { NoRoom }
 
 pub view ExpectedPeople() {
   var text = ""
   live list = team_list.read(@text, changeover.named_companies)
 
   fn add() {
-    added = people.add_expected(@list.people) else return toasts.show(
-      "Nobody is added, as this browser has no room to save them.",
-      kind: :error,
-    )
+    added = saved_roster.add_expected(@list.people) catch NoRoom(_) {
+      return toasts.show("Nobody is added, as this browser has no room to save them.", kind: :error)
+    }
+
     if added == 0 { return toasts.show("They're all here already.") }
     toasts.show("{added.with_noun("person is", "people are")} added.", kind: :success)
   }

@@ -17,6 +17,7 @@ import ../state/team_file
 import ./cutover { CutoverDate, StatusBadge }
 import ./expected { ExpectedPeople }
 import ./labels { NewName, OldName }
+import ./remove_button { RemoveButton }
 
 pub view Team() {
   live timer = clock.ticking()
@@ -182,16 +183,6 @@ view When(moment: Moment?, otherwise: Str) {
   } else {
     <span class="muted">{otherwise}</span>
   }
-}
-
-view RemoveButton(id: Text, name: Text, company: Text) {
-  <button
-    class="ghost icon"
-    aria-label="Remove {name} of {company}"
-    on.click={people.ask_to_remove(id, name)}
-  >
-    <Icon name={icons.user_x}/>
-  </button>
 }
 
 view Troubles(rows: List<Trouble>) {
