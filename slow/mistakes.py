@@ -92,9 +92,9 @@ MISTAKES = [
      "'+' | '-' |", "'+' |", "prove"),
     ("the spreadsheet swaps two figures", "rules/spreadsheet.stet",
      '"{person.habits}", "{person.unknowns}"', '"{person.unknowns}", "{person.habits}"', "prove"),
-    ("only Guests are listed as not counted", "rules/roster.stet",
+    ("only Guests are listed as not counted", "rules/headcount.stet",
      "=> not learner.is_guest() and not", "=> learner.is_guest() and not", "prove"),
-    ("a company of one is dropped with no warning", "rules/team.stet",
+    ("a company of one is dropped with no warning", "rules/headcount.stet",
      "warning => warning.people > 0", "warning => warning.people > 1", "prove"),
     ("a file with no room is said to be added", "state/progress_files.stet",
      "    return\n  }\n", "    if @refused.size > 1 { return }\n  }\n", "prove"),
@@ -129,7 +129,7 @@ MISTAKES = [
     ("the figures don't keep up with the time", "state/clock.stet",
      "sleep(1s)", "sleep(1000h)", "views/team_status.tests"),
     ("Team hides a company with nothing to drill", "views/team.stet",
-     "people.on_team", "people.everyone", "views/team_status.tests"),
+     "people.counted", "people.with_desk", "views/team_status.tests"),
     ("a rush is next while tickets wait", "rules/progress.stet",
      "@waiting(now).total() > 0", "@waiting(now).total() > 9", "views/cutover.tests"),
     ("a listed name of 40 characters is too long", "rules/team_list.stet",

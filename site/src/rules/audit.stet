@@ -108,20 +108,20 @@ spec fn has_case_beyond(phrase: Name, other: Name) -> Bool {
 
 spec fn is_disputed(row: Row, rows: [Row]) -> Bool { rows.any(other => contradicts(row, other)) }
 
-// The companies that have something to drill.
-pub fn Audit.companies(self) -> List<Name> {
+// The drill offers those of the table's companies that have something to drill.
+pub fn Audit.offered_companies(self) -> List<Name> {
   // Nobody is expected to learn a row that they can't get to, or offered a desk with nothing to do.
-  claim every company in @named_companies() {
+  claim every company in @companies_in_table() {
     result.has(company) == @agreed.any(row => row.is_for(company))
   }
 
-  claim every company in result { @named_companies().has(company) }
+  claim every company in result { @companies_in_table().has(company) }
 
-  @named_companies().filter(company => @agreed.any(row => row.is_for(company)))
+  @companies_in_table().filter(company => @agreed.any(row => row.is_for(company)))
 }
 
 // Every company that the table names, even if all of its lines are kept out.
-pub fn Audit.named_companies(self) -> List<Name> {
+pub fn Audit.companies_in_table(self) -> List<Name> {
   rows = @agreed + @disputes.map(it => it.row)
   without_repeats(rows.filter_map(row => row.company) + @unread.filter_map(line => line.company))
 }

@@ -68,8 +68,8 @@ test "a dispute over overlapping conditions quotes both" {
 
 test "a company is offered only if it has a row to drill" {
   lines: List<Str> = ["Ash,A,B", "ash,C,D", "Elm,A,B", "Elm,A,C"]
-  expect audited(lines).companies().map(name => name.text) == ["Ash"]
-  expect audited(lines + ["Both,E,F"]).companies().map(name => name.text) == ["Ash", "Elm"]
+  expect audited(lines).offered_companies().map(name => name.text) == ["Ash"]
+  expect audited(lines + ["Both,E,F"]).offered_companies().map(name => name.text) == ["Ash", "Elm"]
 }
 
 test "a line with a cell too many names its company, wherever that column is" {
@@ -78,7 +78,7 @@ test "a line with a cell too many names its company, wherever that column is" {
     ["Old,New,Company", "PC, Laptop,Desk,Ash"],
     ["Company,Old,New", "Ash,PC,Desk,VIP"],
   ] {
-    expect audited(lines).named_companies() == [Name("Ash")]
+    expect audited(lines).companies_in_table() == [Name("Ash")]
   }
 }
 
@@ -98,8 +98,8 @@ test "the companies that are offered are the table's own that have a row" (lines
   found = audited(["Company,Old,New,When,Examples"] + lines.map(line => line.text))
   named = lines.filter(line => line.company != "")
   offered = named.filter(line => line.is_drilled or lines.has(:shared))
-  expect Set.of(found.companies().map(name => name.text))
+  expect Set.of(found.offered_companies().map(name => name.text))
     == Set.of(offered.map(line => Text(line.company)))
-  expect Set.of(found.named_companies().map(name => name.text))
+  expect Set.of(found.companies_in_table().map(name => name.text))
     == Set.of(named.map(line => Text(line.company)))
 }

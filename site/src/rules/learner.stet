@@ -27,7 +27,9 @@ pub proof fn ids_tell_people_apart(a: Learner, b: Learner) {
 }
 
 // Such a name doesn't say who it is, so it can't be told from a Guest's at another computer.
-pub fn Learner.is_guest(self) -> Bool { @name.key is "guest" | "" }
+pub fn is_guest_name(name: Name) -> Bool { name.key is "guest" | "" }
+
+pub fn Learner.is_guest(self) -> Bool { is_guest_name(@name) }
 
 pub fn Learner.is_from(self, companies: [Name]) -> Bool {
   companies.any(company => company.same_as(@company))

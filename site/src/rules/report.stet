@@ -20,8 +20,8 @@ pub data ReadRow {
 pub ReadRow is fields.Fields
 
 pub data Report {
-  companies: List<Name>,
-  named_companies: List<Name>,
+  offered_companies: List<Name>,
+  companies_in_table: List<Name>,
   drilled: List<ReadRow>,
   problems: List<Problem>,
   doubts: List<Doubt> = [],
@@ -52,14 +52,14 @@ fn Report.of(table: Audit) -> Report {
   })
 
   Report {
-    companies: table.companies(),
-    named_companies: table.named_companies(),
+    offered_companies: table.offered_companies(),
+    companies_in_table: table.companies_in_table(),
     drilled: table.agreed.map(as_read),
     problems: (unreadable + disputes).sorted_by(problem => problem.line),
   }
 }
 
-pub fn Report.is_usable(self) -> Bool { not @companies.is_empty() }
+pub fn Report.is_usable(self) -> Bool { not @offered_companies.is_empty() }
 
 fn as_read(row: Row) -> ReadRow {
   ReadRow {

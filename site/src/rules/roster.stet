@@ -1,4 +1,5 @@
-// Everyone who has drilled in this browser.
+// Everyone whom this browser knows of, whatever their company. They've picked a company here, or
+// come in a progress file or on a team list, and may have no progress yet.
 import json { Json }
 import ./learner { Learner }
 import ./names { Name }
@@ -128,21 +129,6 @@ pub fn Roster.take_in(edit self, learner: Learner) {
   }
 }
 
-// Those whose company isn't in the table are left out, but their progress is kept.
 pub fn Roster.of_companies(self, companies: [Name]) -> List<Learner> {
   @learners.values().filter(learner => learner.is_from(companies))
-}
-
-// Those who are left out, apart from Guests.
-pub fn Roster.not_counted(self, companies: [Name]) -> List<Learner> {
-  // Whatever the table, someone with a name is either counted or here, and never both.
-  claim every _, learner in @learners {
-    learner.is_guest() or result.has(learner) != @of_companies(companies).has(learner)
-  }
-
-  claim every learner in result {
-    not learner.is_guest() and not companies.any(company => company.key == learner.company.key)
-  }
-
-  @learners.values().filter(learner => not learner.is_guest() and not learner.is_from(companies))
 }

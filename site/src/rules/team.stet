@@ -79,33 +79,9 @@ pub fn person(member: Member, cutover: Moment?, now: Moment) -> Person {
   }
 }
 
-// A company that an edit would take out of the table, and how many people it has, Guests aside.
-pub data Dropped { company: Name, people: Int }
-
-pub fn dropped(counted: [Learner], in_use: [Name], edited: [Name]) -> List<Dropped> {
-  // Nobody with a name drops out unannounced, and no warning is a false alarm.
-  claim every learner in counted {
-    if not learner.is_guest() and learner.is_from(in_use) and not learner.is_from(edited) {
-      result.any(it => it.company.key == learner.company.key)
-    }
-  }
-
-  claim every warning in result {
-    warning.people > 0 and not edited.any(name => name.key == warning.company.key)
-  }
-
-  in_use
-    .filter(company => not edited.any(name => name.same_as(company)))
-    .map(company => Dropped {
-      company,
-      people: counted.count(learner => not learner.is_guest() and learner.company.same_as(company)),
-    })
-    .filter(warning => warning.people > 0)
-}
-
 // The routes that trouble the most people come first.
 pub fn troubles(table: Audit, learners: [Learner]) -> List<Trouble> {
-  table.companies()
+  table.offered_companies()
     .flat_map(company => troubles_in(Course(table, company), learners))
     .filter(trouble => trouble.habits + trouble.unknowns > 0)
     .sorted_by(trouble => (-trouble.habits - trouble.unknowns, -trouble.habits))

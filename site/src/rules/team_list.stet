@@ -1,7 +1,7 @@
 // Reads a manager's list of who's expected, which has a name and a company on each line.
 import csv
 import ./cutting { cut_lines }
-import ./learner { Learner, longest_name }
+import ./learner { is_guest_name, longest_name }
 import ./lines { Line }
 import ./names { Name }
 import ./separator { separator_of }
@@ -59,7 +59,7 @@ fn read_line(line: Line, companies: [Name]) -> Expected {
     fail skip(line, "The name is longer than {longest_name} characters.")
   }
 
-  if Learner { name, company: typed_company }.is_guest() {
+  if is_guest_name(name) {
     fail skip(line, "Anyone could be “Guest”, so give their own name.")
   }
 

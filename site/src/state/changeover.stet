@@ -36,8 +36,8 @@ pub live edited = Plan {
 pub live cutover_at: Moment? = @cutover.map(start_of)
 pub live is_sample = @text == sample
 pub live audited = audit(paste.read(@text))
-pub live companies = @audited.companies()
-pub live named_companies = @audited.named_companies()
+pub live offered_companies = @audited.offered_companies()
+pub live companies_in_table = @audited.companies_in_table()
 
 fn start_of(date: Date) -> Moment {
   locale.moment_at(date, TimeOfDay.from_ms_since_midnight(0))

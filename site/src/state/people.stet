@@ -1,5 +1,6 @@
-// The technicians, and which of them is at this tab.
+// Which technicians have a desk, which are counted on Team, and who is at this tab.
 import storage
+import ../rules/headcount
 import ../rules/learner { Learner }
 import ../rules/names { Name }
 import ./changeover
@@ -8,12 +9,13 @@ import ./saved_roster
 // A help desk's computers are often shared, so each visit begins by asking who's there.
 live chosen_id = storage.slot("learner", "", area: :session)
 
-pub live everyone = saved_roster.value.of_companies(changeover.companies)
-pub live current: Learner? = @everyone.first_where(learner => learner.id() == @chosen_id.value)
+// Their company is offered in the drill.
+pub live with_desk = saved_roster.value.of_companies(changeover.offered_companies)
+pub live current: Learner? = @with_desk.first_where(learner => learner.id() == @chosen_id.value)
 
 // Someone whose company has nothing to drill has no desk, but their manager still has to see them.
-pub live on_team = saved_roster.value.of_companies(changeover.named_companies)
-pub live not_counted = saved_roster.value.not_counted(changeover.named_companies)
+pub live counted = headcount.counted(saved_roster.value, changeover.companies_in_table)
+pub live not_counted = headcount.not_counted(saved_roster.value, changeover.companies_in_table)
 
 pub fn join(typed_name: Str, company: Name) {
   typed = Name(typed_name)

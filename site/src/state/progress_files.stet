@@ -36,7 +36,7 @@ pub action add(file: File) {
   }
 
   (name, company) = (learner.name.text, learner.company.text)
-  if not learner.is_from(changeover.named_companies) {
+  if not learner.is_from(changeover.companies_in_table) {
     return toasts.show("{name} is from {company}, which isn't in this table.", kind: :error)
   }
 

@@ -5,9 +5,9 @@ import uploads
 import extra/code_view { CodeField, Mark }
 import widgets/dialog
 import widgets/toasts
+import ../rules/headcount
 import ../rules/plan { Plan }
 import ../rules/report { Report }
-import ../rules/team
 import ../state/changeover
 import ../state/people
 import ../state/sharing
@@ -150,7 +150,8 @@ view CutoverField(edit cutover: Date?) {
 }
 
 view DropWarnings(report: Report) {
-  live warnings = team.dropped(people.on_team, changeover.named_companies, report.named_companies)
+  live warnings =
+    headcount.dropped(people.counted, changeover.companies_in_table, report.companies_in_table)
 
   if not @warnings.is_empty() {
     <div class="dropped alert warning" role="status">

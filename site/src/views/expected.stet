@@ -7,7 +7,7 @@ import ../state/saved_roster { NoRoom }
 
 pub view ExpectedPeople() {
   var text = ""
-  live list = team_list.read(@text, changeover.named_companies)
+  live list = team_list.read(@text, changeover.companies_in_table)
 
   fn add() {
     added = saved_roster.add_expected(@list.people) catch NoRoom(_) {

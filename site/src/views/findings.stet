@@ -4,7 +4,7 @@ import extra/data_table
 import ../rules/report { ReadRow, Report }
 
 pub view Findings(report: Report, on.go_to: Int) {
-  companies = report.companies.map(company => company.text)
+  companies = report.offered_companies.map(company => company.text)
 
   <section class="findings">
     if report.is_usable() {

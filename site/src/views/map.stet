@@ -9,8 +9,8 @@ import ./diagram { Diagram }
 
 pub view NameMap() {
   var chosen: Name? = people.current?.company
-  live company: Name? = changeover.companies.first_where(name => name.key == @chosen?.key)
-    else changeover.companies.first()
+  live company: Name? = changeover.offered_companies.first_where(name => name.key == @chosen?.key)
+    else changeover.offered_companies.first()
 
   <header>
     <hgroup>
@@ -21,7 +21,7 @@ pub view NameMap() {
       <tabs.Tabs
         id="companies"
         aria-label="Former company"
-        items={changeover.companies}
+        items={changeover.offered_companies}
         selected={company}
         on.select={@chosen = value}
       >

@@ -21,9 +21,9 @@ import ./remove_button { RemoveButton }
 
 pub view Team() {
   live timer = clock.ticking()
-  live members = team.members(changeover.audited, people.on_team)
+  live members = team.members(changeover.audited, people.counted)
   live rows = @members.map(member => team.person(member, changeover.cutover_at, @timer.now))
-  live troubles = team.troubles(changeover.audited, people.everyone)
+  live troubles = team.troubles(changeover.audited, people.with_desk)
 
   <header>
     <hgroup>

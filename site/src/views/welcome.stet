@@ -43,7 +43,7 @@ view ChooseCompany() {
   var name = ""
 
   <section class="choose">
-    if not people.everyone.is_empty() { <Returning/> }
+    if not people.with_desk.is_empty() { <Returning/> }
     <header>
       <h2>"Where did you work before the merger?"</h2>
       <label>
@@ -52,7 +52,7 @@ view ChooseCompany() {
       </label>
     </header>
     <div class="companies">
-      for company in changeover.companies key company.key {
+      for company in changeover.offered_companies key company.key {
         <Company company={company} on.choose={people.join(@name, company)}/>
       }
     </div>
@@ -68,7 +68,7 @@ view ChooseCompany() {
 view Returning() {
   <div class="returning">
     <h2>"Welcome back"</h2>
-    for learner in people.everyone key learner.id() {
+    for learner in people.with_desk key learner.id() {
       <button
         aria-label="Carry on as {learner.name.text} from {learner.company.text}"
         on.click={people.choose(learner)}
