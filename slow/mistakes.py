@@ -60,7 +60,8 @@ MISTAKES = [
     ("only the narrower of two overlapping rows is kept out", "rules/phrases.stet",
      " or b.all(it => a.has(it))", "", "prove"),
     ("a Guest's clock setting is lost with their name", "rules/roster.stet",
-     "named = Learner { ..guest, name }", "named = Learner { ..guest, name, has_extra_time: false }",
+     "named = Learner { ..guest, name }",
+     "named = Learner { ..guest, name, has_extra_time: false }",
      "prove"),
     ("a Guest may take someone's name", "rules/roster.stet",
      "if @learners.has(named.id()) {", "if @learners.get(named.id()) == named {", "prove"),
@@ -103,25 +104,28 @@ MISTAKES = [
     ("typing after a timeout doesn't hold Enter back", "views/shift.stet",
      "if is_character(key) {", "if is_character(key) and key.shift {", "views/shift_keys.tests"),
     ("every feedback holds Space back", "views/shift.stet",
-     "if outcome.verdict != :too_slow {", "if outcome.verdict == :habit {", "views/shift_keys.tests"),
+     "if outcome.verdict != :too_slow {", "if outcome.verdict == :habit {",
+     "views/shift_keys.tests"),
     ("a title is offered as a company", "rules/paste.stet",
      "company = if line.is_title() {", "company = if line.cells.size == 1 {", "rules/audit.tests"),
     ("a tab with unsaved changes erases another tab's file", "state/saved_roster.stet",
      "if @slot.has_failed { fail", "if @slot.is_unreadable and @slot.has_failed { fail",
      "state/no_room.tests"),
-    ("the spreadsheet's times all have today's offset", "state/team_file.stet",
-     "utc_offset(moment)", "utc_offset(min(moment, Clock.now()))", "state/team_file.tests"),
-    ("the spreadsheet is named for the day in UTC", "state/team_file.stet",
-     "local_date(Clock.now())", 'local_date(Clock.now(), zone: "UTC")', "state/team_file.tests"),
-    ("the spreadsheet sorts names by their bytes", "state/team_file.stet",
-     "locale.sort_by(edit people, person", "people.sort_by(person", "state/team_file.tests"),
+    ("the spreadsheet's times all have today's offset", "state/spreadsheet_file.stet",
+     "utc_offset(moment)", "utc_offset(min(moment, Clock.now()))", "state/spreadsheet_file.tests"),
+    ("the spreadsheet is named for the day in UTC", "state/spreadsheet_file.stet",
+     "local_date(Clock.now())", 'local_date(Clock.now(), zone: "UTC")',
+     "state/spreadsheet_file.tests"),
+    ("the spreadsheet sorts names by their bytes", "state/spreadsheet_file.stet",
+     "locale.sort_by(edit people, person", "people.sort_by(person", "state/spreadsheet_file.tests"),
     ("a spreadsheet of only Guests is offered", "views/team.stet",
-     "spreadsheet.reported(@rows).is_empty()", "@rows.is_empty()", "state/team_file.tests"),
+     "spreadsheet.reported(@rows).is_empty()", "@rows.is_empty()", "state/spreadsheet_file.tests"),
     ("Team's times break anywhere", "views/team.css",
      ".when {\n  font-size: 0.85rem;\n}\n\n.when span {\n  white-space: nowrap;\n}\n", "",
      "views/team_status.tests"),
     ("cutover is at midnight in UTC", "state/changeover.stet",
-     "from_ms_since_midnight(0))", 'from_ms_since_midnight(0), zone: "UTC")', "views/cutover.tests"),
+     "from_ms_since_midnight(0))", 'from_ms_since_midnight(0), zone: "UTC")',
+     "views/cutover.tests"),
     ("Undo keeps the new date", "state/changeover.stet",
      "save(earlier)", "save(Plan { ..earlier, cutover: next.cutover })", "views/editor.tests"),
     ("a link replaces the sample's date unasked", "state/sharing.stet",

@@ -15,7 +15,7 @@ import ./state/people
 import ./state/progress_files
 import ./state/saved_roster
 import ./state/sharing
-import ./state/team_file
+import ./state/spreadsheet_file
 import ./views/desk { Desk }
 import ./views/editor { TableEditor }
 import ./views/map { NameMap }
@@ -34,8 +34,8 @@ claim before Learner.record(_, route, verdict, was_timed, _) {
 
 // A Guest's progress never leaves this browser in a file, and never comes into it from one.
 claim before progress_files.download(learner) { not learner.is_guest() }
-claim before team_file.save(_, text) { spreadsheet.write returned text }
-claim never uses Files.download except [progress_files.download, team_file.save]
+claim before spreadsheet_file.save(_, text) { spreadsheet.write returned text }
+claim never uses Files.download except [progress_files.download, spreadsheet_file.save]
 claim before saved_roster.take_in(learner) { not learner.is_guest() }
 claim never uses Roster.take_in except [saved_roster.take_in, Roster.read]
 

@@ -4,7 +4,7 @@ import json { Json }
 import ./learner { Learner }
 import ./names { Name }
 import ./shift { Outcome }
-import ./team_list { Expected }
+import ./team_list { Listed }
 
 pub data Roster { learners: Map<Text, Learner> = Map() }
 pub Roster is Json
@@ -29,7 +29,7 @@ pub fn Roster.join(edit self, name: Name, company: Name) -> Text {
 }
 
 // Returns how many of them weren't here yet.
-pub fn Roster.add_expected(edit self, people: [Expected]) -> Int {
+pub fn Roster.add_listed(edit self, people: [Listed]) -> Int {
   claim result == @learners.size - (old @learners).size
   claim every person in people { @learners.has(newcomer(person).id()) }
 
@@ -44,7 +44,7 @@ pub fn Roster.add_expected(edit self, people: [Expected]) -> Int {
   @learners.size - before
 }
 
-spec fn newcomer(person: Expected) -> Learner {
+spec fn newcomer(person: Listed) -> Learner {
   Learner { name: person.name, company: person.company }
 }
 

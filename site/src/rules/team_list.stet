@@ -1,4 +1,4 @@
-// Reads a manager's list of who's expected, which has a name and a company on each line.
+// Reads a manager's team list, which has a name and a company on each line.
 import csv
 import ./cutting { cut_lines }
 import ./learner { is_guest_name, longest_name }
@@ -8,9 +8,9 @@ import ./separator { separator_of }
 
 const separators: List<csv.Separator> = ['\t', ',', ';']
 
-pub data Expected { name: Name, company: Name }
+pub data Listed { name: Name, company: Name }
 pub data Skipped { key line: Int, reason: Text }
-pub data TeamList { people: List<Expected> = [], skipped: List<Skipped> = [] }
+pub data TeamList { people: List<Listed> = [], skipped: List<Skipped> = [] }
 
 pub fn read(text: Str, companies: [Name]) -> TeamList {
   // A list never brings in a Guest, or anyone whom Team wouldn't show.
@@ -52,7 +52,7 @@ fn read_with(separator: csv.Separator, text: Str, companies: [Name]) -> TeamList
 }
 
 // A spreadsheet may have further columns, such as one of addresses, which are left out.
-fn read_line(line: Line, companies: [Name]) -> Expected {
+fn read_line(line: Line, companies: [Name]) -> Listed {
   (name, typed_company) = (Name(line.cells.get(0) else ""), Name(line.cells.get(1) else ""))
   if name.key == "" { fail skip(line, "It has no name.") }
   if name.text.char_count() > longest_name {
@@ -66,7 +66,7 @@ fn read_line(line: Line, companies: [Name]) -> Expected {
   if typed_company.key == "" { fail skip(line, "It has no company.") }
   company = companies.first_where(known => known.same_as(typed_company))
     else fail skip(line, "“{typed_company.text}” isn't a company in the table.")
-  Expected { name, company }
+  Listed { name, company }
 }
 
 fn skip(line: Line, reason: Str) -> Skipped { Skipped { line: line.number, reason } }

@@ -11,7 +11,7 @@ import ../rules/learner { Learner }
 import ../rules/names { Name }
 import ../rules/roster { Roster }
 import ../rules/shift { Outcome }
-import ../rules/team_list { Expected }
+import ../rules/team_list { Listed }
 
 const roster_key = "roster"
 
@@ -55,9 +55,9 @@ pub fn take_in(learner: Learner) {
 }
 
 // Returns how many weren't here yet. If that's none of them, it needs no room.
-pub fn add_expected(listed: [Expected]) -> Int {
+pub fn add_listed(listed: [Listed]) -> Int {
   var next = newest()
-  added = next.add_expected(listed)
+  added = next.add_listed(listed)
   if added > 0 { save_or_refuse(next) }
   added
 }

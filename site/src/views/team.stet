@@ -13,11 +13,11 @@ import ../state/changeover
 import ../state/clock
 import ../state/people
 import ../state/progress_files
-import ../state/team_file
+import ../state/spreadsheet_file
 import ./cutover { CutoverDate, StatusBadge }
-import ./expected { ExpectedPeople }
 import ./labels { NewName, OldName }
 import ./remove_button { RemoveButton }
+import ./team_list { TeamListForm }
 
 pub view Team() {
   live timer = clock.ticking()
@@ -36,7 +36,7 @@ pub view Team() {
       </uploads.FileButton>
       <button
         disabled={spreadsheet.reported(@rows).is_empty()}
-        on.click={team_file.download(@rows)}
+        on.click={spreadsheet_file.download(@rows)}
       >
         <Icon name={icons.download}/>"Download as a spreadsheet"
       </button>
@@ -57,7 +57,7 @@ pub view Team() {
     <People rows={@rows}/>
     <Troubles rows={@troubles}/>
   }
-  <ExpectedPeople/>
+  <TeamListForm/>
 }
 
 view NoRoom() {

@@ -1,16 +1,16 @@
-// Where a manager pastes who's expected, so that those who have sent no file are listed too.
+// Where a manager pastes the team list, so that those who have sent no file are on Team too.
 import extra/code_view { CodeField }
 import widgets/toasts
 import ../rules/team_list
 import ../state/changeover
 import ../state/saved_roster { NoRoom }
 
-pub view ExpectedPeople() {
+pub view TeamListForm() {
   var text = ""
   live list = team_list.read(@text, changeover.companies_in_table)
 
   fn add() {
-    added = saved_roster.add_expected(@list.people) catch NoRoom(_) {
+    added = saved_roster.add_listed(@list.people) catch NoRoom(_) {
       return toasts.show("Nobody is added, as this browser has no room to save them.", kind: :error)
     }
 
@@ -18,7 +18,7 @@ pub view ExpectedPeople() {
     toasts.show("{added.with_noun("person is", "people are")} added.", kind: :success)
   }
 
-  <section class="expected stack">
+  <section class="team-list stack">
     <hgroup>
       <h2>"Who's expected"</h2>
       <p>

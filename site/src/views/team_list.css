@@ -1,4 +1,4 @@
-.expected {
+.team-list {
   --code-min-height: 6rem;
   --code-max-height: 16rem;
   min-width: 0;

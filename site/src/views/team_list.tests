@@ -19,7 +19,7 @@ test "a list adds those who aren't here, reports its bad lines, and is joined by
   list = "kim lee,Ash\nSam Roy,Elm\nGuest,Ash\nJo Park,Oak\n,Elm"
   paste_list(tab, list)
   expect tab.is_visible("1 person is added.")
-  expect tab.texts(css(".expected li")) == [
+  expect tab.texts(css(".team-list li")) == [
     "Line 3 is skipped. Anyone could be “Guest”, so give their own name.",
     "Line 4 is skipped. “Oak” isn't a company in the table.",
     "Line 5 is skipped. It has no name.",
