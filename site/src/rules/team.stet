@@ -6,7 +6,9 @@ import ./learner { Learner }
 import ./names { Name, without_repeats }
 import ./progress { Progress }
 import ./readiness { Readiness, Status }
+import ./rows { Row }
 
+// What Team and its spreadsheet say of someone at one moment.
 pub data Person {
   id: Text,
   name: Text,
@@ -25,49 +27,36 @@ pub data Person {
 pub Person is fields.Fields
 
 // A route that's giving trouble, with how many of a company's people have each kind.
-pub data Trouble {
-  line: Int,
-  company: Text,
-  old_name: Text,
-  new_name: Text,
-  condition: Text,
-  habits: Int,
-  unknowns: Int,
-}
+pub data Trouble { route: Row, company: Name, habits: Int, unknowns: Int }
 
 pub Trouble is fields.Fields
 
-// All that's known of a person which doesn't change as time passes.
-pub data Member { id: Text, name: Text, company: Text, is_guest: Bool, progress: Progress }
+// A learner with their progress on today's table, which doesn't change as time passes.
+pub data Member { learner: Learner, progress: Progress }
 
 // A long table's course is slow to work out, so that's done once for each company.
 pub fn members(table: Audit, learners: [Learner]) -> List<Member> {
-  claim every member in result {
-    learners.any(learner => learner.id() == member.id and learner.is_guest() == member.is_guest)
-  }
+  claim every member in result { learners.has(member.learner) }
 
   without_repeats(learners.map(learner => learner.company)).flat_map(company => {
     course = Course(table, company)
-    learners.filter(learner => learner.company.same_as(company)).map(learner => Member {
-      id: learner.id(),
-      name: learner.name.text,
-      company: learner.company.text,
-      is_guest: learner.is_guest(),
-      progress: Progress(course, learner),
-    })
+    learners
+      .filter(learner => learner.company.same_as(company))
+      .map(learner => Member { learner, progress: Progress(course, learner) })
   })
 }
 
 pub fn person(member: Member, cutover: Moment?, now: Moment) -> Person {
-  claim result.id == member.id and result.is_guest == member.is_guest
+  claim result.id == member.learner.id() and result.is_guest == member.learner.is_guest()
 
+  learner = member.learner
   progress = member.progress
   readiness = Readiness(progress, cutover, now)
   Person {
-    id: member.id,
-    name: member.name,
-    company: member.company,
-    is_guest: member.is_guest,
+    id: learner.id(),
+    name: learner.name.text,
+    company: learner.company.text,
+    is_guest: learner.is_guest(),
     habits: progress.habits().size,
     unknowns: progress.unknowns().size,
     settled: progress.count(:settled),
@@ -83,19 +72,15 @@ pub fn person(member: Member, cutover: Moment?, now: Moment) -> Person {
 pub fn troubles(table: Audit, learners: [Learner]) -> List<Trouble> {
   table.offered_companies()
     .flat_map(company => troubles_in(Course(table, company), learners))
-    .filter(trouble => trouble.habits + trouble.unknowns > 0)
     .sorted_by(trouble => (-trouble.habits - trouble.unknowns, -trouble.habits))
 }
 
 fn troubles_in(course: Course, learners: [Learner]) -> List<Trouble> {
   staff = learners.filter(learner => learner.company.same_as(course.company))
-  course.routes.map(route => Trouble {
-    line: route.line,
-    company: course.company.text,
-    old_name: route.old_name.text,
-    new_name: route.new_name.text,
-    condition: route.condition.text(),
-    habits: staff.count(learner => learner.memory_of(route).habit is not none),
-    unknowns: staff.count(learner => learner.memory_of(route).is_unknown()),
+  course.routes.filter_map(route => {
+    habits = staff.count(learner => learner.memory_of(route).habit is not none)
+    unknowns = staff.count(learner => learner.memory_of(route).is_unknown())
+    if habits + unknowns == 0 { return none }
+    Trouble { route, company: course.company, habits, unknowns }
   })
 }

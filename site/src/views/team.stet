@@ -5,8 +5,8 @@ import locale
 import uploads
 import extra/data_table
 import ../rules/learner { Learner }
-import ../rules/names { Name }
 import ../rules/readiness { Status }
+import ../rules/rows { Row }
 import ../rules/spreadsheet
 import ../rules/team { Person, Trouble }
 import ../state/changeover
@@ -188,12 +188,13 @@ view When(moment: Moment?, otherwise: Str) {
 view Troubles(rows: List<Trouble>) {
   live most = rows.map(row => max(row.habits, row.unknowns)).max() else 1
   live columns = [
-    data_table.column("old_name", "Name", width: 520),
-    data_table.column("company", "For people from", width: 150),
+    data_table.column("route.old_name.text", "Name", width: 520),
+    data_table.column("company.text", "For people from", width: 150),
     data_table.column("habits", "Have the old habit", width: 170),
     data_table.column("unknowns", "Haven't learned it", width: 170),
   ]
-  live table = data_table.table(rows, row => "{row.line} {row.company}", @columns, is_paged: false)
+  live table =
+    data_table.table(rows, row => "{row.route.line} {row.company.text}", @columns, is_paged: false)
 
   <section class="troubles stack">
     <h2>"The names that give trouble"</h2>
@@ -204,24 +205,24 @@ view Troubles(rows: List<Trouble>) {
     >
       view cell(trouble, field) {
         match field {
-          "old_name" => <TroubledName trouble={trouble}/>
+          "route.old_name.text" => <TroubledName route={trouble.route}/>
           "habits" => <span class="tone-habit"><Meter count={trouble.habits} most={@most}/></span>
           "unknowns" => <span class="tone-unknown">
             <Meter count={trouble.unknowns} most={@most}/>
           </span>
-          else => "{trouble.company}"
+          else => "{@table.cell_text(trouble, field)}"
         }
       }
     </data_table.Table>
   </section>
 }
 
-view TroubledName(trouble: Trouble) {
+view TroubledName(route: Row) {
   <span class="names">
-    <OldName name={Name(trouble.old_name)}/>
+    <OldName name={route.old_name}/>
     " → "
-    <NewName name={Name(trouble.new_name)}/>
-    <small class="muted">" {trouble.condition}"</small>
+    <NewName name={route.new_name}/>
+    <small class="muted">" {route.condition.text()}"</small>
   </span>
 }
 
