@@ -15,7 +15,7 @@ MISTAKES = [
     ("the advice swaps habits and misses", "views/summary.stet",
      "(shift.count(:habit) > 0, shift.count(:unknown) > 0)",
      "(shift.count(:unknown) > 0, shift.count(:habit) > 0)", "views/summary.tests"),
-    ("the team's meters are out of scale", "views/team.stet",
+    ("the team's meters are out of scale", "views/troubles.stet",
      "max(row.habits, row.unknowns)", "max(1, row.unknowns)", "views/team.tests"),
     ("the team counts the wrong names as settled", "rules/team.stet",
      "progress.count(:settled)", "progress.count(:fresh)", "views/team.tests"),
@@ -120,7 +120,7 @@ MISTAKES = [
      "locale.sort_by(edit people, person", "people.sort_by(person", "state/spreadsheet_file.tests"),
     ("a spreadsheet of only Guests is offered", "views/team.stet",
      "spreadsheet.reported(@rows).is_empty()", "@rows.is_empty()", "state/spreadsheet_file.tests"),
-    ("Team's times break anywhere", "views/team.css",
+    ("Team's times break anywhere", "views/people_table.css",
      ".when {\n  font-size: 0.85rem;\n}\n\n.when span {\n  white-space: nowrap;\n}\n", "",
      "views/team_status.tests"),
     ("cutover is at midnight in UTC", "state/changeover.stet",
