@@ -116,7 +116,7 @@ MISTAKES = [
     ("the spreadsheet is named for the day in UTC", "state/spreadsheet_file.stet",
      "local_date(Clock.now())", 'local_date(Clock.now(), zone: "UTC")',
      "state/spreadsheet_file.tests"),
-    ("the spreadsheet sorts names by their bytes", "state/spreadsheet_file.stet",
+    ("the spreadsheet sorts names by their bytes", "state/team_order.stet",
      "locale.sort_by(edit people, person", "people.sort_by(person", "state/spreadsheet_file.tests"),
     ("a spreadsheet of only Guests is offered", "views/team.stet",
      "spreadsheet.reported(@rows).is_empty()", "@rows.is_empty()", "state/spreadsheet_file.tests"),

@@ -3,19 +3,14 @@ import browser
 import locale
 import ../rules/spreadsheet
 import ../rules/team { Person }
+import ./team_order
 
 pub fn download(people: [Person]) {
   // It can't reach anyone's progress, which is all in storage.
   claim never uses Storage
 
   today = locale.local_date(Clock.now()) else panic("the browser knows its own zone")
-  save("Team {today}.csv", spreadsheet.write(in_starting_order(people), offset_at))
-}
-
-// This is the order of Team's table until someone sorts it: by status, and then by name.
-fn in_starting_order(take people: List<Person>) -> List<Person> {
-  locale.sort_by(edit people, person => person.name)
-  people.sorted_by(person => Int(person.status))
+  save("Team {today}.csv", spreadsheet.write(team_order.sorted(people), offset_at))
 }
 
 fn offset_at(moment: Moment) -> Duration {

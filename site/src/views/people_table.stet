@@ -3,6 +3,7 @@ import avatar { Avatar }
 import locale
 import extra/data_table
 import ../rules/team { Person }
+import ../state/team_order
 import ./cutover { StatusBadge }
 import ./remove_button { RemoveButton }
 
@@ -19,8 +20,13 @@ pub view PeopleTable(rows: List<Person>) {
     data_table.column("clock_tested", "Clock-tested", width: 92, cell_class: "wrap"),
     data_table.actions_column("Remove"),
   ]
-  live table =
-    data_table.table(rows, row => row.id, @columns, default_sort: "status,name", is_paged: false)
+  live table = data_table.table(
+    rows,
+    row => row.id,
+    @columns,
+    default_sort: team_order.default_sort,
+    is_paged: false,
+  )
 
   <section class="people stack">
     <h2>"People"</h2>
