@@ -101,11 +101,11 @@ MISTAKES = [
      "    return\n  }\n", "    if @refused.size > 1 { return }\n  }\n", "prove"),
 
     # These are where the proofs stop.
-    ("typing after a timeout doesn't hold Enter back", "views/shift.stet",
-     "if is_character(key) {", "if is_character(key) and key.shift {", "views/shift_keys.tests"),
-    ("every feedback holds Space back", "views/shift.stet",
-     "if outcome.verdict != :too_slow {", "if outcome.verdict == :habit {",
-     "views/shift_keys.tests"),
+    ("typing after a timeout doesn't hold Enter back", "state/late_keys.stet",
+     "if is_character(key) {", "if is_character(key) and key.shift {", "state/late_keys.tests"),
+    ("every feedback holds Space back", "state/late_keys.stet",
+     "if verdict == :too_slow {", "if verdict != :habit {",
+     "state/late_keys.tests"),
     ("a title is offered as a company", "rules/paste.stet",
      "company = if line.is_title() {", "company = if line.cells.size == 1 {", "rules/audit.tests"),
     ("a tab with unsaved changes erases another tab's file", "state/saved_roster.stet",

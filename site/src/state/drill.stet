@@ -5,19 +5,16 @@ import ../rules/dealer { Pace }
 import ../rules/shift { Shift }
 import ../rules/verdict { Answer }
 import ./changeover
+import ./late_keys
 import ./people
 import ./saved_roster
 
 // An answer that's quicker than this is the second half of a double click on "Continue".
 const least_reading_time = 300ms
 
-// Someone who has typed nothing for this long has seen that their time ran out.
-const least_pause = 1s
-
 pub var shift: Shift? = none
 pub var seconds_left = 0
 var dealt_at = Clock.monotonic()
-var quiet_since = Clock.monotonic()
 
 pub live course: Course? =
   people.current.map(learner => Course(changeover.audited, learner.company))
@@ -53,14 +50,9 @@ pub fn answer(given: Answer) {
   id = @learner_id else return
   if edit @shift is some(current) and current.answer(given, elapsed) is some(outcome) {
     saved_roster.record(id, outcome, Clock.now())
-    @quiet_since = Clock.monotonic()
+    late_keys.note_verdict(outcome.verdict)
   }
 }
-
-// The clock may cut an answer off, and the rest of it mustn't deal the next ticket and answer that.
-pub fn note_typing() { @quiet_since = Clock.monotonic() }
-
-pub fn may_be_typing() -> Bool { Clock.monotonic() - @quiet_since < least_pause }
 
 pub fn pause() {
   if edit @shift is some(current) { current.pause() }

@@ -7,6 +7,7 @@ import ../rules/outlook { outlook }
 import ../rules/shift { Outcome, Shift }
 import ../rules/verdict { explain }
 import ../state/drill
+import ../state/late_keys
 import ../state/people
 import ./diagram { Diagram }
 import ./picker { Picker }
@@ -58,14 +59,6 @@ view Countdown(limit: Duration) {
 }
 
 view Answered(outcome: Outcome, course: Course) {
-  // The button takes the focus from the name field, even in the middle of a word. Some browsers
-  // press it when Space is let go, however that went down.
-  fn hold_back(key: KeyEvent) {
-    if outcome.verdict != :too_slow { return }
-    if key.key == " " or (key.key == "Enter" and drill.may_be_typing()) { key.prevent_default() }
-    if is_character(key) { drill.note_typing() }
-  }
-
   route = outcome.ticket.route
 
   <div class="sides">
@@ -81,23 +74,19 @@ view Answered(outcome: Outcome, course: Course) {
           <p class="outlook muted">{outlook(learner.memory_of(route))}</p>
         }
       </div>
+      // Some browsers press a button when Space is let go, however that went down.
       <button
         class="primary"
         autofocus
         aria-describedby="feedback"
-        on.keydown={hold_back(event)}
-        on.keyup.space={hold_back(event)}
+        on.keydown={late_keys.hold_back(event)}
+        on.keyup.space={late_keys.hold_back(event)}
         on.click={drill.go_on()}
       >
         "Continue" <Icon name={icons.corner_down_left}/>
       </button>
     </div>
   </div>
-}
-
-// Windows reports AltGr, which types characters, as Ctrl and Alt together.
-fn is_character(key: KeyEvent) -> Bool {
-  key.key.char_count() == 1 and not key.meta and (key.alt or not key.ctrl)
 }
 
 fn headline(outcome: Outcome) -> Text {

@@ -2,7 +2,7 @@ import clock { FakeClock }
 import test_tabs { BrowserTab, css, wait }
 import ../rules/helpers as rule_helpers { course_of, someone }
 import ../rules/learner { Learner }
-import ./helpers { World, local, new_york, one_name, people_column, route_to, text_of }
+import ../views/helpers { World, local, new_york, one_name, people_column, route_to, text_of }
 
 with test_tabs
 with Clock = FakeClock()
