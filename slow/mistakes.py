@@ -149,7 +149,7 @@ MISTAKES = [
     ("an alternative keeps its “it is”", "rules/phrases.stet",
      ', "it is "]', "]", "rules/splits.tests"),
     ("a name that begins with a placeholder is one", "rules/names.stet",
-     "placeholders.has(@key)", "placeholders.any(it => @key.starts_with(it))",
+     "placeholders.has(key)", "placeholders.any(it => key.starts_with(it))",
      "rules/paste.tests"),
     ("a Jira row's blank cells are taken for double bars", "rules/wiki_bars.stet",
      "for edit line in table.lines {\n    if line.has_double_bars and line.cells.size > width {",
@@ -160,7 +160,7 @@ MISTAKES = [
     ("saved progress isn't refiled", "state/saved_roster.stet",
      ", from_text: Roster.read", "", "state/progress_files.tests"),
     ("a file's progress isn't refiled", "state/progress_files.stet",
-     "saved.refiled()", "saved", "state/progress_files.tests"),
+     "refiled(saved)", "saved", "state/progress_files.tests"),
     ("a ticket doesn't show what it rules out", "views/ticket.stet",
      " or not ticket.ruled_out.is_empty()", "", "views/shift.tests"),
     ("a late answer isn't timed from the deal", "state/drill.stet",

@@ -2,7 +2,7 @@
 import json { Json }
 import ./memory { Memory }
 import ./merging { merged }
-import ./names { Name, as_it_reads }
+import ./names { Name }
 import ./rows { Row }
 import ./verdict { Verdict }
 
@@ -53,27 +53,6 @@ pub fn Learner.record(edit self, route: Row, verdict: Verdict, was_timed: Bool, 
 
 pub fn Learner.time_allowed(self, usual: Duration) -> Duration {
   if @has_extra_time { usual * 2 } else { usual }
-}
-
-// Earlier versions told curly quotes from straight ones, and took "TBD" for a condition. So what
-// they saved may be filed under keys that no row or company has now.
-pub fn Learner.refiled(self) -> Learner {
-  var memories = Map<Text, Memory>()
-  for old_id, memory in @memories {
-    id = refiled_id(old_id)
-    memories[id] = if memories.get(id) is some(twin) { merged(twin, memory) } else { memory }
-  }
-
-  Learner { ..self, name: Name(@name.text), company: Name(@company.text), memories }
-}
-
-fn refiled_id(old_id: Str) -> Text {
-  var parts = old_id.split('\t').list().map(part => as_it_reads(part))
-  if parts.get(1)?.strip_prefix("if ") is some(key) and Name { text: key, key }.is_placeholder() {
-    parts[1] = ""
-  }
-
-  parts.join("\t")
 }
 
 // Takes in the same person's progress from another browser, route by route.

@@ -36,9 +36,11 @@ pub fn Name.same_as(self, other: Name) -> Bool { @key == other.key }
 
 const placeholders: List<Text> = ["tbd", "tbc", "n/a", "?"]
 
+pub fn Name.is_placeholder(self) -> Bool { is_placeholder_key(@key) }
+
 // A key has a hyphen for each kind of dash, and a dash may be typed as several.
-pub fn Name.is_placeholder(self) -> Bool {
-  placeholders.has(@key) or (@key != "" and @key.bytes.all(byte => byte == '-'))
+pub fn is_placeholder_key(key: Str) -> Bool {
+  placeholders.has(key) or (key != "" and key.bytes.all(byte => byte == '-'))
 }
 
 // Keeps the first spelling of each name.

@@ -3,6 +3,7 @@
 import json { Json }
 import ./learner { Learner }
 import ./names { Name }
+import ./refiling { refiled }
 import ./shift { Outcome }
 import ./team_list { Listed }
 
@@ -12,7 +13,7 @@ pub Roster is Json
 pub fn Roster.read(saved: Str) -> Roster? {
   var roster = Roster {}
   for _, learner in (try json.try_decode<Roster>(saved)).learners {
-    roster.take_in(learner.refiled())
+    roster.take_in(refiled(learner))
   }
 
   roster

@@ -23,8 +23,26 @@ pub fn Row.company_text(self) -> Text { @company?.text else "Both" }
 // whose destination is changed.
 pub fn Row.id(self) -> Text {
   condition = if @condition is :only_if(phrase) { "if {phrase.key}" } else { @condition.text() }
-  "{@old_name.key}\t{condition}\t{@new_name.key}"
+  joined(@old_name.key, condition, @new_name.key)
 }
+
+fn joined(old_name: Str, condition: Str, new_name: Str) -> Text {
+  "{old_name}\t{condition}\t{new_name}"
+}
+
+// An id that's been taken apart again. It has only keys, and not their spellings.
+pub data IdParts { old_name: Text, condition: Text, new_name: Text }
+
+pub fn IdParts.read(id: Str) -> IdParts? {
+  [old_name, condition, new_name] = id.split('\t').list() else return none
+  IdParts { old_name, condition, new_name }
+}
+
+pub fn IdParts.id(self) -> Text { joined(@old_name, @condition, @new_name) }
+
+pub fn IdParts.phrase(self) -> Str? { @condition.strip_prefix("if ") }
+
+pub fn IdParts.drop_condition(edit self) { @condition = Condition.always.text() }
 
 // Two rows share their progress exactly if they're the same row, written twice.
 pub proof fn ids_tell_rows_apart(a: Row, b: Row) { claim (a.id() == b.id()) == a.repeats(b) }

@@ -3,6 +3,7 @@ import browser
 import json
 import widgets/toasts
 import ../rules/learner { Learner }
+import ../rules/refiling { refiled }
 import ./changeover
 import ./saved_roster { NoRoom }
 
@@ -27,7 +28,7 @@ pub action add(file: File) {
   saved = json.try_decode<Learner>(text else "")
     else return toasts.show("{Files.name(file)} isn't a progress file.", kind: :error)
 
-  learner = saved.refiled()
+  learner = refiled(saved)
   if learner.is_guest() {
     return toasts.show(
       "{Files.name(file)} is a Guest's file. Ask them to download it again with a name.",
