@@ -1,7 +1,31 @@
 import test_tabs { css, open_tab, wait }
-import ./views/helpers { join, open_with, people_names, route_to, start_shift, text_of }
+import ./views/helpers {
+  join, open_with, people_column, people_names, route_to, start_shift, text_of,
+}
 
 with test_tabs
+
+test "README.md's example runs as it's shown" {
+  set_time_limit(2m)
+  tab = open_tab("/")
+  for step in ["Table", "Clear"] { tab.click(step) }
+  tab.paste(css("textarea"), """
+    Company | Old name | New name
+    Ash     | Mail     | Chat
+    Elm     | Post     | Chat
+    """)
+  expect tab.is_visible("2 rows to drill, for Ash and Elm")
+  for step in ["Use this table", "Drill"] { tab.click(step) }
+  join(tab, "Kim Lee", "Ash")
+  tab.click("Start a shift")
+  expect text_of(tab, ".ticket h2").ends_with(" Mail")
+  route_to(tab, "Mail")
+  expect text_of(tab, ".stamp") == "Old habit" and tab.is_visible("It's Chat now.")
+  tab.click("Team")
+  expect people_names(tab) == ["Kim Lee"] and people_column(tab, "Status") == ["On course"]
+  expect people_column(tab, "Old habits") == ["1"]
+  expect text_of(tab, ".troubles .names") == "Mail → Chat"
+}
 
 test "every screen fits a phone, even with a very long name" {
   set_time_limit(2m)
