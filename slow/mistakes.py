@@ -152,6 +152,10 @@ MISTAKES = [
      "placeholders.has(key)", "placeholders.any(it => key.starts_with(it))",
      "rules/paste.tests"),
     ("a Jira row's blank cells are taken for double bars", "rules/wiki_bars.stet",
+     "  if not table.is_headed or not table.lines[0].has_double_bars { return }\n"
+     "  undouble(edit table.lines[0])\n  width = table.lines[0].cells.size\n", "  width = 0\n",
+     "rules/paste.tests"),
+    ("a Jira row that fits its headings loses its blank cells", "rules/wiki_bars.stet",
      "for edit line in table.lines {\n    if line.has_double_bars and line.cells.size > width {",
      "for edit line in table.lines[1..] {\n    if line.has_double_bars and width > 0 {",
      "rules/paste.tests"),

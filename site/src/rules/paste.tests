@@ -92,6 +92,12 @@ test "a row may have two bars between its cells, as its headings do" {
   expect summary("||Company||Old||New||When||\n||Ash||Mail||Chat||") == ["2 Ash: Mail > Chat"]
 }
 
+test "under Jira's headings, two bars in a row that fits are a blank cell" {
+  scraps = read("||Company||Old||New||When||\n||PC||VIP|").unread.flat_map(line => line.scraps)
+  expect scraps.map(it => (it.old_name, it.new_name, it.condition.text()))
+    == [(some(Name("PC")), none, "if VIP")]
+}
+
 test "a title and three tables, each with its own kind of bars, are read together" {
   text = [
     "| Merger plan |",
